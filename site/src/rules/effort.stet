@@ -1,0 +1,76 @@
+// What each bird saves, and how far that lets the flock fly.
+import ./formation { Formation, Member }
+import ./place { Place }
+
+// How far a swan can migrate with no shelter at all.
+pub const lone_kilometers = 1000
+
+// How many birds fly in an unbroken line ahead of a place.
+fn line_ahead(formation: Formation, place: Place) -> Int {
+  claim 0 <= result <= place.rank
+  claim (result > 0) == (place.ahead() is some(ahead) and formation.is_taken(ahead))
+
+  ahead = place.ahead() else return 0
+  if formation.is_taken(ahead) { 1 + line_ahead(formation, ahead) } else { 0 }
+}
+
+// The percentage of its effort that a bird saves in this place. It's 40 behind one bird, and the
+// rising air builds by 10 for each further bird in the line.
+pub fn saving(formation: Formation, place: Place) -> Int {
+  // A bird saves energy when another is flying in the place just ahead of it, and only then.
+  claim if place.ahead() is some(ahead) and formation.is_taken(ahead) {
+    40 <= result <= 70
+  } else {
+    result == 0
+  }
+
+  line = line_ahead(formation, place)
+  if line == 0 { 0 } else { 30 + 10 * line }
+}
+
+// A heavy bird works harder, so its shelter counts for more.
+fn effort(formation: Formation, member: Member) -> Int {
+  member.swan.kilograms * (100 - saving(formation, member.place))
+}
+
+fn effort_alone(member: Member) -> Int { member.swan.kilograms * 100 }
+
+// The work that the birds do together, and the work that they would do if each flew alone.
+fn totals(formation: Formation) -> (Int, Int) {
+  (formation.members.sum(member => effort(formation, member)), formation.members.sum(effort_alone))
+}
+
+// The flock's work as a percentage of flying alone, to the nearest whole number.
+pub fn shared_effort(formation: Formation) -> Int {
+  (together, alone) = totals(formation)
+  (100 * together + alone / 2) / alone
+}
+
+// How many kilometers the flock could fly if it were fresh. The birds swap places on the way, so
+// they share the work, and half the effort goes twice as far.
+pub fn fresh_range(formation: Formation) -> Int {
+  // No arrangement is worse than flying alone.
+  claim result >= lone_kilometers
+
+  // Numbers alone gain nothing: without shelter, a flock flies just as far as one swan.
+  claim if formation.members.all(member => saving(formation, member.place) == 0) {
+    result == lone_kilometers
+  }
+
+  (together, alone) = totals(formation)
+  lone_kilometers * alone / together
+}
+
+// A newcomer never makes another bird's work harder.
+pub proof fn more_birds_never_save_less(before: Formation, after: Formation, place: Place) {
+  require every taken: Place {
+    if before.is_taken(taken) { after.is_taken(taken) }
+  }
+
+  claim line_ahead(before, place) <= line_ahead(after, place)
+  claim saving(before, place) <= saving(after, place)
+
+  decreases place.rank
+
+  if place.ahead() is some(ahead) { more_birds_never_save_less(before, after, ahead) }
+}
