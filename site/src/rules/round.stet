@@ -1,0 +1,200 @@
+// One visit to a lake, from the first lap until the flock sets off.
+import ./circuit { lap_ticks }
+import ./effort
+import ./formation { Formation }
+import ./place { Place, Spot }
+import ./swan { Swan, run_after }
+
+pub const climb_ticks = 100
+pub const glide_ticks = 280
+
+// Each lap that the leader has circled takes this much off the migration.
+pub const kilometers_a_lap = 10
+
+// Where a swan left the water, and the spot that it's climbing to.
+pub data Liftoff { run: Int, aim: Spot }
+
+// What the swan at the front of the line is doing. `ticks` counts from when it began that.
+pub type Attempt =
+  | ready
+  | running(ticks: Int)
+  | climbing(liftoff: Liftoff, ticks: Int)
+  | gliding_back(liftoff: Liftoff, ticks: Int)
+  | paddling_back(run: Int, ticks: Int)
+
+// Something that has just happened to the swan at the front of the line.
+pub type Event =
+  | started
+  | lifted_off
+  | let_go_too_soon
+  | ran_out_of_lake
+  | joined(Place)
+  | found_no_place(Spot)
+  | splashed_down
+
+pub type Round {
+  pub readonly lake_length: Size,
+  pub readonly laps: Int,
+  pub readonly formation: Formation,
+  // A swan stays at the front of the line until it has a place, or is back on the water.
+  pub readonly line: List<Swan>,
+  pub readonly attempt: Attempt = :ready,
+  pub readonly ticks: Int = 0,
+  has_left_early: Bool = false,
+}
+  // The leader circles only so long.
+  claim 0 <= @ticks <= @laps * lap_ticks
+  claim @attempt is :ready or not @line.is_empty()
+  // No swan is in the air without a run that was long enough for its weight, and fit in the lake.
+  claim match @attempt {
+    :running(ticks) => run_after(ticks) <= @lake_length
+    :climbing(liftoff, _) => @line[0].run_needed() <= liftoff.run <= @lake_length
+    else => true
+  }
+
+pub fn Round.new(lake_length: Size, laps: u8, formation: Formation, line: List<Swan>) -> Round {
+  Round { lake_length, laps, formation, line }
+}
+
+pub fn Round.laps_flown(self) -> Int { @ticks / lap_ticks }
+pub fn Round.laps_left(self) -> Int { @laps - @laps_flown() }
+pub fn Round.is_leader_spent(self) -> Bool { @ticks == @laps * lap_ticks }
+pub fn Round.is_over(self) -> Bool { @line.is_empty() or @is_leader_spent() or @has_left_early }
+
+// How many kilometers the flock would migrate if it set off now.
+pub fn Round.range(self) -> Int {
+  effort.fresh_range(@formation) - kilometers_a_lap * @laps_flown()
+}
+
+// How the running swan would leave the water if it were let go now. It climbs at the flock's own
+// speed, so it ends up as far behind the leader as it began.
+pub fn Round.liftoff(self) -> Liftoff? {
+  :running(ticks) = @attempt else return none
+  run = run_after(ticks)
+  height = try @line[0].climb_after(run)
+  Liftoff { run, aim: Spot { behind: circuit.behind_leader(@ticks, run), height } }
+}
+
+// The player presses the button.
+pub fn Round.hold(edit self) -> Event? {
+  claim identical(self, Round { ..old self, attempt: @attempt })
+
+  if @is_over() or @attempt is not :ready { return none }
+  @attempt = :running(0)
+  :started
+}
+
+// The player lets go of the button.
+pub fn Round.release(edit self) -> Event? {
+  claim identical(self, Round { ..old self, attempt: @attempt })
+
+  if @is_over() or @attempt is not :running(_) { return none }
+  if @liftoff() is some(liftoff) {
+    @attempt = :climbing(liftoff, 0)
+    return :lifted_off
+  }
+
+  @call_off()
+  :let_go_too_soon
+}
+
+// Ends a run without lifting off.
+pub fn Round.call_off(edit self) {
+  claim identical(self, Round { ..old self, attempt: @attempt })
+
+  if @attempt is :running(ticks) { @attempt = :paddling_back(run_after(ticks), 0) }
+}
+
+// The flock may leave the rest behind, but not a swan that's on its way to it.
+pub fn Round.can_leave(self) -> Bool { @attempt is not (:running(_) | :climbing(_, _)) }
+
+pub fn Round.leave_early(edit self) {
+  claim identical(self, Round { ..old self, has_left_early: @has_left_early })
+
+  if @can_leave() { @has_left_early = true }
+}
+
+// How long a swan takes to get back to the start after a run that didn't fly.
+pub fn paddle_ticks(run: Int) -> Int { 30 + run / 35 }
+
+// Moves everything on by a hundredth of a second.
+pub fn Round.tick(edit self) -> Event? {
+  claim if old @is_over() { identical(self, old self) } else { @ticks == old @ticks + 1 }
+  claim @laps == old @laps and @lake_length == old @lake_length
+
+  // A swan joins just when it has finished its climb and can reach an open place, and it takes the
+  // nearest. Otherwise the formation stays as it is, and no swan leaves the line.
+  claim match old @arrival() {
+    some(aim) if (any place: Place { old @formation.can_take(old @line[0], aim, place) }) => result
+        is some(:joined(place))
+      and old @formation.is_best(old @line[0], aim, place)
+      and @formation.members
+        == old @formation.members + [formation.Member { swan: old @line[0], place }]
+      and @line == old @line[1..]
+    else => identical(@formation, old @formation) and is_permutation(@line, old @line)
+  }
+
+  if @is_over() { return none }
+  @ticks += 1
+  match @attempt {
+    :ready => none
+    :running(ticks) => @run_on(ticks + 1)
+    :climbing(liftoff, ticks) => @climb_on(liftoff, ticks + 1)
+    :gliding_back(liftoff, ticks) => @glide_on(liftoff, ticks + 1)
+    :paddling_back(run, ticks) => {
+      @attempt = if ticks + 1 < paddle_ticks(run) { :paddling_back(run, ticks + 1) } else { :ready }
+      none
+    }
+  }
+}
+
+// The spot that a swan's climb will end at in the next tick, if one does.
+spec fn Round.arrival(self) -> Spot? {
+  :climbing(liftoff, ticks) = @attempt else return none
+  if ticks + 1 >= climb_ticks and not @is_over() { liftoff.aim } else { none }
+}
+
+fn Round.run_on(edit self, ticks: Int) -> Event? {
+  proved require @attempt is :running(_)
+
+  if run_after(ticks) > @lake_length {
+    @call_off()
+    return :ran_out_of_lake
+  }
+
+  @attempt = :running(ticks)
+  none
+}
+
+fn Round.climb_on(edit self, liftoff: Liftoff, ticks: Int) -> Event? {
+  proved require @attempt is :climbing(current, _) and current == liftoff
+
+  if ticks < climb_ticks {
+    @attempt = :climbing(liftoff, ticks)
+    return none
+  }
+
+  if @formation.admit(@line[0], liftoff.aim) is some(place) {
+    @attempt = :ready
+    _ = @line.remove(0)
+    return :joined(place)
+  }
+
+  @attempt = :gliding_back(liftoff, 0)
+  :found_no_place(liftoff.aim)
+}
+
+// A swan that has flown lands at the back of the line, so one that can't find a place never holds
+// up the others.
+fn Round.glide_on(edit self, liftoff: Liftoff, ticks: Int) -> Event? {
+  proved require @attempt is :gliding_back(_, _)
+
+  if ticks < glide_ticks {
+    @attempt = :gliding_back(liftoff, ticks)
+    return none
+  }
+
+  @attempt = :ready
+  @line.push(@line.remove(0))
+  :splashed_down
+}

@@ -1,0 +1,99 @@
+const greta = Swan { name: "Greta", kilograms: 10 }
+const pip = Swan { name: "Pip", kilograms: 6 }
+const bruno = Swan { name: "Bruno", kilograms: 13 }
+
+fn two_swans() -> Round { Round(7000, 3, Formation(greta), [pip, bruno]) }
+
+// Lets time pass, and returns what happened.
+fn Round.wait(edit self, ticks: Int) -> List<Event> {
+  var events = List<Event>()
+  for _ in 0..ticks {
+    if @tick() is some(event) { events.push(event) }
+  }
+
+  events
+}
+
+fn Round.run(edit self, after: Int, held: Int) -> Event? {
+  _ = @wait(after)
+  _ = @hold()
+  _ = @wait(held)
+  @release()
+}
+
+test "a well-timed run joins the flock after a second's climb" {
+  var round = two_swans()
+
+  // The run is 25 × 204 = 5100 cm, and the leader is at 16400 + 27 × 617 - 27000 = 6059.
+  expect round.run(388, 229) == :lifted_off
+  expect round.attempt
+    == :climbing(Liftoff { run: 5100, aim: Spot { behind: 959, height: 3660 } }, 0)
+  expect round.wait(99) == [] and round.wait(1) == [:joined(:high_1)]
+  expect round.line == [bruno] and round.attempt == :ready
+}
+
+test "a later start goes further back, and a shorter run goes lower" {
+  var round = two_swans()
+  _ = round.run(426, 175)
+  expect round.wait(100) == [:joined(:low_2)]
+}
+
+test "a swan that finds no place lands at the back of the line" {
+  var round = two_swans()
+  _ = round.run(0, 229)
+  expect round.wait(380) is [:found_no_place(_), :splashed_down]
+  expect round.line == [bruno, pip] and round.formation.members.size == 1
+}
+
+test "a run that's too short doesn't fly, and the same swan tries again" {
+  var round = two_swans()
+  expect round.run(0, 120) == :let_go_too_soon
+  expect round.hold() is none
+  expect round.wait(100) == [] and round.line == [pip, bruno]
+  expect round.run(0, 121) == :lifted_off
+}
+
+test "a swan that's held too long runs out of lake, and letting go then does nothing" {
+  var round = two_swans()
+  _ = round.hold()
+  expect round.wait(305) == [] and round.wait(1) == [:ran_out_of_lake]
+  expect round.release() is none
+}
+
+test "the leader leaves after its last lap, and each lap has cost 10 km" {
+  var round = two_swans()
+  _ = round.wait(2999)
+  expect not round.is_over() and round.laps_left() == 1 and round.range() == 980
+  _ = round.wait(500)
+  expect round.is_over() and round.laps_left() == 0 and round.range() == 970
+  expect round.hold() is none
+}
+
+test "the flock can leave early, but not while a swan is on its way" {
+  var round = two_swans()
+  _ = round.run(388, 229)
+  round.leave_early()
+  expect not round.is_over()
+  _ = round.wait(100)
+  round.leave_early()
+  expect round.is_over() and round.line == [bruno]
+}
+
+type Step = hold | release | call_off | wait(u8) | wait_for_flock
+
+test "no swan is lost or doubled, whatever the player does" (steps: List<Step>) {
+  var round = Round(7000, 9, Formation(greta), [pip, bruno])
+  for step in steps {
+    match step {
+      :hold => _ = round.hold()
+      :release => _ = round.release()
+      :call_off => round.call_off()
+      :wait(ticks) => _ = round.wait(ticks)
+      :wait_for_flock => _ = round.run((400 - round.ticks).floor_mod(lap_ticks), 240)
+    }
+
+    names =
+      round.formation.members.map(member => member.swan.name) + round.line.map(swan => swan.name)
+    expect names.sorted() == ["Bruno", "Greta", "Pip"]
+  }
+}
