@@ -1,0 +1,35 @@
+import ./pilot
+
+test "three stars can be won on every lake, with laps to spare and some slack in the timing" {
+  lake = Lake.all[each(0..6)]
+  late = each(-10, 0, 10)
+  var round = lake.new_round()
+  for place in pilot.good_places(lake) {
+    pilot.send(edit round, place, late: late)
+    expect round.formation.members.last()?.place == place
+  }
+
+  expect round.line.is_empty() and round.laps_left() > 2
+  expect lake.stars_for(round.range()) == 3
+}
+
+test "no star is won without sending up a swan" {
+  for lake in Lake.all { expect lake.stars_for(lake.new_round().range()) == 0 }
+}
+
+test "a landmark counts from its very kilometer" {
+  expect [1199, 1200, 1399, 1400, 1489, 1490].map(km => Lake.dawn.stars_for(km))
+    == [0, 1, 1, 2, 2, 3]
+}
+
+test "on Little Tarn, no run gets the heaviest swan to the high wing" {
+  bruno = Swan { name: "Bruno", kilograms: 13 }
+  highest = bruno.climb_after(Lake.tarn.length) else panic("Bruno can't fly")
+  expect highest + bruno.reach() < Place.high_1.spot().height
+}
+
+test "the last lap is a whole chance, even for the last place and the longest run" {
+  var round = Round(Lake.dawn.length, 1, Lake.dawn.formation(), named([("Bruno", 13)]))
+  pilot.send(edit round, :high_4, late: 5)
+  expect round.line.is_empty()
+}

@@ -1,0 +1,45 @@
+// A player for the tests, who works out when to press and when to let go.
+import ./circuit
+import ./lakes { Lake }
+import ./place { Place }
+import ./round { Round }
+import ./swan { Swan, run_after }
+
+// For each lake, places for its swans that earn all three stars.
+pub fn good_places(lake: Lake) -> List<Place> {
+  match lake {
+    :dawn => [:high_1, :high_2, :high_3]
+    :willow => [:high_1, :low_4, :low_1, :low_2]
+    :tarn => [:low_2, :high_2, :low_3, :high_1, :low_1]
+    :gale => [:high_2, :high_1, :high_3, :low_1, :low_3, :low_4]
+    :mist => [:low_1, :low_3, :low_2, :low_4]
+    :aurora => [:high_2, :low_3, :high_1, :high_3, :low_4, :low_1, :high_4, :low_2]
+  }
+}
+
+// How many ticks to hold the button, to climb as near to a place's height as the lake allows.
+pub fn ticks_to_hold(swan: Swan, place: Place, lake_length: Int) -> Int {
+  var ticks = 0
+  while run_after(ticks + 6) <= lake_length
+      and (swan.climb_after(run_after(ticks)) else 0) < place.spot().height {
+    ticks += 1
+  }
+
+  ticks
+}
+
+// How many ticks to wait, from `now`, so that a run of `held` ticks ends just below a place.
+pub fn ticks_to_wait(now: Int, held: Int, place: Place) -> Int {
+  behind = circuit.behind_leader(now + held, run_after(held))
+  (place.spot().behind - behind).floor_mod(circuit.lap_length) / circuit.flock_speed
+}
+
+// Sends the next swan to a place, pressing `late` ticks after the best moment.
+pub fn send(edit round: Round, place: Place, late: Int = 0) {
+  held = ticks_to_hold(round.line[0], place, round.lake_length)
+  for _ in 0..ticks_to_wait(round.ticks, held, place) + late { _ = round.tick() }
+  _ = round.hold()
+  for _ in 0..held { _ = round.tick() }
+  _ = round.release()
+  while round.attempt is not :ready and not round.is_over() { _ = round.tick() }
+}
