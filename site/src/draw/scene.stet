@@ -1,0 +1,59 @@
+// The picture's own coordinates, and the part of it that the window shows. A unit of the picture
+// is ten centimeters of the lake, and y points down.
+
+pub const width = 1600.0
+pub const height = 900.0
+pub const horizon = 630.0
+
+// Where the swans start their run.
+pub const start_x = 420.0
+pub const waterline = 745.0
+
+pub data Point { x: F64, y: F64 }
+pub Point is vector
+
+pub fn units(centimeters: Int) -> F64 { F64(centimeters) / 10.0 }
+pub fn x_of(position: Int) -> F64 { start_x + units(position) }
+pub fn y_of(height_above_water: Int) -> F64 { waterline - units(height_above_water) }
+
+// `scale` is in screen pixels to a unit.
+pub data Camera { scale: F64, left: F64, top: F64, width: F64, height: F64 }
+
+// A tall window shows this much of the lake at a time, since all of it would make the swans specks.
+const narrow_width = 700.0
+
+// Fits the picture to a window. If it can't all be shown, `focus` is kept near the middle.
+pub fn Camera.new(window_width: F64, window_height: F64, focus: F64) -> Camera {
+  least_width = if window_width > window_height { width } else { narrow_width }
+  scale = min(window_width / least_width, window_height / height)
+  (shown_width, shown_height) = (window_width / scale, window_height / scale)
+  left = if shown_width >= width {
+    (width - shown_width) / 2.0
+  } else {
+    (focus - shown_width / 2.0).clamp(0.0, width - shown_width)
+  }
+
+  Camera {
+    scale,
+    left,
+    top: (height - shown_height) * 0.55,
+    width: shown_width,
+    height: shown_height,
+  }
+}
+
+pub fn Camera.right(self) -> F64 { @left + @width }
+pub fn Camera.bottom(self) -> F64 { @top + @height }
+
+pub fn blend(from: F64, to: F64, part: F64) -> F64 { from + (to - from) * part }
+
+// Goes from 0 to 1 as `part` does, starting and stopping gently.
+pub fn ease(part: F64) -> F64 {
+  t = part.clamp(0.0, 1.0)
+  t * t * (3.0 - 2.0 * t)
+}
+
+// A number from 0 up to 1 that looks random, but is always the same for the same seeds.
+pub fn noise(seed: Int, salt: Int = 0) -> F64 {
+  ((F64(seed) * 12.9898 + F64(salt) * 78.233).sin_full_range() * 43758.5453).floor_mod(1.0)
+}
