@@ -4,11 +4,14 @@ import ./draw/colors
 import ./draw/landscape { Backdrop }
 import ./draw/scene { Camera }
 import ./draw/shapes { Pen }
-import ./draw/shore
-import ./rules/lakes { Lake }
+import ./draw/picture
+import ./game
 
 // More pixels than this cost time, and can hardly be seen.
 const greatest_pixel_ratio = 2.0
+
+// After a stall of more milliseconds than this, the game carries on from where it was.
+const longest_frame = 100.0
 
 pub view Stage() {
   <canvas role="img" aria-label="A lake" on.mount={await animate(element)}></canvas>
@@ -16,13 +19,24 @@ pub view Stage() {
 
 fn animate(canvas: HTMLCanvasElement) {
   pen = canvas.get_context("2d") else return
+  var last_frame = await Window.next_frame()
   loop {
     now = await Window.next_frame()
-    camera = fit(canvas, pen, scene.start_x)
-    backdrop = Backdrop { lake: :dawn, colors: colors.of(:dawn), camera, seconds: now / 1000.0 }
-    landscape.draw(pen, backdrop)
-    shore.draw(pen, backdrop)
+    game.advance(min(now - last_frame, longest_frame) / 1000.0)
+    last_frame = now
+    paint(pen, fit(canvas, pen, scene.start_x))
   }
+}
+
+fn paint(pen: Pen, camera: Camera) {
+  backdrop = Backdrop {
+    lake: game.lake,
+    colors: colors.of(game.lake),
+    camera,
+    seconds: game.seconds,
+  }
+
+  picture.draw_round(pen, backdrop, game.round, game.part_tick)
 }
 
 // Sizes the canvas to the window, and sets the pen to draw in the picture's coordinates.
