@@ -1,6 +1,6 @@
 // A swan, in the air and on the water.
 import browser
-import math { tau }
+import math { pi, tau }
 import ./orbit { Pose }
 import ./scene { Point, blend }
 import ./shapes { Pen, disc, oval, trace }
@@ -103,6 +103,16 @@ fn draw_wing(pen: Pen, heading: F64, side: F64, beat: Wingbeat, color: Str) {
   pen.stroke_style = edge
   pen.line_width = 0.9
   pen.stroke()
+}
+
+// The feet that patter over the water during a run. They go under a flying swan.
+pub fn draw_legs(pen: Pen, swan: Swan, pose: Pose, phase: F64) {
+  hip = pose.at + Point { x: -10.0 * size(swan), y: 4.0 }
+  for step in [phase, phase + pi] {
+    foot = hip + Point { x: 11.0 * step.cos() - 3.0, y: 10.0 + 3.0 * step.sin() }
+    draw_limb(pen, hip, foot, 2.2, black)
+    draw_limb(pen, foot, foot + Point { x: 5.0, y: 1.0 }, 2.8, black)
+  }
 }
 
 // A swan at rest, whose pose is at its waterline, and its reflection.

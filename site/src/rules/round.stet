@@ -75,6 +75,12 @@ pub fn Round.liftoff(self) -> Liftoff? {
   Liftoff { run, aim: Spot { behind: circuit.behind_leader(@ticks, run), height } }
 }
 
+// The place that the swan is climbing to, or would climb to if it were let go now.
+pub fn Round.destination(self) -> Place? {
+  liftoff = if @attempt is :climbing(current, _) { current } else { try @liftoff() }
+  @formation.place_for(@line[0], liftoff.aim)
+}
+
 // The player presses the button.
 pub fn Round.hold(edit self) -> Event? {
   claim identical(self, Round { ..old self, attempt: @attempt })
