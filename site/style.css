@@ -4,10 +4,22 @@
 
 :root {
   --radius: 14px;
+  --ink: #fffdf8;
+  --faint-ink: #d3d7ea;
+  --gold: #ffd98a;
+  --mint: #9df5d8;
+  --glass: rgb(13 18 42 / 0.72);
   --font-heading: "Iowan Old Style", "Palatino Linotype", Palatino, Georgia, serif;
 }
 
 body { margin: 0; background: #141b36; }
 
-.game { position: fixed; inset: 0; overflow: hidden; }
+.game { position: fixed; inset: 0; overflow: hidden; color: var(--ink); }
 .game canvas { position: absolute; inset: 0; width: 100%; height: 100%; }
+.game canvas, .run {
+  touch-action: none;
+  -webkit-user-select: none;
+  user-select: none;
+  -webkit-touch-callout: none;
+  -webkit-tap-highlight-color: transparent;
+}

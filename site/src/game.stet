@@ -1,8 +1,14 @@
 // The state of the game, and everything that changes it.
+import ./commentary
 import ./rules/lakes { Lake }
+import ./rules/round { Event }
+
+// What's holding the button down. Only that can let go of it.
+pub type Grip = key(Text) | pointer(Int)
 
 pub var lake = Lake.dawn
 pub var round = Lake.dawn.new_round()
+pub var remark = "Hold as a gap crosses the start line."
 
 // This clock moves the wings and the water.
 pub var seconds = 0.0
@@ -10,11 +16,39 @@ pub var seconds = 0.0
 // How much of the next tick has passed.
 pub var part_tick = 0.0
 
+var grip: Grip? = none
+
 pub fn advance(elapsed: F64) {
   @seconds += elapsed
   @part_tick += elapsed * F64(@lake.pace)
   while @part_tick >= 1.0 {
     @part_tick -= 1.0
-    _ = @round.tick()
+    announce(@round.tick())
   }
+}
+
+pub fn hold(by: Grip) {
+  event = @round.hold()
+  if event is not none { @grip = by }
+  announce(event)
+}
+
+pub fn release(by: Grip) {
+  if @grip == by { announce(@round.release()) }
+}
+
+// The browser has taken a touch away, so the player didn't choose this moment to lift off.
+pub fn lose_grip(by: Grip) {
+  if @grip == by { call_off() }
+}
+
+fn call_off() {
+  if @round.attempt is not :running(_) { return }
+  @round.call_off()
+  @remark = "The run was interrupted, so {@round.line[0].name} goes back to the start."
+}
+
+fn announce(happened: Event?) {
+  event = happened else return
+  if commentary.remark(@round, event) is some(words) { @remark = words }
 }

@@ -14,7 +14,18 @@ const greatest_pixel_ratio = 2.0
 const longest_frame = 100.0
 
 pub view Stage() {
-  <canvas role="img" aria-label="A lake" on.mount={await animate(element)}></canvas>
+  // The whole picture works as the button. Its empty on.pointermove keeps hold of a pointer that
+  // strays outside.
+  <canvas
+    role="img"
+    aria-label="A lake"
+    on.mount={await animate(element)}
+    on.pointerdown={if event.button == 0 { game.hold(:pointer(event.id)) }}
+    on.pointermove={}
+    on.pointerup={game.release(:pointer(event.id))}
+    on.pointercancel={game.lose_grip(:pointer(event.id))}
+    on.contextmenu.prevent={}
+  ></canvas>
 }
 
 fn animate(canvas: HTMLCanvasElement) {

@@ -1,0 +1,54 @@
+// What the page says about each thing that happens.
+import ./rules/effort
+import ./rules/place { Place, Spot }
+import ./rules/round { Event, Round }
+
+// `round` is as the event has left it. If this is none, the last remark still stands.
+pub fn remark(round: Round, event: Event) -> Text? {
+  match event {
+    :started => "Keep holding, and let go when the ring is on a gap."
+    :lifted_off => "{round.line[0].name} is off the water…"
+    :let_go_too_soon => "Too short a run. {round.line[0].name} needs {round.line[0].run_needed() / 100} m of lake to fly."
+    :ran_out_of_lake => "{round.line[0].name} ran out of lake. Let go before the reeds."
+    :joined(place) => welcome(round, place)
+    :found_no_place(spot) => "{round.line[0].name} returns to the lake. {advice(round, spot)}"
+    :splashed_down => none
+  }
+}
+
+fn welcome(round: Round, place: Place) -> Text {
+  formation = round.formation
+  name = formation.members[formation.members.size - 1].swan.name
+  saving = effort.saving(formation, place)
+  arrival = if saving > 0 {
+    "{name} is {place.label}, and saves {saving}%."
+  } else {
+    "{name} is {place.label}, but saves nothing behind a gap."
+  }
+
+  follower =
+    formation.members.first_where(member => member.place.ahead() == place) else return arrival
+  "{arrival} {follower.swan.name} is sheltered now."
+}
+
+// Takes the nearest gap to be the one that the player wanted, and names the larger mistake.
+fn advice(round: Round, spot: Spot) -> Str {
+  gap = round.formation.nearest_open(spot)?.spot() else return "The flock is full."
+  (late, high) = (spot.behind - gap.behind, spot.height - gap.height)
+  if late.abs() > high.abs() {
+    return if late > 0 {
+      "The gap had gone by, so start sooner."
+    } else {
+      "The gap hadn't come yet, so start later."
+    }
+  }
+
+  if high > 0 { return "That was above the gap, so let go sooner." }
+  swan = round.line[0]
+  highest = (swan.climb_after(round.lake_length) else 0) + swan.reach()
+  if highest < gap.height {
+    "That gap is too high for so heavy a bird on this lake."
+  } else {
+    "That was below the gap, so hold for longer."
+  }
+}

@@ -1,0 +1,31 @@
+import ./rules/lakes { Lake }
+import ./rules/pilot
+
+fn on_joining(lake: Lake, place: Place) -> Text? {
+  var round = lake.new_round()
+  pilot.send(edit round, place)
+  remark(round, :joined(place))
+}
+
+test "a welcome says what the swan saves, and whom it shelters" {
+  expect on_joining(:dawn, :low_1) == "Pip is first on the low wing, and saves 40%."
+  expect on_joining(:dawn, :low_2)
+    == "Pip is second on the low wing, but saves nothing behind a gap."
+  expect on_joining(:willow, :high_1)
+    == "Fern is first on the high wing, and saves 40%. Hazel is sheltered now."
+}
+
+test "advice after a miss points toward the nearest gap" {
+  round = Lake.dawn.new_round()
+  expect advice(round, Spot { behind: -2000, height: 3600 }).ends_with("start later.")
+  expect advice(round, Spot { behind: 6000, height: 4000 }).ends_with("start sooner.")
+  expect advice(round, Spot { behind: 950, height: 4900 }).ends_with("let go sooner.")
+  expect advice(round, Spot { behind: 950, height: 1600 }).ends_with("hold for longer.")
+}
+
+test "a bird that can't climb to a gap isn't told to hold for longer" {
+  var round = Lake.tarn.new_round()
+  for place in [Place.low_2, :low_1] { pilot.send(edit round, place) }
+  expect round.line[0].name == "Bruno"
+  expect advice(round, Spot { behind: 950, height: 2600 }).starts_with("That gap is too high")
+}

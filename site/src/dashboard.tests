@@ -1,0 +1,75 @@
+import test_tabs { css, wait }
+import ./player { figures, hold_space, remark, start_playing }
+
+with test_tabs
+
+// Pip reaches the first place on the high wing by starting after 4.3 seconds, and running for 2.7.
+const pip_joined = "Pip is first on the high wing, and saves 40%."
+
+test "a well-timed run joins the flock, and the figures follow" {
+  tab = start_playing()
+  expect figures(tab) == ["7", "100%", "1,000 km"]
+  wait(4300ms)
+  hold_space(tab, 2700ms)
+  wait(1200ms)
+  expect remark(tab) == pip_joined
+
+  // The work is 1000 + 7 × 60 = 1420, of 1700.
+  expect figures(tab) == ["7", "84%", "1,197 km"]
+  wait(3s)
+  expect figures(tab) == ["6", "84%", "1,187 km"]
+}
+
+test "the button says what to do at each stage" {
+  tab = start_playing()
+  expect tab.texts(css(".run > *")) == ["Hold to run", "Pip, 7 kg, needs 28 m"]
+  tab.key_down("enter")
+  wait(1400ms)
+  expect tab.is_visible("Keep holding")
+  wait(300ms)
+  expect tab.is_visible("Let go to fly")
+  tab.key_up("enter")
+  expect tab.is_visible("Wait…")
+  wait(4400ms)
+  expect remark(tab) == "Pip returns to the lake. The gap hadn't come yet, so start later."
+  expect tab.texts(css(".run > *")) == ["Hold to run", "Alba, 8 kg, needs 32 m"]
+}
+
+test "the mouse works on the button and on the picture, even if it strays" {
+  tab = start_playing()
+  wait(4300ms)
+  tab.hover(each(css(".run"), css("canvas")))
+  tab.pointer_down()
+  wait(2700ms)
+  tab.point_at(css(".figures"), 5.0, 5.0)
+  tab.pointer_up()
+  wait(1200ms)
+  expect remark(tab) == pip_joined
+}
+
+test "a click is too short a run" {
+  tab = start_playing()
+  tab.click(css(".run"))
+  expect remark(tab) == "Too short a run. Pip needs 28 m of lake to fly."
+}
+
+test "a key that's never let go runs out of lake, and its repeats don't start another run" {
+  tab = start_playing()
+  tab.key_down("space")
+  wait(8s)
+  tab.key_repeat("space")
+  expect remark(tab) == "Pip ran out of lake. Let go before the reeds."
+  expect tab.is_visible("Hold to run")
+}
+
+test "a second finger or a key doesn't end a run, and an interrupted touch doesn't lift off" {
+  tab = start_playing()
+  tab.finger_down(css("canvas"), 600.0, 300.0)
+  wait(2s)
+  tab.finger_down(css("canvas"), 700.0, 300.0, finger: 2)
+  tab.finger_up(finger: 2)
+  tab.press("space")
+  expect tab.is_visible("Let go to fly")
+  tab.cancel_touch()
+  expect remark(tab) == "The run was interrupted, so Pip goes back to the start."
+}
