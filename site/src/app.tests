@@ -1,4 +1,5 @@
-import test_tabs { css, open_tab, wait }
+import test_tabs { TestColor, css, open_tab, wait }
+import ./player { start_playing }
 
 with test_tabs
 
@@ -10,7 +11,7 @@ test "the lake is painted, with a warm horizon under a dark sky" {
 }
 
 test "the leader comes around over the lake" {
-  tab = open_tab("/")
+  tab = start_playing()
 
   // After 5 seconds, or 450 ticks, the leader is 1550 cm past the start. That's (575, 415) in the
   // picture, and (460, 376) in the window.
@@ -18,4 +19,21 @@ test "the leader comes around over the lake" {
   expect tab.color_at(css("canvas"), 458.0, 376.0).g < 200
   wait(1s)
   expect tab.color_at(css("canvas"), 458.0, 376.0).g > 240
+}
+
+test "the gap that the swan would take lights up, and then has the swan in it" {
+  tab = start_playing()
+  wait(4300ms)
+  tab.key_down("space")
+  wait(2700ms)
+
+  // At tick 630, the first places are at x = 966, and at y = 379 and 451.
+  expect tab.color_at(css("canvas"), 773.0, 333.0) is TestColor { r: 220..=255, b: 0..=60, .. }
+  expect tab.color_at(css("canvas"), 773.0, 418.0).r < 160
+  tab.key_up("space")
+
+  // At tick 738, they have moved on to x = 1258.
+  wait(1200ms)
+  expect tab.color_at(css("canvas"), 1003.0, 347.0).g > 240
+  expect tab.color_at(css("canvas"), 1003.0, 418.0).g < 160
 }

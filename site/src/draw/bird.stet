@@ -1,12 +1,12 @@
 // A swan, in the air and on the water.
 import browser
 import math { pi, tau }
+import ./colors { white }
 import ./orbit { Pose }
 import ./scene { Point, blend }
 import ./shapes { Pen, disc, oval, trace }
 import ../rules/swan { Swan }
 
-const white = "#fffdf8"
 const shade = "#c9cbe2"
 const edge = "#4a4f7a70"
 const beak = "#f08a3c"

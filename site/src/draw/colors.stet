@@ -2,6 +2,11 @@
 import ./scene { Point }
 import ../rules/lakes { Lake }
 
+// These mean the same on every lake. Gold is for aiming, and mint is for shelter.
+pub const gold = "#ffd98a"
+pub const mint = "#9df5d8"
+pub const white = "#fffdf8"
+
 pub data Colors {
   // These run from overhead down to the horizon.
   sky: List<Str>,

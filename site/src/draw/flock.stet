@@ -1,14 +1,13 @@
 // The birds in the formation, and the air that shelters them.
 import browser
 import ./bird { Wingbeat }
+import ./colors
 import ./orbit { Pose }
 import ./scene { Point }
 import ./shapes { Pen }
 import ../rules/effort
 import ../rules/formation { Formation }
 import ../rules/place { Place }
-
-pub const shelter_color = "#9df5d8"
 
 // `pose_of` says where each place is, since the flock may be circling or migrating.
 pub fn draw(pen: Pen, formation: Formation, seconds: F64, pose_of: fn(Place) -> Pose) {
@@ -40,7 +39,7 @@ pub fn wingbeat(formation: Formation, place: Place, seconds: F64) -> Wingbeat {
 // Streaks of rising air, which run from one bird back to the next.
 fn draw_updraft(pen: Pen, from: Pose, to: Pose, seconds: F64) {
   pen.save()
-  pen.stroke_style = shelter_color
+  pen.stroke_style = colors.mint
   pen.global_alpha = 0.6
   pen.line_width = 2.0 * to.scale
   pen.set_line_dash([22, 16])

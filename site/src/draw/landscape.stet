@@ -26,7 +26,11 @@ pub fn in_view(camera: Camera, offset: F64, gap: F64) -> List<(Int, F64)> {
 
 fn draw_sky(pen: Pen, backdrop: Backdrop) {
   Backdrop { camera, colors, .. } = backdrop
-  pen.fill_style = fade(pen, 0.0, horizon, colors.sky)
+
+  // The bright colors stay close to the horizon, below the low wing.
+  sky = pen.create_linear_gradient(0, 0, 0, horizon)
+  for i, height in [0.0, 0.42, 0.7, 0.88, 1.0] { sky.add_color_stop(height, colors.sky[i]) }
+  pen.fill_style = sky
   pen.fill_rect(camera.left, camera.top, camera.width, horizon + 1.0 - camera.top)
   glow(pen, colors.sun, 330.0, 260.0, colors.light, 0.4)
   pen.fill_style = colors.light

@@ -1,6 +1,7 @@
 // Puts the drawings together into one frame.
 import browser
 import ./flock
+import ./guides
 import ./landscape { Backdrop }
 import ./orbit
 import ./runner
@@ -14,6 +15,7 @@ pub fn draw_round(pen: Pen, backdrop: Backdrop, round: Round, part: F64) {
   leader = runner.leader_position(round, part)
   landscape.draw(pen, backdrop)
   shore.draw(pen, backdrop)
+  guides.draw(pen, backdrop, round, part)
   runner.draw_line(pen, round, backdrop.seconds)
   flock.draw(pen, round.formation, backdrop.seconds, place => orbit.of_place(leader, place))
   runner.draw_front(pen, round, part, backdrop.seconds)

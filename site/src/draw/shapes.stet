@@ -45,3 +45,20 @@ pub fn fade(pen: Pen, from_y: F64, to_y: F64, colors: [Str]) -> CanvasGradient {
 
   gradient
 }
+
+// Words centered on a point, with a dark edge so that they can be read against any sky.
+pub fn label(pen: Pen, words: Str, at: Point, color: Str, size: F64 = 18.0) {
+  pen.save()
+  pen.translate(at.x, at.y)
+  pen.scale(size / 18.0, size / 18.0)
+  pen.font = "600 18px system-ui, sans-serif"
+  pen.text_align = :center
+  pen.text_baseline = :middle
+  pen.set_line_dash([0; 0])
+  pen.stroke_style = "#10163470"
+  pen.line_width = 3.5
+  pen.stroke_text(words, 0, 0)
+  pen.fill_style = color
+  pen.fill_text(words, 0, 0)
+  pen.restore()
+}

@@ -1,0 +1,167 @@
+// The marks that help the player to aim.
+import browser
+import ./colors { gold, mint, white }
+import ./landscape { Backdrop }
+import ./orbit { Pose }
+import ./runner
+import ./scene { Point, waterline }
+import ./shapes { Pen, label, oval, trace }
+import ../rules/circuit { flock_speed, lap_ticks }
+import ../rules/effort
+import ../rules/place { Place }
+import ../rules/round { Round }
+import ../rules/swan { Swan, run_after }
+
+pub fn draw(pen: Pen, backdrop: Backdrop, round: Round, part: F64) {
+  swan = round.line.first() else return
+  leader = runner.leader_position(round, part)
+  pen.save()
+  for place in Place.all {
+    if place.ahead() is some(ahead) {
+      draw_link(pen, orbit.of_place(leader, place), orbit.of_place(leader, ahead))
+    }
+  }
+
+  for place in Place.all {
+    if not round.formation.is_taken(place) {
+      draw_gap(pen, round, place, orbit.of_place(leader, place))
+    }
+  }
+
+  draw_stamina(pen, round, orbit.of_place(leader, :lead))
+  if round.attempt is :ready | :running(_) { draw_lane(pen, swan, round.lake_length) }
+  if round.attempt is :ready and not backdrop.lake.is_misty {
+    draw_start_line(pen, start_line(swan, round.lake_length))
+  }
+
+  if round.liftoff() is some(liftoff) {
+    draw_ring(pen, swan, runner.pose(round, part).at, liftoff.aim.height)
+  }
+
+  pen.restore()
+}
+
+// A faint line from each place to the one ahead keeps the V readable through the turns.
+fn draw_link(pen: Pen, from: Pose, to: Pose) {
+  stroke(pen, [from.toward(to, 0.3).at, from.toward(to, 0.7).at], "#ffffff50", 1.5)
+}
+
+// An open place shows what a bird would save there, and lights up if the swan would take it.
+fn draw_gap(pen: Pen, round: Round, place: Place, pose: Pose) {
+  saving = effort.saving(round.formation, place)
+  is_destination = round.destination() == place
+  oval(pen, pose.at.x, pose.at.y, 27.0 * pose.scale, 27.0 * pose.scale)
+  pen.fill_style = if is_destination {
+    "#e8960f"
+  } else if saving > 0 {
+    "#10163478"
+  } else {
+    "#10163428"
+  }
+
+  pen.fill()
+  pen.stroke_style = if saving > 0 { mint } else { "#ffffff98" }
+  pen.line_width = if saving > 0 { 2.5 } else { 1.6 }
+  pen.set_line_dash([5.0 * pose.scale, if saving > 0 { 0.0 } else { 7.1 * pose.scale }])
+  pen.stroke()
+  if saving > 0 {
+    label(
+      pen,
+      "{saving}%",
+      pose.at,
+      if is_destination { white } else { mint },
+      size: 18.0 * pose.scale,
+    )
+  }
+}
+
+// A bar in front of the leader, which empties as it tires.
+fn draw_stamina(pen: Pen, round: Round, leader: Pose) {
+  strength = 1.0 - F64(round.ticks) / F64(round.laps * lap_ticks)
+  left = leader.at + Point { x: 38.0 * leader.heading.cos() - 20.0, y: -24.0 } * leader.scale
+  stroke(
+    pen,
+    [left, left + Point { x: 40.0 * leader.scale, y: 0.0 }],
+    "#10163490",
+    7.0 * leader.scale,
+  )
+  color = if round.laps_left() <= 2 { "#ff9f8f" } else { white }
+  stroke(
+    pen,
+    [left, left + Point { x: 40.0 * leader.scale * strength, y: 0.0 }],
+    color,
+    3.5 * leader.scale,
+  )
+}
+
+// The run is dotted as far as the buoy, and solid where the swan can lift off.
+fn draw_lane(pen: Pen, swan: Swan, lake_length: Int) {
+  y = waterline + 12.0
+  buoy = Point { x: scene.x_of(swan.run_needed()), y }
+  stroke(pen, [Point { x: scene.start_x + 40.0, y }, buoy], "#ffffff90", 2.5, gap: 12.0)
+  stroke(pen, [buoy, Point { x: scene.x_of(lake_length), y }], "{gold}b0", 2.5)
+  stroke(pen, [buoy, buoy + Point { x: 0.0, y: -34.0 }], white, 2.0)
+  pen.fill_style = gold
+  trace(
+    pen,
+    [Point { x: 0.0, y: -35.0 }, Point { x: 19.0, y: -28.0 }, Point { x: 0.0, y: -21.0 }].map(
+      corner => buoy + corner
+    ),
+  )
+  pen.fill()
+  oval(pen, buoy.x, buoy.y, 8.0, 4.5)
+  pen.fill()
+  label(pen, "{swan.run_needed() / 100} m", buoy + Point { x: 0.0, y: 20.0 }, white, size: 16.0)
+}
+
+// Where a gap has to be now, for a run that starts now to end right in it. There's a point for each
+// length of run that flies, so a heavy bird's line stops lower.
+fn start_line(swan: Swan, lake_length: Int) -> List<Point> {
+  var points = List<Point>(), ticks = 0
+  while run_after(ticks) <= lake_length {
+    if swan.climb_after(run_after(ticks)) is some(height)
+        and height <= Place.high_4.spot().height + 400 {
+      points.push(orbit.pose(F64(run_after(ticks) - flock_speed * ticks), height).at)
+    }
+
+    ticks += 1
+  }
+
+  points
+}
+
+fn draw_start_line(pen: Pen, points: [Point]) {
+  [bottom, .., top] = points else return
+  stroke(pen, [bottom, top], "#10163438", 11.0)
+  stroke(pen, [bottom, top], gold, 3.5)
+  label(pen, "start line", top + Point { x: 0.0, y: -22.0 }, gold)
+}
+
+// The ring is the swan's reach, around the top of the climb that it would make if let go now.
+fn draw_ring(pen: Pen, swan: Swan, below: Point, height: Int) {
+  (y, radius) = (scene.y_of(height), scene.units(swan.reach()))
+  stroke(
+    pen,
+    [Point { x: below.x, y: below.y - 40.0 }, Point { x: below.x, y: y + radius }],
+    gold,
+    2.5,
+    gap: 9.0,
+  )
+  oval(pen, below.x, y, radius, radius)
+  pen.fill_style = "{gold}22"
+  pen.fill()
+  pen.set_line_dash([0; 0])
+  pen.line_width = 3
+  pen.stroke()
+  pen.fill_style = gold
+  shapes.disc(pen, below.x, y, 3.5)
+}
+
+// With a `gap`, the line is dotted.
+fn stroke(pen: Pen, points: [Point], color: Str, width: F64, gap: F64 = 0.0) {
+  pen.stroke_style = color
+  pen.line_width = width
+  if gap > 0.0 { pen.set_line_dash([1.0, gap]) } else { pen.set_line_dash([0; 0]) }
+  trace(pen, points)
+  pen.stroke()
+}

@@ -1,0 +1,34 @@
+import ../rules/lakes { Lake }
+
+fn Round.tick_until(edit self, is_done: fn(Round) -> Bool) {
+  while not is_done(self) and not @is_over() { _ = @tick() }
+}
+
+// How far right of the drawn start line a place is.
+fn past_line(round: Round, place: Place) -> F64 {
+  [bottom, .., top] = start_line(round.line[0], round.lake_length) else panic("there's no line")
+  gap = orbit.of_place(runner.leader_position(round, 0.0), place)
+  if gap.scale < 1.0 { return -1000.0 }
+  gap.at.x - scene.blend(bottom.x, top.x, (gap.at.y - bottom.y) / (top.y - bottom.y))
+}
+
+test "a player who does just what the guides say lands in the middle of the gap" {
+  place = Place.all[each(1..9)]
+  var round = Lake.dawn.new_round()
+  round.tick_until(now => past_line(now, place) >= 0.0)
+  _ = round.hold()
+  round.tick_until(now => (now.liftoff()?.aim.height else 0) >= place.spot().height)
+
+  liftoff = round.liftoff() else panic("the swan can't fly")
+  expect place.is_within(40, liftoff.aim) and round.destination() == place
+  _ = round.release()
+  round.tick_until(now => now.attempt is :ready)
+  expect round.formation.is_taken(place)
+}
+
+test "a heavy bird's start line stops as high as it can climb" {
+  line = start_line(Swan { name: "Bruno", kilograms: 13 }, Lake.tarn.length)
+
+  // That's 1500 + (6600 - 5200) × 4 / 5 = 2620 cm.
+  expect line.last()?.y == 745.0 - 262.0
+}
