@@ -1,7 +1,26 @@
 // What the page says about each thing that happens.
 import ./rules/effort
+import ./rules/lakes { Lake }
 import ./rules/place { Place, Spot }
 import ./rules/round { Event, Round }
+
+pub fn opening(lake: Lake) -> Text {
+  if lake.is_misty {
+    "Hold a moment before a gap passes over the swan."
+  } else {
+    "Hold as a gap crosses the start line."
+  }
+}
+
+// Why the flock has stopped circling.
+pub fn farewell(round: Round) -> Text {
+  if round.line.is_empty() { return "Every swan has a place." }
+  if round.is_leader_spent() {
+    "{round.formation.leader().name} can circle no longer."
+  } else {
+    "The flock sets off early."
+  }
+}
 
 // `round` is as the event has left it. If this is none, the last remark still stands.
 pub fn remark(round: Round, event: Event) -> Text? {

@@ -1,4 +1,3 @@
-import ./rules/lakes { Lake }
 import ./rules/pilot
 
 fn on_joining(lake: Lake, place: Place) -> Text? {

@@ -1,14 +1,18 @@
 // The state of the game, and everything that changes it.
 import ./commentary
+import ./migration { Migration, flight_time }
 import ./rules/lakes { Lake }
 import ./rules/round { Event }
 
 // What's holding the button down. Only that can let go of it.
 pub type Grip = key(Text) | pointer(Int)
 
+pub type Phase = playing | migrating(Migration)
+
+pub var phase = Phase.playing
 pub var lake = Lake.dawn
 pub var round = Lake.dawn.new_round()
-pub var remark = "Hold as a gap crosses the start line."
+pub var remark = commentary.opening(:dawn)
 
 // This clock moves the wings and the water.
 pub var seconds = 0.0
@@ -18,12 +22,49 @@ pub var part_tick = 0.0
 
 var grip: Grip? = none
 
+pub live flight: Migration? = if @phase is :migrating(current) { current } else { none }
+
+pub fn start(chosen: Lake) {
+  @lake = chosen
+  @round = chosen.new_round()
+  @part_tick = 0.0
+  @remark = commentary.opening(chosen)
+  @phase = :playing
+}
+
 pub fn advance(elapsed: F64) {
   @seconds += elapsed
+  match @phase {
+    :playing => play(elapsed)
+    :migrating(current) =>
+      @phase = :migrating(Migration { ..current, seconds: current.seconds + elapsed })
+  }
+}
+
+fn play(elapsed: F64) {
   @part_tick += elapsed * F64(@lake.pace)
   while @part_tick >= 1.0 {
     @part_tick -= 1.0
     announce(@round.tick())
+  }
+
+  if @round.is_over() { set_off() }
+}
+
+pub fn leave_early() {
+  if @phase != :playing { return }
+  @round.leave_early()
+  if @round.is_over() { set_off() }
+}
+
+fn set_off() {
+  @phase = :migrating(Migration { kilometers: @round.range() })
+  if Window.matches_media("(prefers-reduced-motion: reduce)") { skip_flight() }
+}
+
+pub fn skip_flight() {
+  if @flight is some(current) {
+    @phase = :migrating(Migration { ..current, seconds: flight_time })
   }
 }
 

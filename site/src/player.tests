@@ -18,3 +18,14 @@ pub fn remark(tab: BrowserTab) -> Text { tab.texts(role(:status)).join("") }
 
 // The laps left, the shared effort and the range.
 pub fn figures(tab: BrowserTab) -> List<Text> { tab.texts(css(".figures dd")) }
+
+// Fills the high wing on Dawn Mere with Pip, Alba and Otto. A lap takes 11.1 seconds, and each swan
+// starts 0.4 seconds later in its lap than the last.
+pub fn fill_high_wing(tab: BrowserTab) {
+  for (pause, run) in [(4300ms, 2700ms), (8800ms, 3100ms), (8400ms, 3400ms)] {
+    wait(pause)
+    hold_space(tab, run)
+  }
+
+  wait(1200ms)
+}

@@ -30,12 +30,18 @@ pub view Stage() {
 
 fn animate(canvas: HTMLCanvasElement) {
   pen = canvas.get_context("2d") else return
+  var focus = scene.start_x
   var last_frame = await Window.next_frame()
   loop {
     now = await Window.next_frame()
-    game.advance(min(now - last_frame, longest_frame) / 1000.0)
+    elapsed = min(now - last_frame, longest_frame) / 1000.0
     last_frame = now
-    paint(pen, fit(canvas, pen, scene.start_x))
+    game.advance(elapsed)
+
+    // The camera trails its subject a little, so that it never jumps.
+    subject = picture.focus(game.round, game.part_tick, game.flight)
+    focus = scene.blend(focus, subject, min(1.0, 4.0 * elapsed))
+    paint(pen, fit(canvas, pen, focus))
   }
 }
 
@@ -47,7 +53,10 @@ fn paint(pen: Pen, camera: Camera) {
     seconds: game.seconds,
   }
 
-  picture.draw_round(pen, backdrop, game.round, game.part_tick)
+  match game.phase {
+    :playing => picture.draw_round(pen, backdrop, game.round, game.part_tick)
+    :migrating(flight) => picture.draw_migration(pen, backdrop, game.round, flight)
+  }
 }
 
 // Sizes the canvas to the window, and sets the pen to draw in the picture's coordinates.

@@ -2,11 +2,13 @@
 import browser
 import ./flock
 import ./guides
+import ./journey
 import ./landscape { Backdrop }
 import ./orbit
 import ./runner
 import ./shapes { Pen }
 import ./shore
+import ../migration { Migration }
 import ../rules/round { Round }
 
 // `part` is how much of the next tick has passed. Without it, motion would judder on a screen whose
@@ -19,4 +21,19 @@ pub fn draw_round(pen: Pen, backdrop: Backdrop, round: Round, part: F64) {
   runner.draw_line(pen, round, backdrop.seconds)
   flock.draw(pen, round.formation, backdrop.seconds, place => orbit.of_place(leader, place))
   runner.draw_front(pen, round, part, backdrop.seconds)
+}
+
+pub fn draw_migration(pen: Pen, at_lake: Backdrop, round: Round, flight: Migration) {
+  backdrop = Backdrop { ..at_lake, scroll: flight.flown() * journey.units_a_kilometer }
+  landscape.draw(pen, backdrop)
+  journey.draw_landmarks(pen, backdrop, flight)
+  shore.draw(pen, backdrop)
+  journey.draw_left_behind(pen, backdrop, round, flight)
+  journey.draw_flock(pen, backdrop, round, flight)
+}
+
+// The x that a narrow window should keep in view: the start line, and then the swan that's away.
+pub fn focus(round: Round, part: F64, flight: Migration?) -> F64 {
+  if flight is not none { return journey.leader_x - 150.0 }
+  runner.pose(round, part).at.x - 40.0
 }

@@ -62,3 +62,15 @@ pub fn label(pen: Pen, words: Str, at: Point, color: Str, size: F64 = 18.0) {
   pen.fill_text(words, 0, 0)
   pen.restore()
 }
+
+// Starts the path of a star with five points.
+pub fn star(pen: Pen, center: Point, radius: F64) {
+  trace(pen, List.filled_by(10, i => {
+    angle = tau * F64(i) / 10.0
+    center
+      + Point { x: angle.sin(), y: -angle.cos() }
+        * (if i % 2 == 0 { radius } else { radius * 0.48 })
+  }))
+
+  pen.close_path()
+}

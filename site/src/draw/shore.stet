@@ -33,7 +33,7 @@ fn draw_bank(pen: Pen, backdrop: Backdrop, tip_x: F64, direction: F64) {
   pen.restore()
 }
 
-fn draw_pine(pen: Pen, x: F64, height: F64) {
+pub fn draw_pine(pen: Pen, x: F64, height: F64) {
   pen.begin_path()
   for tier in 0..6 {
     top = -15.0 - height * (1.0 - F64(tier) * 0.13)
