@@ -1,7 +1,7 @@
 // Room in the Flock: a game of timing a swan's run so that it meets a gap in the circling flock.
 import ./dashboard { Dashboard }
 import ./game
-import ./results { Odometer }
+import ./results { Odometer, Results }
 import ./stage { Stage }
 
 view Page() {
@@ -17,6 +17,7 @@ view Page() {
     </header>
     match game.phase {
       :playing => <Dashboard/>
+      :migrating(flight) if flight.has_landed() => <Results kilometers={flight.kilometers}/>
       :migrating(flight) => <Odometer flight={flight}/>
     }
   </main>

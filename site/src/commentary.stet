@@ -71,3 +71,24 @@ fn advice(round: Round, spot: Spot) -> Str {
     "That was below the gap, so hold for longer."
   }
 }
+
+// The last landmark that the flock reached, and how far short of the next it came down.
+pub fn verdict(lake: Lake, kilometers: Int) -> Text {
+  reached = lake.landmarks().last_where(landmark => landmark.kilometers <= kilometers)
+  missed = lake.landmarks().first_where(landmark => landmark.kilometers > kilometers)
+  next = missed else return "The flock flew all the way to {reached?.name else "its home"}."
+  shortfall = "came down {next.kilometers - kilometers} km short of {next.name}"
+  if reached is some(last) {
+    "The flock passed {last.name}, and {shortfall}."
+  } else {
+    "The flock {shortfall}."
+  }
+}
+
+// How the distance comes about.
+pub fn sums(round: Round) -> Text {
+  fresh = effort.fresh_range(round.formation)
+  flying = "A shared effort of {effort.shared_effort(round.formation)}% is good for {fresh.with_commas()} km"
+  if round.laps_flown() == 0 { return "{flying}." }
+  "{flying}, less {fresh - round.range()} km for {round.laps_flown().with_noun("lap", "laps")} of circling."
+}

@@ -28,3 +28,10 @@ test "a bird that can't climb to a gap isn't told to hold for longer" {
   expect round.line[0].name == "Bruno"
   expect advice(round, Spot { behind: 950, height: 2600 }).starts_with("That gap is too high")
 }
+
+test "the verdict names the last landmark reached, and the next" {
+  expect verdict(:dawn, 1199) == "The flock came down 1 km short of Heron Marsh."
+  expect verdict(:dawn, 1400)
+    == "The flock passed Tern Sands, and came down 90 km short of Seal Bay."
+  expect verdict(:dawn, 1490) == "The flock flew all the way to Seal Bay."
+}

@@ -1,7 +1,9 @@
 // The state of the game, and everything that changes it.
+import storage
 import ./commentary
 import ./migration { Migration, flight_time }
 import ./rules/lakes { Lake }
+import ./rules/records { Records }
 import ./rules/round { Event }
 
 // What's holding the button down. Only that can let go of it.
@@ -21,6 +23,12 @@ pub var seconds = 0.0
 pub var part_tick = 0.0
 
 var grip: Grip? = none
+
+// The record that the flock now migrating set out to beat.
+pub var previous_best: Int? = none
+
+live saved_records = storage.slot("records", Records {})
+pub live records = @saved_records.value
 
 pub live flight: Migration? = if @phase is :migrating(current) { current } else { none }
 
@@ -57,8 +65,12 @@ pub fn leave_early() {
   if @round.is_over() { set_off() }
 }
 
+// The record is saved at once, so that leaving during the flight doesn't lose it.
 fn set_off() {
-  @phase = :migrating(Migration { kilometers: @round.range() })
+  (from, kilometers) = (@lake, @round.range())
+  @previous_best = @records.best(from)
+  @saved_records.change(it => it.add(from, kilometers))
+  @phase = :migrating(Migration { kilometers })
   if Window.matches_media("(prefers-reduced-motion: reduce)") { skip_flight() }
 }
 

@@ -1,5 +1,5 @@
-import test_tabs { css, wait }
-import ./player { fill_high_wing, remark, start_playing }
+import test_tabs { BrowserTab, css, wait }
+import ./player { figures, fill_high_wing, hold_space, remark, start_playing }
 
 with test_tabs
 
@@ -9,10 +9,19 @@ test "a finished flock sets off by itself, and the count rises to its range" {
   fill_high_wing(tab)
   expect remark(tab) == "Every swan has a place."
   expect tab.texts(css(".distance")) == ["0 km"]
-  wait(10s)
+  wait(10_100ms)
 
   // The work is 1000 + 7 × 60 + 8 × 50 + 9 × 40 = 2180, of 3400. That's 1559 km, less two laps.
   expect tab.texts(css(".distance")) == ["1,539 km"]
+  expect tab.attribute(css(".results .stars"), "aria-label") == "3 of 3 stars"
+  expect remark(tab) == "The flock flew all the way to Seal Bay."
+  expect tab.texts(css(".savings li"))
+    == ["Greta led", "Pip saved 40%", "Alba saved 50%", "Otto saved 60%"]
+  expect tab.texts(css(".sums"))
+    == ["A shared effort of 64% is good for 1,559 km, less 20 km for 2 laps of circling."]
+
+  tab.press("enter")
+  expect tab.texts(css("h1")) == ["Willow Water"] and tab.is_focused(css(".run"))
 }
 
 test "the flock can't be sent off while a swan is running" {
@@ -24,4 +33,46 @@ test "the flock can't be sent off while a swan is running" {
   expect remark(tab) == "The flock sets off early."
   tab.click("Skip")
   expect tab.texts(css(".distance")) == ["1,000 km"]
+}
+
+test "a swan behind a gap saves nothing, and the rest stay behind" {
+  tab = start_playing()
+  wait(4700ms)
+  hold_space(tab, 2900ms)
+  wait(1200ms)
+  leave(tab)
+  expect tab.texts(css(".distance")) == ["1,000 km"] and tab.count(css(".results .won")) == 0
+  expect tab.texts(css(".savings li"))
+    == ["Greta led", "Pip had no shelter", "Alba stayed behind", "Otto stayed behind"]
+
+  tab.click("Try again")
+  expect figures(tab) == ["7", "100%", "1,000 km"] and tab.is_visible("Pip, 7 kg, needs 28 m")
+}
+
+test "a record outlasts a reload and a worse flight" {
+  tab = start_playing()
+  leave(tab)
+  expect tab.count(css(".record")) == 0
+  tab.click("Try again")
+  wait(4300ms)
+  hold_space(tab, 2700ms)
+  wait(1200ms)
+  leave(tab)
+  expect tab.texts(css(".record")) == ["A new best! You had flown 1,000 km."]
+
+  tab.reload()
+  leave(tab)
+  expect tab.texts(css(".record")) == ["Your best here is 1,197 km."]
+}
+
+test "the game goes on when nothing can be saved" {
+  tab = start_playing()
+  tab.set_storage_full(true)
+  leave(tab)
+  expect tab.texts(css(".distance")) == ["1,000 km"]
+}
+
+fn leave(tab: BrowserTab) {
+  tab.click("Set off now")
+  tab.click("Skip")
 }
