@@ -24,19 +24,6 @@ body { margin: 0; background: #141b36; }
   -webkit-tap-highlight-color: transparent;
 }
 
-.bar {
-  position: absolute;
-  inset: 0 0 auto;
-  display: flex;
-  align-items: center;
-  gap: 0.5rem;
-  padding: clamp(0.5rem, 2vh, 1.1rem) clamp(0.75rem, 2.2vw, 1.75rem);
-  pointer-events: none;
-}
-
-.bar h1 { margin: 0 auto 0 0; font: clamp(1.1rem, 3.4vmin, 1.6rem) var(--font-heading); }
-.bar button { pointer-events: auto; }
-
 .glass { border: 1px solid rgb(255 255 255 / 0.25); background: rgb(13 18 42 / 0.4); color: var(--ink); }
 .glass:hover:enabled { background: var(--glass); }
 

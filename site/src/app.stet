@@ -1,32 +1,29 @@
 // Room in the Flock: a game of timing a swan's run so that it meets a gap in the circling flock.
 import ./dashboard { Dashboard }
 import ./game
+import ./menu { Menu }
 import ./results { Odometer, Results }
 import ./stage { Stage }
+import ./top_bar { TopBar }
 
 view Page() {
   <main class="game dark" on.keydown={press_key(event)} on.keyup={lift_key(event)}>
     <Stage/>
-    <header class="bar">
-      <h1>{game.lake.title}</h1>
-      if game.phase == :playing {
-        <button class="glass" disabled={not game.round.can_leave()} on.click={game.leave_early()}>
-          "Set off now"
-        </button>
-      }
-    </header>
     match game.phase {
+      :choosing => <Menu/>
       :playing => <Dashboard/>
       :migrating(flight) if flight.has_landed() => <Results kilometers={flight.kilometers}/>
       :migrating(flight) => <Odometer flight={flight}/>
     }
+    <TopBar/>
   </main>
 }
 
-// Space runs a swan wherever the focus is, and so mustn't also press the button that has it.
+// Space runs a swan wherever the focus is, and so mustn't also press the button that has it. Nor
+// may a Space that's still held when the round ends.
 fn press_key(event: KeyEvent) {
-  if event.key != " " or game.phase != :playing { return }
-  event.prevent_default()
+  if event.key != " " { return }
+  if event.repeat or game.phase == :playing { event.prevent_default() }
   if not event.repeat { game.hold(:key(" ")) }
 }
 

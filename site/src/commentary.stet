@@ -5,11 +5,8 @@ import ./rules/place { Place, Spot }
 import ./rules/round { Event, Round }
 
 pub fn opening(lake: Lake) -> Text {
-  if lake.is_misty {
-    "Hold a moment before a gap passes over the swan."
-  } else {
-    "Hold as a gap crosses the start line."
-  }
+  if lake != :dawn { return lakes.advice(lake) }
+  "Hold the button or Space just as a green gap crosses the start line."
 }
 
 // Why the flock has stopped circling.

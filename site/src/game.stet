@@ -9,9 +9,9 @@ import ./rules/round { Event }
 // What's holding the button down. Only that can let go of it.
 pub type Grip = key(Text) | pointer(Int)
 
-pub type Phase = playing | migrating(Migration)
+pub type Phase = choosing | playing | migrating(Migration)
 
-pub var phase = Phase.playing
+pub var phase = Phase.choosing
 pub var lake = Lake.dawn
 pub var round = Lake.dawn.new_round()
 pub var remark = commentary.opening(:dawn)
@@ -32,6 +32,16 @@ pub live records = @saved_records.value
 
 pub live flight: Migration? = if @phase is :migrating(current) { current } else { none }
 
+// Someone who comes back picks up at the first lake where they have no star.
+task resume_progress {
+  @lake = Lake.all.first_where(candidate => @records.stars(candidate) == 0) else :dawn
+}
+
+pub fn show_menu(chosen: Lake) {
+  @lake = chosen
+  @phase = :choosing
+}
+
 pub fn start(chosen: Lake) {
   @lake = chosen
   @round = chosen.new_round()
@@ -43,6 +53,7 @@ pub fn start(chosen: Lake) {
 pub fn advance(elapsed: F64) {
   @seconds += elapsed
   match @phase {
+    :choosing => {}
     :playing => play(elapsed)
     :migrating(current) =>
       @phase = :migrating(Migration { ..current, seconds: current.seconds + elapsed })
@@ -81,13 +92,14 @@ pub fn skip_flight() {
 }
 
 pub fn hold(by: Grip) {
+  if @phase != :playing { return }
   event = @round.hold()
   if event is not none { @grip = by }
   announce(event)
 }
 
 pub fn release(by: Grip) {
-  if @grip == by { announce(@round.release()) }
+  if @phase == :playing and @grip == by { announce(@round.release()) }
 }
 
 // The browser has taken a touch away, so the player didn't choose this moment to lift off.

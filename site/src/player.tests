@@ -1,11 +1,24 @@
 // Steps that the page tests share.
 import test_tabs { BrowserTab, css, open_tab, role, wait }
 
-// Opens the page at the very start of a round on Dawn Mere, where 90 ticks pass in a second.
-pub fn start_playing() -> BrowserTab {
+pub fn open_menu() -> BrowserTab {
   tab = open_tab("/")
   tab.set_frame_rate(10)
   tab
+}
+
+// Opens the page at the very start of a round on Dawn Mere, where 90 ticks pass in a second.
+pub fn start_playing() -> BrowserTab {
+  tab = open_menu()
+  wait(200ms)
+  tab.click("Play Dawn Mere")
+  tab
+}
+
+// Ends the round, and goes straight to its results.
+pub fn leave(tab: BrowserTab) {
+  tab.click("Set off now")
+  tab.click("Skip")
 }
 
 pub fn hold_space(tab: BrowserTab, time: Duration) {

@@ -52,6 +52,7 @@ pub view Results(kilometers: Int) {
       >
         "Try again"
       </button>
+      <button class="glass" on.click={game.show_menu(game.lake)}>"All lakes"</button>
     </footer>
   </section>
 }

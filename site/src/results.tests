@@ -1,5 +1,5 @@
-import test_tabs { BrowserTab, css, wait }
-import ./player { figures, fill_high_wing, hold_space, remark, start_playing }
+import test_tabs { css, wait }
+import ./player { figures, fill_high_wing, hold_space, leave, remark, start_playing }
 
 with test_tabs
 
@@ -61,6 +61,7 @@ test "a record outlasts a reload and a worse flight" {
   expect tab.texts(css(".record")) == ["A new best! You had flown 1,000 km."]
 
   tab.reload()
+  tab.click("Play Dawn Mere")
   leave(tab)
   expect tab.texts(css(".record")) == ["Your best here is 1,197 km."]
 }
@@ -70,9 +71,4 @@ test "the game goes on when nothing can be saved" {
   tab.set_storage_full(true)
   leave(tab)
   expect tab.texts(css(".distance")) == ["1,000 km"]
-}
-
-fn leave(tab: BrowserTab) {
-  tab.click("Set off now")
-  tab.click("Skip")
 }

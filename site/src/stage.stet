@@ -4,7 +4,9 @@ import ./draw/colors
 import ./draw/landscape { Backdrop }
 import ./draw/scene { Camera }
 import ./draw/shapes { Pen }
+import ./draw/journey
 import ./draw/picture
+import ./draw/runner
 import ./game
 
 // More pixels than this cost time, and can hardly be seen.
@@ -30,7 +32,7 @@ pub view Stage() {
 
 fn animate(canvas: HTMLCanvasElement) {
   pen = canvas.get_context("2d") else return
-  var focus = scene.start_x
+  var focus = subject()
   var last_frame = await Window.next_frame()
   loop {
     now = await Window.next_frame()
@@ -39,9 +41,16 @@ fn animate(canvas: HTMLCanvasElement) {
     game.advance(elapsed)
 
     // The camera trails its subject a little, so that it never jumps.
-    subject = picture.focus(game.round, game.part_tick, game.flight)
-    focus = scene.blend(focus, subject, min(1.0, 4.0 * elapsed))
+    focus = scene.blend(focus, subject(), min(1.0, 4.0 * elapsed))
     paint(pen, fit(canvas, pen, focus))
+  }
+}
+
+// The x that a narrow window should keep in view.
+fn subject() -> F64 {
+  match game.phase {
+    :playing => runner.pose(game.round, game.part_tick).at.x - 40.0
+    :choosing | :migrating(_) => journey.leader_x - 160.0
   }
 }
 
@@ -54,6 +63,7 @@ fn paint(pen: Pen, camera: Camera) {
   }
 
   match game.phase {
+    :choosing => picture.draw_title(pen, backdrop)
     :playing => picture.draw_round(pen, backdrop, game.round, game.part_tick)
     :migrating(flight) => picture.draw_migration(pen, backdrop, game.round, flight)
   }

@@ -128,12 +128,12 @@ fn draw_name(pen: Pen, round: Round, member: Member, pose: Pose) {
 fn in_flight(leader: F64, place: Place, flight: Migration) -> Pose {
   coasted = orbit.of_place(leader + coasting_speed * flight.seconds, place)
   leaving = Pose { ..coasted, heading: orbit.of_place(leader, place).heading }
-  spot = place.spot()
-  cruising = Pose {
-    at: Point { x: leader_x - scene.units(spot.behind), y: scene.y_of(spot.height) },
-  }
+  leaving.toward(cruising(place), flight.gathered()).toward(landed(place), flight.descended())
+}
 
-  leaving.toward(cruising, flight.gathered()).toward(landed(place), flight.descended())
+pub fn cruising(place: Place) -> Pose {
+  spot = place.spot()
+  Pose { at: Point { x: leader_x - scene.units(spot.behind), y: scene.y_of(spot.height) } }
 }
 
 // The birds come down still in their V, which lies flat on the water.

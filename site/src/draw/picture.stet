@@ -9,7 +9,10 @@ import ./runner
 import ./shapes { Pen }
 import ./shore
 import ../migration { Migration }
+import ../rules/formation { Formation }
+import ../rules/place { Place }
 import ../rules/round { Round }
+import ../rules/swan { Swan }
 
 // `part` is how much of the next tick has passed. Without it, motion would judder on a screen whose
 // frames don't line up with the ticks.
@@ -32,8 +35,19 @@ pub fn draw_migration(pen: Pen, at_lake: Backdrop, round: Round, flight: Migrati
   journey.draw_flock(pen, backdrop, round, flight)
 }
 
-// The x that a narrow window should keep in view: the start line, and then the swan that's away.
-pub fn focus(round: Round, part: F64, flight: Migration?) -> F64 {
-  if flight is not none { return journey.leader_x - 150.0 }
-  runner.pose(round, part).at.x - 40.0
+// Behind the menu, a full flock flies on without end.
+pub fn draw_title(pen: Pen, at_lake: Backdrop) {
+  landscape.draw(pen, Backdrop { ..at_lake, scroll: 70.0 * at_lake.seconds })
+  flock.draw(pen, showpiece, at_lake.seconds, journey.cruising)
+}
+
+const showpiece = full_formation()
+
+fn full_formation() -> Formation {
+  var formation = Formation(Swan { name: "", kilograms: 12 })
+  for place in Place.all[1..] {
+    _ = formation.admit(Swan { name: "", kilograms: 10 }, place.spot())
+  }
+
+  formation
 }

@@ -1,0 +1,30 @@
+// The strip along the top, which names the lake and what's needed for each star.
+import icons { Icon }
+import ./game
+
+pub view TopBar() {
+  <header>
+    if game.phase != :choosing { <Heading/> }
+    if game.phase == :playing {
+      <button class="glass" disabled={not game.round.can_leave()} on.click={game.leave_early()}>
+        "Set off now"
+      </button>
+    }
+  </header>
+}
+
+view Heading() {
+  <div class="heading">
+    <h1>{game.lake.title}</h1>
+    if game.phase == :playing {
+      <ul class="goals" aria-label="The range needed for each star">
+        for landmark in game.lake.landmarks() key landmark.name {
+          <li class.met={game.round.range() >= landmark.kilometers}>
+            <Icon name={icons.star}/>
+            "{landmark.kilometers.with_commas()} km"
+          </li>
+        }
+      </ul>
+    }
+  </div>
+}
