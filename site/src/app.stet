@@ -1,13 +1,16 @@
 // Room in the Flock: a game of timing a swan's run so that it meets a gap in the circling flock.
+import widgets/tooltips
 import ./dashboard { Dashboard }
 import ./game
+import ./help { Help }
+import ./keys
 import ./menu { Menu }
 import ./results { Odometer, Results }
 import ./stage { Stage }
 import ./top_bar { TopBar }
 
 view Page() {
-  <main class="game dark" on.keydown={press_key(event)} on.keyup={lift_key(event)}>
+  <main class="game dark" on.keydown={keys.press(event)} on.keyup={keys.lift(event)}>
     <Stage/>
     match game.phase {
       :choosing => <Menu/>
@@ -16,18 +19,7 @@ view Page() {
       :migrating(flight) => <Odometer flight={flight}/>
     }
     <TopBar/>
+    if game.is_paused { <Help/> }
+    <tooltips.Tooltips/>
   </main>
-}
-
-// Space runs a swan wherever the focus is, and so mustn't also press the button that has it. Nor
-// may a Space that's still held when the round ends.
-fn press_key(event: KeyEvent) {
-  if event.key != " " { return }
-  if event.repeat or game.phase == :playing { event.prevent_default() }
-  if not event.repeat { game.hold(:key(" ")) }
-}
-
-fn lift_key(event: KeyEvent) {
-  if event.key == " " and game.phase == :playing { event.prevent_default() }
-  game.release(:key(event.key))
 }

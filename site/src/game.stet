@@ -12,6 +12,7 @@ pub type Grip = key(Text) | pointer(Int)
 pub type Phase = choosing | playing | migrating(Migration)
 
 pub var phase = Phase.choosing
+pub var is_paused = false
 pub var lake = Lake.dawn
 pub var round = Lake.dawn.new_round()
 pub var remark = commentary.opening(:dawn)
@@ -32,6 +33,8 @@ pub live records = @saved_records.value
 
 pub live flight: Migration? = if @phase is :migrating(current) { current } else { none }
 
+pub live is_under_way = @phase == :playing and not @is_paused
+
 // Someone who comes back picks up at the first lake where they have no star.
 task resume_progress {
   @lake = Lake.all.first_where(candidate => @records.stars(candidate) == 0) else :dawn
@@ -40,6 +43,7 @@ task resume_progress {
 pub fn show_menu(chosen: Lake) {
   @lake = chosen
   @phase = :choosing
+  @is_paused = false
 }
 
 pub fn start(chosen: Lake) {
@@ -48,9 +52,27 @@ pub fn start(chosen: Lake) {
   @part_tick = 0.0
   @remark = commentary.opening(chosen)
   @phase = :playing
+  @is_paused = false
+}
+
+// The button can't be held through a pause, so that ends any run.
+pub fn pause() {
+  if @phase == :playing { call_off() }
+  @is_paused = true
+}
+
+pub fn resume() { @is_paused = false }
+
+// A key that's let go in another window is never reported, and the leader shouldn't tire unseen.
+task pause_when_away {
+  run while @is_under_way
+
+  await Window.wait_for(["blur", "visibilitychange"])
+  pause()
 }
 
 pub fn advance(elapsed: F64) {
+  if @is_paused { return }
   @seconds += elapsed
   match @phase {
     :choosing => {}
@@ -71,7 +93,7 @@ fn play(elapsed: F64) {
 }
 
 pub fn leave_early() {
-  if @phase != :playing { return }
+  if not @is_under_way { return }
   @round.leave_early()
   if @round.is_over() { set_off() }
 }
@@ -92,14 +114,14 @@ pub fn skip_flight() {
 }
 
 pub fn hold(by: Grip) {
-  if @phase != :playing { return }
+  if not @is_under_way { return }
   event = @round.hold()
   if event is not none { @grip = by }
   announce(event)
 }
 
 pub fn release(by: Grip) {
-  if @phase == :playing and @grip == by { announce(@round.release()) }
+  if @is_under_way and @grip == by { announce(@round.release()) }
 }
 
 // The browser has taken a touch away, so the player didn't choose this moment to lift off.

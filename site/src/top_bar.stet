@@ -9,6 +9,17 @@ pub view TopBar() {
       <button class="glass" disabled={not game.round.can_leave()} on.click={game.leave_early()}>
         "Set off now"
       </button>
+      <button
+        class="glass icon"
+        aria-label="Pause"
+        data-tip="Pause"
+        data-tip-keys="Esc"
+        on.click={game.pause()}
+      >
+        <Icon name={icons.pause}/>
+      </button>
+    } else {
+      <button class="glass" on.click={game.pause()}>"How to play"</button>
     }
   </header>
 }

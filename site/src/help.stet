@@ -1,0 +1,48 @@
+// How to play. During a round, this is also the pause screen.
+import widgets/dialog
+import widgets/shortcuts
+import ./game
+import ./keys
+
+pub view Help() {
+  live is_playing = game.phase == :playing
+  live title = if @is_playing { "Paused" } else { "How to play" }
+
+  <dialog.Dialog class="help" aria-label={@title} on.close={game.resume()}>
+    <header>
+      <h2>{@title}</h2>
+      <div class="choices">
+        <button class="primary" autofocus on.click={game.resume()}>
+          if @is_playing { "Resume" } else { "Close" }
+        </button>
+        if @is_playing {
+          <button on.click={game.start(game.lake)}>"Start over"</button>
+          <button on.click={game.show_menu(game.lake)}>"All lakes"</button>
+        }
+      </div>
+    </header>
+    <ol>
+      <li>
+        <strong>"Hold as a gap crosses the start line. "</strong>
+        "Use Space, the button, or anywhere on the picture."
+      </li>
+      <li>
+        <strong>"Run past the buoy. "</strong>
+        "A heavy swan needs more lake before it can fly, and a longer run climbs higher."
+      </li>
+      <li>
+        <strong>"Let go when the gap lights up. "</strong>
+        "The swan takes the nearest open place whose middle is inside its ring. If there's none, it returns to the lake."
+      </li>
+      <li>
+        <strong>"Leave no gaps. "</strong>
+        "A bird saves energy only with another just ahead: 40% behind one bird, and up to 70% behind a line of four. Heavy birds count for more."
+      </li>
+      <li>
+        <strong>"Don't keep the leader waiting. "</strong>
+        "Each lap takes 10 km off the migration, and after the last the flock leaves."
+      </li>
+    </ol>
+    <shortcuts.Sheet class="wide-only" commands={keys.commands}/>
+  </dialog.Dialog>
+}

@@ -1,0 +1,68 @@
+import test_tabs { css, role, wait }
+import ./player { figures, hold_space, open_menu, remark, start_playing }
+
+with test_tabs
+
+test "a pause stops the flock, and the round goes on from the same moment" {
+  tab = start_playing()
+  wait(4s)
+  tab.press("escape")
+  wait(2s)
+  expect tab.is_visible(role(:dialog, "Paused"))
+  tab.press("space")
+  expect tab.count(role(:dialog)) == 0 and tab.is_visible("Hold to run")
+  wait(300ms)
+  hold_space(tab, 2700ms)
+  wait(1200ms)
+  expect remark(tab) == "Pip is first on the high wing, and saves 40%."
+}
+
+test "leaving the tab during a run pauses the game and calls off the run" {
+  tab = start_playing()
+  tab.key_down("space")
+  wait(2s)
+  tab.hide()
+  tab.show()
+  tab.key_up("space")
+  tab.click("Resume")
+  expect remark(tab) == "The run was interrupted, so Pip goes back to the start."
+}
+
+test "after a click on Pause and on Resume, Space runs a swan and doesn't pause again" {
+  tab = start_playing()
+  tab.click("Pause")
+  tab.click("Resume")
+  hold_space(tab, 2s)
+  expect remark(tab) == "Pip is off the water…" and tab.count(role(:dialog)) == 0
+}
+
+test "starting over in the middle of a run forgets the run" {
+  tab = start_playing()
+  tab.key_down("space")
+  wait(2s)
+  if each(true, false) {
+    tab.press("r")
+  } else {
+    tab.click("Pause")
+    tab.click("Start over")
+  }
+
+  tab.key_up("space")
+  expect tab.is_visible("Hold to run") and tab.count(role(:dialog)) == 0
+}
+
+test "a round can be given up for the menu, which saves no record" {
+  tab = start_playing()
+  tab.click("Pause")
+  tab.click("All lakes")
+  expect tab.texts(css(".lake-dawn small")) == ["3 swans"] and tab.count(role(:dialog)) == 0
+}
+
+test "the rules can be read before playing" {
+  tab = open_menu()
+  tab.click("How to play")
+  expect tab.count(css("dialog li")) == 5
+  tab.press("escape")
+  tab.click("Play Dawn Mere")
+  expect figures(tab) == ["7", "100%", "1,000 km"]
+}
