@@ -3,6 +3,7 @@ import browser
 import ./colors { Colors }
 import ./scene { Camera, Point, horizon, noise }
 import ./shapes { Pen, disc, fade, glow }
+import ./weather
 import ../rules/lakes { Lake }
 
 // What every drawing needs to know about the frame that it's part of. `seconds` moves the water and
@@ -11,9 +12,11 @@ pub data Backdrop { lake: Lake, colors: Colors, camera: Camera, seconds: F64, sc
 
 pub fn draw(pen: Pen, backdrop: Backdrop) {
   draw_sky(pen, backdrop)
+  weather.draw_far(pen, backdrop)
   draw_clouds(pen, backdrop)
   draw_land(pen, backdrop)
   draw_water(pen, backdrop)
+  weather.draw_near(pen, backdrop)
 }
 
 // The things that stand every `gap` units along a layer which has slid by `offset`, and that might
