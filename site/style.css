@@ -8,7 +8,7 @@
   --faint-ink: #d3d7ea;
   --gold: #ffd98a;
   --mint: #9df5d8;
-  --glass: rgb(13 18 42 / 0.72);
+  --glass: rgb(13 18 42 / 0.88);
   --font-heading: "Iowan Old Style", "Palatino Linotype", Palatino, Georgia, serif;
 }
 

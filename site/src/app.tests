@@ -1,5 +1,5 @@
 import test_tabs { TestColor, css, open_tab, wait }
-import ./player { start_playing }
+import ./player { remark, start_playing }
 
 with test_tabs
 
@@ -7,7 +7,7 @@ test "the lake is painted, with a warm horizon under a dark sky" {
   tab = open_tab("/")
   wait(100ms)
   expect tab.color_at(css("canvas"), 640.0, 20.0).r < 60
-  expect tab.color_at(css("canvas"), 896.0, 465.0).r > 200
+  expect tab.color_at(css("canvas"), 1120.0, 448.0).r > 200
 }
 
 test "the leader comes around over the lake" {
@@ -36,4 +36,23 @@ test "the gap that the swan would take lights up, and then has the swan in it" {
   wait(1200ms)
   expect tab.color_at(css("canvas"), 1003.0, 347.0).g > 240
   expect tab.color_at(css("canvas"), 1003.0, 418.0).g < 160
+}
+
+test "on a phone, everything fits and a finger can play" {
+  set_time_limit(2m)
+  tab = start_playing()
+  (width, height) = each((360, 740), (740, 360))
+  tab.resize(width, height)
+  boxes = tab.bounding_boxes(css("button, .goals li, .figures, [role=status]"))
+  for i, box in boxes {
+    expect box.x >= 0.0 and box.x + box.width <= F64(width) and box.y + box.height <= F64(height)
+    expect not boxes[..i].any(other => other.overlaps(box))
+  }
+
+  wait(4300ms)
+  tab.finger_down(css(".run"), 40.0, 20.0)
+  wait(2700ms)
+  tab.finger_up()
+  wait(1200ms)
+  expect remark(tab) == "Pip is first on the high wing, and saves 40%."
 }

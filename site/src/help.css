@@ -4,4 +4,5 @@ h2 { margin: 0; font: 1.9rem var(--font-heading); }
 .choices { display: flex; gap: 0.5rem; }
 ol { display: grid; gap: 0.6rem; margin: 0; padding-left: 1.3rem; color: var(--faint-ink); font-size: 0.95rem; }
 li { margin: 0; }
+.keys { margin-top: 1rem; }
 strong, li::marker { color: var(--gold); }

@@ -8,7 +8,12 @@ pub view Help() {
   live is_playing = game.phase == :playing
   live title = if @is_playing { "Paused" } else { "How to play" }
 
-  <dialog.Dialog class="help" aria-label={@title} on.close={game.resume()}>
+  <dialog.Dialog
+    class="help"
+    aria-label={@title}
+    on.close={game.resume()}
+    on.keydown={if event.key != "Escape" { keys.press(event) }}
+  >
     <header>
       <h2>{@title}</h2>
       <div class="choices">
@@ -43,6 +48,6 @@ pub view Help() {
         "Each lap takes 10 km off the migration, and after the last the flock leaves."
       </li>
     </ol>
-    <shortcuts.Sheet class="wide-only" commands={keys.commands}/>
+    <shortcuts.Sheet class="keys wide-only" commands={keys.commands}/>
   </dialog.Dialog>
 }

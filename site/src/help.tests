@@ -40,12 +40,9 @@ test "starting over in the middle of a run forgets the run" {
   tab = start_playing()
   tab.key_down("space")
   wait(2s)
-  if each(true, false) {
-    tab.press("r")
-  } else {
-    tab.click("Pause")
-    tab.click("Start over")
-  }
+  (pauses, uses_key) = each((false, true), (true, true), (true, false))
+  if pauses { tab.click("Pause") }
+  if uses_key { tab.press("r") } else { tab.click("Start over") }
 
   tab.key_up("space")
   expect tab.is_visible("Hold to run") and tab.count(role(:dialog)) == 0

@@ -15,10 +15,10 @@
 
 hgroup { display: block; text-shadow: 0 1px 12px rgb(8 12 30 / 0.55); }
 h1 { margin: 0; font: clamp(2rem, min(9vh, 10vw), 4.6rem)/1.1 var(--font-heading); }
-hgroup p { margin: 0.4rem 0 0; color: var(--ink); font-size: clamp(0.9rem, 2.4vh, 1.2rem); }
+hgroup p { margin: 0.4rem 0 0; text-wrap: balance; color: var(--ink); font-size: clamp(0.9rem, 2.4vh, 1.2rem); }
 
 .start { display: grid; justify-items: center; gap: 0.6rem; }
-.advice { margin: 0; font-size: 1rem; text-shadow: 0 1px 6px rgb(8 12 30 / 0.8); }
+.advice { margin: 0; padding: 0.15rem 0.9rem; border-radius: 1rem; background: rgb(13 18 42 / 0.5); font-size: 0.95rem; }
 .play { height: 3.1rem; padding-inline: 2rem; border-radius: 2rem; font-size: 1.15rem; }
 
 .lakes { display: grid; grid-template-columns: repeat(6, 1fr); gap: 0.6rem; width: min(100%, 62rem); }

@@ -2,6 +2,7 @@ header {
   position: absolute;
   inset: 0 0 auto;
   display: flex;
+  align-items: start;
   justify-content: end;
   gap: 0.4rem;
   padding: clamp(0.5rem, 2vh, 1.1rem) clamp(0.75rem, 2.2vw, 1.75rem);

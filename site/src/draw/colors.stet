@@ -29,7 +29,7 @@ pub fn of(lake: Lake) -> Colors {
       sky: ["#1f2f5e", "#454d8a", "#8a6a9e", "#dd8f92", "#ffcf9a"],
       water: ["#e9a794", "#6f5f93", "#232d58"],
       light: "#ffe6b8",
-      sun: Point { x: 1120.0, y: 535.0 },
+      sun: Point { x: 1400.0, y: 505.0 },
       cloud: "#f7b3a8",
       far_hills: "#9a76a0",
       near_hills: "#66568c",
@@ -53,7 +53,7 @@ pub fn of(lake: Lake) -> Colors {
       sky: ["#143b4f", "#22596b", "#437d82", "#a39e7c", "#f6c777"],
       water: ["#d3b278", "#3d6f73", "#122f3e"],
       light: "#ffe2a0",
-      sun: Point { x: 300.0, y: 440.0 },
+      sun: Point { x: 1480.0, y: 330.0 },
       cloud: "#ecd09c",
       far_hills: "#5f8486",
       near_hills: "#4d6264",
@@ -65,7 +65,7 @@ pub fn of(lake: Lake) -> Colors {
       sky: ["#1b2233", "#2f3b52", "#4a5a70", "#74838c", "#c5c3a5"],
       water: ["#8b9896", "#3b5162", "#161f30"],
       light: "#f1ecc8",
-      sun: Point { x: 760.0, y: 520.0 },
+      sun: Point { x: 1470.0, y: 420.0 },
       cloud: "#8c9aae",
       far_hills: "#5d6e7e",
       near_hills: "#404f60",
@@ -77,7 +77,7 @@ pub fn of(lake: Lake) -> Colors {
       sky: ["#30504f", "#466865", "#62827a", "#879f8f", "#bcc6aa"],
       water: ["#a3b39f", "#55756f", "#243d40"],
       light: "#f3f2d5",
-      sun: Point { x: 1230.0, y: 500.0 },
+      sun: Point { x: 1460.0, y: 470.0 },
       cloud: "#c3d0bf",
       far_hills: "#8ba394",
       near_hills: "#728d82",
