@@ -5,6 +5,7 @@ import ./migration { Migration, flight_time }
 import ./rules/lakes { Lake }
 import ./rules/records { Records }
 import ./rules/round { Event }
+import ./sound
 
 // What's holding the button down. Only that can let go of it.
 pub type Grip = key(Text) | pointer(Int)
@@ -47,6 +48,7 @@ pub fn show_menu(chosen: Lake) {
 }
 
 pub fn start(chosen: Lake) {
+  sound.wake()
   @lake = chosen
   @round = chosen.new_round()
   @part_tick = 0.0
@@ -137,5 +139,6 @@ fn call_off() {
 
 fn announce(happened: Event?) {
   event = happened else return
+  sound.play(event)
   if commentary.remark(@round, event) is some(words) { @remark = words }
 }

@@ -1,17 +1,17 @@
 // The keyboard: Space runs a swan, and a few shortcuts do the rest.
 import widgets/shortcuts { Command }
 import ./game
+import ./sound
 
-pub type Shortcut = pause | start_over
+pub type Shortcut = pause | start_over | mute
 
-pub live commands: List<Command<Shortcut>> = if game.phase == :playing {
-  [
-    Command { id: :pause, label: "Pause", keys: "escape" },
-    Command { id: :start_over, label: "Start over", keys: "r" },
-  ]
-} else {
-  []
-}
+const all_commands: List<Command<Shortcut>> = [
+  Command { id: :pause, label: "Pause", keys: "escape" },
+  Command { id: :start_over, label: "Start over", keys: "r" },
+  Command { id: :mute, label: "Mute", keys: "m" },
+]
+
+pub live commands = all_commands.filter(command => command.id == :mute or game.phase == :playing)
 
 var listener = shortcuts.Listener()
 
@@ -22,6 +22,7 @@ pub fn press(event: KeyEvent) {
     match shortcut {
       :pause => game.pause()
       :start_over => game.start(game.lake)
+      :mute => sound.toggle_mute()
     }
   }
 }

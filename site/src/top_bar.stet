@@ -1,6 +1,7 @@
 // The strip along the top, which names the lake and what's needed for each star.
 import icons { Icon }
 import ./game
+import ./sound
 
 pub view TopBar() {
   <header>
@@ -21,6 +22,16 @@ pub view TopBar() {
     } else {
       <button class="glass" on.click={game.pause()}>"How to play"</button>
     }
+    <button
+      class="glass icon"
+      aria-label="Mute"
+      aria-pressed={sound.is_muted}
+      data-tip="Mute"
+      data-tip-keys="M"
+      on.click={sound.toggle_mute()}
+    >
+      <Icon name={if sound.is_muted { icons.volume_x } else { icons.volume_2 }}/>
+    </button>
   </header>
 }
 

@@ -7,7 +7,7 @@ import ./scene { Point, blend, ease, noise, waterline }
 import ./shapes { Pen }
 import ../rules/circuit { flock_speed }
 import ../rules/round { Liftoff, Round, climb_ticks, glide_ticks, paddle_ticks }
-import ../rules/swan { Swan, run_after }
+import ../rules/swan { Swan, run_after, stride }
 
 // A running swan's body is this far above the water.
 const stride_height = 17.0
@@ -137,7 +137,7 @@ fn draw_glide(pen: Pen, swan: Swan, now: Pose, progress: F64, seconds: F64) {
 
 // Each step of a run leaves a splash, which fades over a second. The last was `ticks_ago`.
 fn draw_footfalls(pen: Pen, run: Int, ticks_ago: F64) {
-  for step in 0..=run by 300 {
+  for step in 0..=run by stride {
     age = (F64(run - step) / 25.0 + ticks_ago) / 100.0
     if age < 1.0 {
       draw_splash(pen, Point { x: scene.x_of(step) - 12.0, y: waterline }, age, step)

@@ -11,6 +11,9 @@ pub data Swan { name: Text, kilograms: Kilograms }
 const top_speed = 25
 const ticks_to_top_speed = 50
 
+// A running swan's feet strike the water this far apart.
+pub const stride = 300
+
 // The shortest run that flies at all climbs this high.
 const lowest_climb = 1500
 
