@@ -89,3 +89,16 @@ pub fn sums(round: Round) -> Text {
   if round.laps_flown() == 0 { return "{flying}." }
   "{flying}, less {fresh - round.range()} km for {round.laps_flown().with_noun("lap", "laps")} of circling."
 }
+
+// The picture in words, for someone who can't see it.
+pub fn describe(round: Round) -> Text {
+  flying = round.formation.members.map(member => {
+    if member.place == :lead {
+      "{member.swan.name} leads."
+    } else {
+      "{member.swan.name} is {member.place.label}."
+    }
+  })
+
+  "{flying.join(" ")} {round.line.size.with_noun("swan has", "swans have")} no place."
+}

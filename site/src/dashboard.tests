@@ -16,6 +16,8 @@ test "a well-timed run joins the flock, and the figures follow" {
 
   // The work is 1000 + 7 × 60 = 1420, of 1700.
   expect figures(tab) == ["7", "84%", "1,197 km"]
+  expect tab.name_of(css("canvas"))
+    == "Greta leads. Pip is first on the high wing. 2 swans have no place."
   wait(3s)
   expect figures(tab) == ["6", "84%", "1,187 km"]
 }
@@ -36,6 +38,7 @@ test "the button says what to do at each stage" {
 }
 
 test "the mouse works on the button and on the picture, even if it strays" {
+  set_time_limit(2m)
   tab = start_playing()
   wait(4300ms)
   tab.hover(each(css(".run"), css("canvas")))

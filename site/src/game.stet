@@ -1,7 +1,9 @@
 // The state of the game, and everything that changes it.
 import storage
 import ./commentary
+import ./draw/arrival { Arrival }
 import ./migration { Migration, flight_time }
+import ./rules/effort
 import ./rules/lakes { Lake }
 import ./rules/records { Records }
 import ./rules/round { Event }
@@ -23,6 +25,8 @@ pub var seconds = 0.0
 
 // How much of the next tick has passed.
 pub var part_tick = 0.0
+
+pub var last_arrival: Arrival? = none
 
 var grip: Grip? = none
 
@@ -52,6 +56,7 @@ pub fn start(chosen: Lake) {
   @lake = chosen
   @round = chosen.new_round()
   @part_tick = 0.0
+  @last_arrival = none
   @remark = commentary.opening(chosen)
   @phase = :playing
   @is_paused = false
@@ -88,10 +93,21 @@ fn play(elapsed: F64) {
   @part_tick += elapsed * F64(@lake.pace)
   while @part_tick >= 1.0 {
     @part_tick -= 1.0
-    announce(@round.tick())
+    tick()
   }
 
   if @round.is_over() { set_off() }
+}
+
+fn tick() {
+  range_before = effort.fresh_range(@round.formation)
+  event = @round.tick()
+  if event is some(:joined(place)) {
+    gain = effort.fresh_range(@round.formation) - range_before
+    @last_arrival = Arrival { place, tick: @round.ticks, gain }
+  }
+
+  announce(event)
 }
 
 pub fn leave_early() {

@@ -1,5 +1,6 @@
 // The canvas, and the loop that paints it.
 import browser
+import ./commentary
 import ./draw/colors
 import ./draw/landscape { Backdrop }
 import ./draw/scene { Camera }
@@ -20,7 +21,9 @@ pub view Stage() {
   // strays outside.
   <canvas
     role="img"
-    aria-label="A lake"
+    aria-label={
+      if game.phase == :choosing { "Swans flying in a V" } else { commentary.describe(game.round) }
+    }
     on.mount={await animate(element)}
     on.pointerdown={if event.button == 0 { game.hold(:pointer(event.id)) }}
     on.pointermove={}
@@ -64,7 +67,7 @@ fn paint(pen: Pen, camera: Camera) {
 
   match game.phase {
     :choosing => picture.draw_title(pen, backdrop)
-    :playing => picture.draw_round(pen, backdrop, game.round, game.part_tick)
+    :playing => picture.draw_round(pen, backdrop, game.round, game.part_tick, game.last_arrival)
     :migrating(flight) => picture.draw_migration(pen, backdrop, game.round, flight)
   }
 }

@@ -1,5 +1,6 @@
 // Puts the drawings together into one frame.
 import browser
+import ./arrival { Arrival }
 import ./flock
 import ./guides
 import ./journey
@@ -16,7 +17,7 @@ import ../rules/swan { Swan }
 
 // `part` is how much of the next tick has passed. Without it, motion would judder on a screen whose
 // frames don't line up with the ticks.
-pub fn draw_round(pen: Pen, backdrop: Backdrop, round: Round, part: F64) {
+pub fn draw_round(pen: Pen, backdrop: Backdrop, round: Round, part: F64, last_arrival: Arrival?) {
   leader = runner.leader_position(round, part)
   landscape.draw(pen, backdrop)
   shore.draw(pen, backdrop)
@@ -24,6 +25,7 @@ pub fn draw_round(pen: Pen, backdrop: Backdrop, round: Round, part: F64) {
   runner.draw_line(pen, round, backdrop.seconds)
   flock.draw(pen, round.formation, backdrop.seconds, place => orbit.of_place(leader, place))
   runner.draw_front(pen, round, part, backdrop.seconds)
+  if last_arrival is some(latest) { arrival.draw(pen, latest, round, part) }
 }
 
 pub fn draw_migration(pen: Pen, at_lake: Backdrop, round: Round, flight: Migration) {
