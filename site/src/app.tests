@@ -56,3 +56,10 @@ test "on a phone, everything fits and a finger can play" {
   wait(1200ms)
   expect remark(tab) == "Pip is first on the high wing, and saves 40%."
 }
+
+test "random use breaks nothing" {
+  set_time_limit(3m)
+  tab = start_playing()
+  tab.resize(640, 400)
+  tab.run_random_steps(40)
+}

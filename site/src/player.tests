@@ -1,5 +1,8 @@
 // Steps that the page tests share.
 import test_tabs { BrowserTab, css, open_tab, role, wait }
+import ./rules/lakes { Lake }
+import ./rules/pilot
+import ./rules/place { Place }
 
 pub fn open_menu() -> BrowserTab {
   tab = open_tab("/")
@@ -41,4 +44,28 @@ pub fn fill_high_wing(tab: BrowserTab) {
   }
 
   wait(1200ms)
+}
+
+// Plays a lake from its start, sending its swans to these places.
+pub fn send_swans(tab: BrowserTab, lake: Lake, places: [Place]) {
+  var now = 0
+  for i, place in places {
+    held = pilot.ticks_to_hold(lake.swans()[i], place, lake.length)
+    pause = frames(lake, pilot.ticks_to_wait(now, held, place))
+    wait(100ms * pause)
+    hold_space(tab, 100ms * frames(lake, held))
+    wait(1200ms)
+    now += (pause + frames(lake, held) + 12) * lake.pace / 10
+  }
+}
+
+// The nearest whole number of frames, at ten a second.
+fn frames(lake: Lake, ticks: Int) -> Int { (10 * ticks + lake.pace / 2) / lake.pace }
+
+pub fn start_lake(lake: Lake) -> BrowserTab {
+  tab = open_menu()
+  tab.click(css(".lake-{lake.name}"))
+  wait(200ms)
+  tab.click("Play {lake.title}")
+  tab
 }

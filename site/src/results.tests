@@ -1,5 +1,7 @@
-import test_tabs { css, wait }
-import ./player { figures, fill_high_wing, hold_space, leave, remark, start_playing }
+import test_tabs { becomes_true, css, wait }
+import ./player {
+  figures, fill_high_wing, hold_space, leave, remark, send_swans, start_lake, start_playing,
+}
 
 with test_tabs
 
@@ -71,4 +73,45 @@ test "the game goes on when nothing can be saved" {
   tab.set_storage_full(true)
   leave(tab)
   expect tab.texts(css(".distance")) == ["1,000 km"]
+}
+
+test "a tired leader leaves by itself, with whoever has joined" {
+  set_time_limit(5m)
+  tab = start_lake(:gale)
+  tab.resize(480, 270)
+  send_swans(tab, :gale, [:low_1])
+
+  // Nine laps take 69.2 seconds.
+  expect becomes_true(60s, () => figures(tab)[0] == "1")
+  wait(7s)
+  tab.key_down("space")
+  wait(1s)
+  expect remark(tab) == "Fergus can circle no longer."
+
+  // A key that's still down when the results come doesn't press their button.
+  wait(10s)
+  tab.key_repeat("space")
+  tab.key_up("space")
+
+  // The work is 1000 + 800 + 9 × 60 + 12 × 50 = 2940, of 3900. That's 1326 km, less nine laps.
+  expect tab.texts(css(".distance")) == ["1,236 km"] and tab.count(css(".savings .left")) == 5
+}
+
+test "the stars in the top bar light up as the range passes each" {
+  set_time_limit(3m)
+  tab = start_lake(:willow)
+  tab.resize(480, 270)
+  expect tab.count(css(".goals .met")) == 0
+  send_swans(tab, :willow, [:high_1, :low_4])
+
+  // The work is 1000 + 8 × 60 + 9 × 50 + 1000 + 11 × 60 = 3590, of 4800, after one lap.
+  expect figures(tab) == ["6", "75%", "1,327 km"]
+  expect tab.texts(css(".goals .met")) == ["1,300 km"]
+}
+
+test "someone who asks for less motion goes straight to the results" {
+  tab = start_playing()
+  tab.set_reduced_motion(true)
+  tab.click("Set off now")
+  expect tab.is_visible("Try again")
 }
