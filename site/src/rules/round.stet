@@ -83,6 +83,8 @@ pub fn Round.destination(self) -> Place? {
 
 // The player presses the button.
 pub fn Round.hold(edit self) -> Event? {
+  claim @attempt
+    == if old @attempt is :ready and not @is_over() { :running(0) } else { old @attempt }
   claim identical(self, Round { ..old self, attempt: @attempt })
 
   if @is_over() or @attempt is not :ready { return none }
@@ -93,6 +95,12 @@ pub fn Round.hold(edit self) -> Event? {
 // The player lets go of the button.
 pub fn Round.release(edit self) -> Event? {
   claim identical(self, Round { ..old self, attempt: @attempt })
+
+  // A swan that has run far enough always lifts off, for the place that the player was shown.
+  claim if old @attempt is :running(ticks) and not @is_over() {
+    (@attempt is :climbing(_, _)) == (run_after(ticks) >= @line[0].run_needed())
+      and @destination() == old @destination()
+  }
 
   if @is_over() or @attempt is not :running(_) { return none }
   if @liftoff() is some(liftoff) {
@@ -138,6 +146,15 @@ pub fn Round.tick(edit self) -> Event? {
         == old @formation.members + [formation.Member { swan: old @line[0], place }]
       and @line == old @line[1..]
     else => identical(@formation, old @formation) and is_permutation(@line, old @line)
+  }
+
+  // That place doesn't change on the way up, and is the one that the swan gets.
+  claim if old @attempt is :climbing(_, _) {
+    match result {
+      some(:joined(place)) => old @destination() == place
+      some(_) => old @destination() is none
+      none => @destination() == old @destination()
+    }
   }
 
   if @is_over() { return none }
