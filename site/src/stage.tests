@@ -1,0 +1,70 @@
+// These read the canvas back. In the tests' window, a point (x, y) of the picture is drawn at
+// (0.8 x, 0.8 y + 44).
+import test_tabs { BrowserTab, css, wait }
+import ./player { leave, send_swans, start_lake, start_playing }
+import ./rules/lakes { Lake }
+
+with test_tabs
+
+fn is_gold(tab: BrowserTab, x: F64, y: F64) -> Bool {
+  color = tab.color_at(css("canvas"), x, y)
+  color.r > 235 and color.g > 195 and 120 < color.b < 160
+}
+
+fn is_green(tab: BrowserTab, x: F64, y: F64) -> Bool {
+  color = tab.color_at(css("canvas"), x, y)
+  color.g > color.r + 40
+}
+
+test "the buoy is as far along as the swan has to run" {
+  tab = start_playing()
+  wait(100ms)
+  expect is_gold(tab, 557.0, 648.0)
+
+  // Magnus needs 48 m, where Pip needed 28.
+  tab.press("escape")
+  tab.click("All lakes")
+  tab.click(css(".lake-tarn"))
+  tab.click("Play Little Tarn")
+  wait(100ms)
+  expect is_gold(tab, 717.0, 648.0) and not is_gold(tab, 557.0, 648.0)
+}
+
+test "the start line is drawn, except in the mist" {
+  lake = each(Lake.willow, Lake.mist)
+  tab = start_lake(lake)
+  wait(100ms)
+
+  // Each first swan weighs 8 kg, and falls 1111 cm behind the flock in a run to the leader's
+  // height.
+  expect is_gold(tab, 247.0, 376.0) == (lake == :willow)
+}
+
+test "the ring is as wide as the swan's reach, and only sheltered gaps are green" {
+  tab = start_playing()
+  wait(4300ms)
+  tab.key_down("space")
+  wait(2700ms)
+
+  // Pip is at x = 965 and would climb to y = 383, with a reach of 66.
+  expect is_gold(tab, 719.0, 350.0) and is_gold(tab, 772.0, 297.0)
+  expect not is_gold(tab, 772.0, 290.0) and not is_gold(tab, 772.0, 304.0)
+
+  // These are the bottom edges of the first two places on the low wing.
+  expect is_green(tab, 773.0, 426.0) and not is_green(tab, 697.0, 455.0)
+}
+
+test "a landmark's star is lit only if the flock reached it" {
+  set_time_limit(3m)
+  tab = start_lake(:dawn)
+  tab.resize(480, 270)
+  send_swans(tab, :dawn, [:high_1, :high_2])
+  tab.resize(1280, 800)
+  leave(tab)
+  wait(100ms)
+
+  // The work is 1000 + 7 × 60 + 8 × 50 = 1820, of 2500. That's 1373 km, less one lap, which is 163
+  // km past the first landmark and 37 short of the second.
+  expect tab.texts(css(".distance")) == ["1,363 km"]
+  expect is_gold(tab, 349.0, 542.0) and not is_gold(tab, 893.0, 542.0)
+}
