@@ -3,7 +3,6 @@ import storage
 import ./commentary
 import ./draw/arrival { Arrival }
 import ./migration { Migration, flight_time }
-import ./rules/effort
 import ./rules/lakes { Lake }
 import ./rules/records { Records }
 import ./rules/round { Event }
@@ -100,13 +99,9 @@ fn play(elapsed: F64) {
 }
 
 fn tick() {
-  range_before = effort.fresh_range(@round.formation)
+  before = @round.formation
   event = @round.tick()
-  if event is some(:joined(place)) {
-    gain = effort.fresh_range(@round.formation) - range_before
-    @last_arrival = Arrival { place, tick: @round.ticks, gain }
-  }
-
+  if event is some(:joined(place)) { @last_arrival = Arrival(before, @round, place) }
   announce(event)
 }
 

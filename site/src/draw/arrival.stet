@@ -5,6 +5,8 @@ import ./orbit
 import ./runner
 import ./scene { Point, ease }
 import ./shapes { Pen }
+import ../rules/effort
+import ../rules/formation { Formation }
 import ../rules/place { Place }
 import ../rules/round { Round }
 
@@ -12,6 +14,12 @@ const flourish_ticks = 170.0
 
 // `gain` is the kilometers that the swan added to the range. One with no shelter can lower it.
 pub data Arrival { place: Place, tick: Int, gain: Int }
+
+// `round` is as the swan's arrival has left it.
+pub fn Arrival.new(before: Formation, round: Round, place: Place) -> Arrival {
+  gain = effort.fresh_range(round.formation) - effort.fresh_range(before)
+  Arrival { place, tick: round.ticks, gain }
+}
 
 pub fn Arrival.words(self) -> Text {
   if @gain < 0 { "−{-@gain} km" } else { "+{@gain} km" }

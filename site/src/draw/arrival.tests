@@ -1,4 +1,18 @@
+import ../rules/lakes { Lake }
+import ../rules/pilot
+
 test "the flourish gives the change in range with its sign" {
   expect [197, 0, -64].map(gain => Arrival { place: :low_1, tick: 0, gain }.words())
     == ["+197 km", "+0 km", "−64 km"]
+}
+
+test "a sheltered swan adds to the range, and one behind a gap takes from it" {
+  var round = Lake.dawn.new_round()
+
+  // The work goes from 1000 of 1000, to 1420 of 1700, to 2220 of 2500.
+  for (place, gain) in [(Place.high_1, 197), (Place.low_3, -71)] {
+    before = copy round.formation
+    pilot.send(edit round, place)
+    expect Arrival(before, round, place).gain == gain
+  }
 }
