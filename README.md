@@ -72,7 +72,7 @@ nothing about a call that panics, as one would on numbers far larger than any la
   a swan's path and the landmarks.
 - The page: keys, mouse and touch, interrupted holds, pausing, saving, and a phone's layout.
 
-Nothing checks how the sounds come out, or the scenery, or the numbers that are lettered on the canvas.
+Nothing checks how the sounds come out, how the scenery looks, or the lettering on the canvas.
 
 ## The code
 

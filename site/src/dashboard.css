@@ -37,7 +37,7 @@
 .run.held { background: #fff3d6; translate: 0 4px; box-shadow: 0 0 28px #ffd98a90; }
 .run.waiting { background: #4a5078; color: var(--ink); box-shadow: 0 4px 0 #2c3153; }
 
-@media (max-width: 900px) and (orientation: portrait) {
+@media (max-width: 900px) and (orientation: portrait), (max-width: 760px) and (min-height: 561px) {
   .dashboard { grid-template-columns: 1fr; padding: 1rem; }
   [role="status"] { order: -1; display: grid; align-items: end; min-height: 3em; font-size: 1rem; }
   .figures { justify-content: space-around; gap: 0; text-align: center; }

@@ -44,3 +44,8 @@ p { margin: 0; }
 .savings li { margin: 0; padding: 0.1rem 0.65rem; border-radius: 1rem; background: rgb(255 255 255 / 0.1); }
 .savings .sheltered { background: rgb(157 245 216 / 0.14); color: var(--mint); }
 .savings .left { color: #ffb9ad; }
+
+/* A tall window has the flock near the top, and open water below. */
+@media (orientation: portrait) {
+  .odometer { inset: auto 0 6vh; }
+}

@@ -22,10 +22,19 @@ pub data Camera { scale: F64, left: F64, top: F64, width: F64, height: F64 }
 // A tall window shows this much of the lake at a time, since all of it would make the swans specks.
 const narrow_width = 700.0
 
+// It also shows more water in the foreground, to go behind its taller controls.
+const narrow_height = 1240.0
+
 // Fits the picture to a window. If it can't all be shown, `focus` is kept near the middle.
 pub fn Camera.new(window_width: F64, window_height: F64, focus: F64) -> Camera {
-  least_width = if window_width > window_height { width } else { narrow_width }
-  scale = min(window_width / least_width, window_height / height)
+  is_wide = window_width > window_height
+  (least_width, least_height) = if is_wide {
+    (width, height)
+  } else {
+    (narrow_width, narrow_height)
+  }
+
+  scale = min(window_width / least_width, window_height / least_height)
   (shown_width, shown_height) = (window_width / scale, window_height / scale)
   left = if shown_width >= width {
     (width - shown_width) / 2.0
@@ -36,7 +45,7 @@ pub fn Camera.new(window_width: F64, window_height: F64, focus: F64) -> Camera {
   Camera {
     scale,
     left,
-    top: (height - shown_height) * 0.55,
+    top: (height - shown_height) * (if is_wide { 0.55 } else { 0.2 }),
     width: shown_width,
     height: shown_height,
   }
