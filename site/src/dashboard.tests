@@ -1,5 +1,5 @@
 import test_tabs { css, wait }
-import ./player { figures, hold_space, remark, start_playing }
+import ./player { figures, hold_space, remark, start_climbing, start_playing }
 
 with test_tabs
 
@@ -73,6 +73,34 @@ test "a second finger or a key doesn't end a run, and an interrupted touch doesn
   tab.finger_up(finger: 2)
   tab.press("space")
   expect tab.is_visible("Let go to fly")
+  tab.cancel_touch()
+  expect remark(tab) == "The run was interrupted, so Pip goes back to the start."
+}
+
+test "no key, click or touch during a climb costs the swan its gap" {
+  tab = start_climbing()
+  for key in ["space", "enter"] { tab.press(key) }
+  for target in [css(".run"), css("canvas")] {
+    tab.click(target)
+    tab.finger_down(target, 40.0, 20.0)
+    tab.cancel_touch()
+  }
+
+  expect remark(tab) == "Pip is off the water…" and tab.is_visible("Wait…")
+
+  // Nor does a key that's still down when Pip joins start Alba's run, or end it.
+  tab.key_down("space")
+  wait(900ms)
+  tab.key_repeat("space")
+  tab.key_up("space")
+  expect remark(tab) == pip_joined
+  expect tab.texts(css(".run > *")) == ["Hold to run", "Alba, 8 kg, needs 32 m"]
+}
+
+test "a touch that's taken away from the button calls off its run" {
+  tab = start_playing()
+  tab.finger_down(css(".run"), 40.0, 20.0)
+  wait(2s)
   tab.cancel_touch()
   expect remark(tab) == "The run was interrupted, so Pip goes back to the start."
 }

@@ -1,5 +1,5 @@
 import test_tabs { css, role, wait }
-import ./player { figures, hold_space, open_menu, remark, start_playing }
+import ./player { figures, hold_space, open_menu, remark, start_climbing, start_playing }
 
 with test_tabs
 
@@ -26,6 +26,22 @@ test "leaving the tab during a run pauses the game and calls off the run" {
   tab.key_up("space")
   tab.click("Resume")
   expect remark(tab) == "The run was interrupted, so Pip goes back to the start."
+}
+
+test "a pause during a climb holds the swan in the air, and it then gets its gap" {
+  tab = start_climbing()
+  if each(true, false) {
+    tab.press("escape")
+  } else {
+    tab.hide()
+    tab.show()
+  }
+
+  wait(2s)
+  tab.click("Resume")
+  expect remark(tab) == "Pip is off the water…"
+  wait(900ms)
+  expect remark(tab) == "Pip is first on the high wing, and saves 40%."
 }
 
 test "after a click on Pause and on Resume, Space runs a swan and doesn't pause again" {

@@ -30,6 +30,17 @@ pub fn hold_space(tab: BrowserTab, time: Duration) {
   tab.key_up("space")
 }
 
+// Lifts Pip off for the first place on the high wing. The climb takes 1.1 seconds.
+pub fn start_climbing() -> BrowserTab {
+  tab = start_playing()
+  tab.resize(480, 270)
+  wait(4300ms)
+  hold_space(tab, 2700ms)
+  wait(300ms)
+  expect remark(tab) == "Pip is off the water…"
+  tab
+}
+
 pub fn remark(tab: BrowserTab) -> Text { tab.texts(role(:status)).join("") }
 
 // The laps left, the shared effort and the range.

@@ -51,6 +51,12 @@ pub type Round {
     :climbing(liftoff, _) => @line[0].run_needed() <= liftoff.run <= @lake_length
     else => true
   }
+  // Only time moves a swan that has finished its run, and only time changes the flock or the line.
+  // This covers any control that's added later.
+  claim every pub method except [tick] {
+    identical(self, Round { ..old self, attempt: @attempt, has_left_early: @has_left_early })
+      and (old @attempt is :ready | :running(_) or @attempt == old @attempt)
+  }
 
 pub fn Round.new(lake_length: Size, laps: u8, formation: Formation, line: List<Swan>) -> Round {
   Round { lake_length, laps, formation, line }
@@ -86,6 +92,7 @@ pub fn Round.hold(edit self) -> Event? {
   claim @attempt
     == if old @attempt is :ready and not @is_over() { :running(0) } else { old @attempt }
   claim identical(self, Round { ..old self, attempt: @attempt })
+  claim result == if @attempt == old @attempt { none } else { some(Event.started) }
 
   if @is_over() or @attempt is not :ready { return none }
   @attempt = :running(0)
@@ -102,6 +109,15 @@ pub fn Round.release(edit self) -> Event? {
       and @destination() == old @destination()
   }
 
+  // One that hasn't run far enough paddles back, and one that isn't running is left alone.
+  claim match old @attempt {
+    :running(ticks) if not @is_over() => match old @liftoff() {
+      some(liftoff) => result == :lifted_off and @attempt == :climbing(liftoff, 0)
+      none => result == :let_go_too_soon and @attempt == :paddling_back(run_after(ticks), 0)
+    }
+    else => result is none and @attempt == old @attempt
+  }
+
   if @is_over() or @attempt is not :running(_) { return none }
   if @liftoff() is some(liftoff) {
     @attempt = :climbing(liftoff, 0)
@@ -115,6 +131,10 @@ pub fn Round.release(edit self) -> Event? {
 // Ends a run without lifting off.
 pub fn Round.call_off(edit self) {
   claim identical(self, Round { ..old self, attempt: @attempt })
+  claim @attempt == match old @attempt {
+    :running(ticks) => :paddling_back(run_after(ticks), 0)
+    else => old @attempt
+  }
 
   if @attempt is :running(ticks) { @attempt = :paddling_back(run_after(ticks), 0) }
 }
