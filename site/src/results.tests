@@ -37,6 +37,18 @@ test "the flock can't be sent off while a swan is running" {
   expect tab.texts(css(".distance")) == ["1,000 km"]
 }
 
+test "the flock can't be sent off during a climb, but can as soon as the swan has missed" {
+  tab = start_playing()
+  hold_space(tab, 2s)
+  wait(1s)
+  expect remark(tab) == "Pip is off the water…" and tab.is_disabled("Set off now")
+  wait(200ms)
+  expect remark(tab).starts_with("Pip returns to the lake.")
+  leave(tab)
+  expect tab.texts(css(".savings li"))
+    == ["Greta led", "Pip stayed behind", "Alba stayed behind", "Otto stayed behind"]
+}
+
 test "a swan behind a gap saves nothing, and the rest stay behind" {
   tab = start_playing()
   wait(4700ms)

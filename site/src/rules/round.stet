@@ -51,6 +51,8 @@ pub type Round {
     :climbing(liftoff, _) => @line[0].run_needed() <= liftoff.run <= @lake_length
     else => true
   }
+  // The flock is never sent off while a swan is on its way to it.
+  claim not (@has_left_early and @attempt is :running(_) | :climbing(_, _))
   // Only time moves a swan that has finished its run, and only time changes the flock or the line.
   // This covers any control that's added later.
   claim every pub method except [tick] {
@@ -59,13 +61,29 @@ pub type Round {
   }
 
 pub fn Round.new(lake_length: Size, laps: u8, formation: Formation, line: List<Swan>) -> Round {
+  claim identical(result, Round {
+    lake_length,
+    laps,
+    formation,
+    line,
+    attempt: :ready,
+    ticks: 0,
+    has_left_early: false,
+  })
+
   Round { lake_length, laps, formation, line }
 }
 
 pub fn Round.laps_flown(self) -> Int { @ticks / lap_ticks }
 pub fn Round.laps_left(self) -> Int { @laps - @laps_flown() }
 pub fn Round.is_leader_spent(self) -> Bool { @ticks == @laps * lap_ticks }
-pub fn Round.is_over(self) -> Bool { @line.is_empty() or @is_leader_spent() or @has_left_early }
+
+pub fn Round.is_over(self) -> Bool {
+  // The flock leaves when the laps run out, when every swan has a place, or when it's sent.
+  claim result == (@ticks >= @laps * lap_ticks or @line.size == 0 or @has_left_early)
+
+  @line.is_empty() or @is_leader_spent() or @has_left_early
+}
 
 // How many kilometers the flock would migrate if it set off now.
 pub fn Round.range(self) -> Int {
@@ -140,10 +158,15 @@ pub fn Round.call_off(edit self) {
 }
 
 // The flock may leave the rest behind, but not a swan that's on its way to it.
-pub fn Round.can_leave(self) -> Bool { @attempt is not (:running(_) | :climbing(_, _)) }
+pub fn Round.can_leave(self) -> Bool {
+  claim result == (@attempt is :ready | :gliding_back(_, _) | :paddling_back(_, _))
+
+  @attempt is not (:running(_) | :climbing(_, _))
+}
 
 pub fn Round.leave_early(edit self) {
   claim identical(self, Round { ..old self, has_left_early: @has_left_early })
+  claim if old @can_leave() { @is_over() } else { identical(self, old self) }
 
   if @can_leave() { @has_left_early = true }
 }
@@ -155,6 +178,7 @@ pub fn paddle_ticks(run: Int) -> Int { 30 + run / 35 }
 pub fn Round.tick(edit self) -> Event? {
   claim if old @is_over() { identical(self, old self) } else { @ticks == old @ticks + 1 }
   claim @laps == old @laps and @lake_length == old @lake_length
+  claim @has_left_early == old @has_left_early
 
   // A swan joins just when it has finished its climb and can reach an open place, and it takes the
   // nearest. Otherwise the formation stays as it is, and no swan leaves the line.
