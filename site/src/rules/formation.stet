@@ -24,13 +24,22 @@ pub fn Formation.is_taken(self, place: Place) -> Bool {
   @members.any(member => member.place == place)
 }
 
-// The open place that's nearest to a spot, however far that is. A tie goes to the place that's
-// further forward, and then to the high wing.
+// Whether a swan at this spot would choose one place over another. It takes the nearer, and a tie
+// goes to the place that's further forward, and then to the higher.
+spec fn is_preferred(place: Place, other: Place, spot: Spot) -> Bool {
+  (distance, other_distance) = (place.squared_distance(spot), other.squared_distance(spot))
+  if distance != other_distance { return distance < other_distance }
+  if place.spot().behind != other.spot().behind { return place.spot().behind < other.spot().behind }
+  place.spot().height > other.spot().height
+}
+
+// The open place that's nearest to a spot, however far that is. A tie is settled by the order of
+// the table of places.
 pub fn Formation.nearest_open(self, spot: Spot) -> Place? {
   claim (result is none) == (every place: Place { @is_taken(place) })
   claim if result is some(nearest) {
     not @is_taken(nearest) and every other: Place {
-      @is_taken(other) or nearest.squared_distance(spot) <= other.squared_distance(spot)
+      other == nearest or @is_taken(other) or is_preferred(nearest, other, spot)
     }
   }
 
@@ -42,10 +51,10 @@ pub spec fn Formation.can_take(self, swan: Swan, spot: Spot, place: Place) -> Bo
   not @is_taken(place) and place.is_within(swan.reach(), spot)
 }
 
-// Whether this is the nearest open place that a swan at this spot can reach.
+// Whether this is the nearest open place that a swan at this spot can reach, and wins any tie.
 pub spec fn Formation.is_best(self, swan: Swan, spot: Spot, place: Place) -> Bool {
   @can_take(swan, spot, place) and every other: Place {
-    if @can_take(swan, spot, other) { place.squared_distance(spot) <= other.squared_distance(spot) }
+    if other != place and @can_take(swan, spot, other) { is_preferred(place, other, spot) }
   }
 }
 

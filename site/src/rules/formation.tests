@@ -15,6 +15,20 @@ test "a tie goes forward, and then to the high wing" {
   expect formation.place_for(newcomer, Spot { behind: 1425, height: 2760 }) == :low_1
 }
 
+test "halfway between any two neighbors on a wing, a swan takes the one in front" {
+  swan = Swan { name: "Pip", kilograms: 6 }
+  (behind, height, front) = each(
+    (1425, 3840, Place.high_1),
+    (2375, 4200, Place.high_2),
+    (3325, 4560, Place.high_3),
+    (1425, 2760, Place.low_1),
+    (2375, 2400, Place.low_2),
+    (3325, 2040, Place.low_3),
+  )
+  expect Formation(leader).place_for(swan, Spot { behind, height }) == front
+  expect Formation(leader).place_for(swan, Spot { behind: behind + 1, height })?.ahead() == front
+}
+
 test "a place that's taken is passed over, until there's none in reach" {
   var formation = Formation(leader)
   spot = Spot { behind: 950, height: 3400 }

@@ -1,0 +1,13 @@
+fn seen(place: Place) -> (Int, Int, Str) { (place.spot().behind, place.spot().height, place.label) }
+
+test seen {
+  :lead   => (0, 3300, "the lead")
+  :high_1 => (950, 3660, "first on the high wing")
+  :high_2 => (1900, 4020, "second on the high wing")
+  :high_3 => (2850, 4380, "third on the high wing")
+  :high_4 => (3800, 4740, "last on the high wing")
+  :low_1  => (950, 2940, "first on the low wing")
+  :low_2  => (1900, 2580, "second on the low wing")
+  :low_3  => (2850, 2220, "third on the low wing")
+  :low_4  => (3800, 1860, "last on the low wing")
+}
