@@ -30,7 +30,8 @@ The brief's rules are in bold, and the rest are this page's own choices.
 - **Each place holds one swan.** There's a leader, and four places on each wing.
 - **A newcomer takes the nearest open place that it can reach, or returns to the lake.** Its reach is
   a circle around the top of its climb, from 6.8 m for the lightest swan to 5.4 m for the heaviest. A
-  tie goes forward, and then to the high wing.
+  tie goes forward, and then to the high wing. No place is in reach if the leader will have left by
+  the top of the climb, which takes a longer lake than any of the six.
 - A swan that flew and found no place goes to the back of the line. One that never left the water
   tries again. A pause, or leaving the window, calls off a run.
 - **A bird saves energy only when another is flying in the place just ahead of it.** It saves 40%

@@ -1,6 +1,7 @@
 // The six lakes: who waits on each, and where its flock is headed.
+import ./circuit
 import ./formation { Formation }
-import ./place { Place }
+import ./place { Place, Spot }
 import ./round { Round }
 import ./swan { Kilograms, Swan }
 
@@ -86,4 +87,30 @@ fn led_by(leader: Str, weight: Kilograms, followers: [(Str, Kilograms, Place)]) 
   }
 
   formation
+}
+
+// On these lakes, a swan that's let go within reach of an open place always has the time to get
+// there, even on the last lap. That stops being true at about 94 m.
+pub proof fn the_last_lap_is_a_whole_chance(lake: Lake, round: Round) {
+  require round.lake_length == lake.length and not round.is_over()
+  claim if round.liftoff() is some(liftoff) {
+    round.destination() == round.formation.place_for(round.line[0], liftoff.aim)
+  }
+
+  liftoff = round.liftoff() else return
+  place = round.formation.place_for(round.line[0], liftoff.aim) else return
+  prove 0 <= liftoff.run <= 9200
+  prove liftoff.aim.behind == circuit.behind_leader(round.ticks, liftoff.run)
+  prove place.squared_distance(liftoff.aim) <= 680 * 680
+  reach_is_near_the_flock(place, liftoff.aim)
+  prove round.ticks % 1000 <= 900
+}
+
+// The longest reach is 680 cm, and the last places are 3800 cm behind the leader.
+proof fn reach_is_near_the_flock(place: Place, from: Spot) {
+  require place.squared_distance(from) <= 680 * 680
+  claim -680 <= from.behind <= 4480
+
+  across = place.spot().behind - from.behind
+  prove across * across <= 680 * 680
 }

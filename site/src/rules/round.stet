@@ -51,6 +51,7 @@ pub type Round {
     :climbing(liftoff, _) => @line[0].run_needed() <= liftoff.run <= @lake_length
     else => true
   }
+  claim if @attempt is :climbing(_, ticks) { 0 <= ticks < climb_ticks }
   // The flock is never sent off while a swan is on its way to it.
   claim not (@has_left_early and @attempt is :running(_) | :climbing(_, _))
   // Only time moves a swan that has finished its run, and only time changes the flock or the line.
@@ -101,7 +102,24 @@ pub fn Round.liftoff(self) -> Liftoff? {
 
 // The place that the swan is climbing to, or would climb to if it were let go now.
 pub fn Round.destination(self) -> Place? {
-  liftoff = if @attempt is :climbing(current, _) { current } else { try @liftoff() }
+  // It's the nearest open place in reach, unless the leader will have left by the top of the climb.
+  claim match @attempt {
+    :running(_) if @liftoff() is some(liftoff) and @ticks + climb_ticks <= @laps * lap_ticks =>
+      result == @formation.place_for(@line[0], liftoff.aim)
+    :climbing(liftoff, ticks) if @ticks - ticks + climb_ticks <= @laps * lap_ticks =>
+      result == @formation.place_for(@line[0], liftoff.aim)
+    else => result is none
+  }
+
+  // So a round never ends with a swan on its way to a place.
+  claim if @is_over() { result is none }
+
+  (liftoff, climbed) = match @attempt {
+    :climbing(current, ticks) => (current, ticks)
+    else => (try @liftoff(), 0)
+  }
+
+  if climb_ticks - climbed > @laps * lap_ticks - @ticks { return none }
   @formation.place_for(@line[0], liftoff.aim)
 }
 
@@ -234,7 +252,7 @@ fn Round.run_on(edit self, ticks: Int) -> Event? {
 }
 
 fn Round.climb_on(edit self, liftoff: Liftoff, ticks: Int) -> Event? {
-  proved require @attempt is :climbing(current, _) and current == liftoff
+  proved require @attempt is :climbing(current, _) and current == liftoff and ticks >= 0
 
   if ticks < climb_ticks {
     @attempt = :climbing(liftoff, ticks)

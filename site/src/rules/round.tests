@@ -79,6 +79,30 @@ test "the flock can leave early, but not while a swan is on its way" {
   expect round.is_over() and round.line == [bruno]
 }
 
+// On a lake of 97 m, Bruno is let go within reach of the last place on the high wing.
+fn long_run(laps: u8, after: Int) -> Round {
+  var round = Round(9700, laps, Formation(greta), [bruno])
+  _ = round.wait(after)
+  _ = round.hold()
+  _ = round.wait(410)
+  round
+}
+
+test "a gap isn't shown if the leader will have left before the swan can climb to it" {
+  var round = long_run(1, each(491, 494))
+  expect round.destination() is none
+  expect round.release() == :lifted_off and round.destination() is none
+  expect round.wait(100) == [] and round.is_leader_spent() and round.line == [bruno]
+}
+
+test "that gap is shown and taken if the climb ends on the last tick, or another lap is left" {
+  (laps, after) = each((1, 490), (2, 494))
+  var round = long_run(u8(laps), after)
+  expect round.destination() == :high_4
+  _ = round.release()
+  expect round.wait(100) == [:joined(:high_4)]
+}
+
 type Step = hold | release | call_off | wait(u8) | wait_for_flock
 
 test "no swan is lost or doubled, whatever the player does" (steps: List<Step>) {
