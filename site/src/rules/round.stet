@@ -219,6 +219,43 @@ pub fn Round.tick(edit self) -> Event? {
     }
   }
 
+  // Each stage of an attempt lasts its own time, and leads to just one other.
+  claim if not old @is_over() {
+    match old @attempt {
+      :ready => @attempt is :ready and result is none
+      :running(ticks) => if run_after(ticks + 1) <= @lake_length {
+        @attempt is :running(later) and later == ticks + 1 and result is none
+      } else {
+        @attempt == :paddling_back(run_after(ticks), 0) and result == :ran_out_of_lake
+      }
+      :climbing(liftoff, ticks) => if ticks + 1 < climb_ticks {
+        @attempt == :climbing(liftoff, ticks + 1) and result is none
+      } else if old @destination() is some(place) {
+        @attempt is :ready and result == :joined(place)
+      } else {
+        @attempt == :gliding_back(liftoff, 0) and result == :found_no_place(liftoff.aim)
+      }
+      :gliding_back(liftoff, ticks) => if ticks + 1 < glide_ticks {
+        @attempt == :gliding_back(liftoff, ticks + 1) and result is none
+      } else {
+        @attempt is :ready and result == :splashed_down
+      }
+      :paddling_back(run, ticks) => result is none
+        and if ticks + 1 < paddle_ticks(run) {
+          @attempt == :paddling_back(run, ticks + 1)
+        } else {
+          @attempt is :ready
+        }
+    }
+  }
+
+  // A swan that missed lands at the back of the line, and the others always keep their order.
+  claim @line == match result {
+    some(:joined(_)) => old @line[1..]
+    some(:splashed_down) => old @line[1..] + old @line[..1]
+    else => old @line[..]
+  }
+
   if @is_over() { return none }
   @ticks += 1
   match @attempt {

@@ -1,0 +1,100 @@
+// What becomes of a swan over a whole attempt, whatever the player does in the meantime. Nothing
+// here is part of the page: these functions are only here for their claims.
+import ./formation { Member }
+import ./round { Round, climb_ticks, glide_ticks, paddle_ticks }
+
+// Everything that can happen to a round.
+pub type Input = hold | release | call_off | leave_early | tick
+
+fn apply(edit round: Round, input: Input) {
+  match input {
+    :hold => _ = round.hold()
+    :release => _ = round.release()
+    :call_off => round.call_off()
+    :leave_early => round.leave_early()
+    :tick => _ = round.tick()
+  }
+}
+
+fn ticks_in(inputs: [Input]) -> Int { inputs.count(input => input == :tick) }
+
+// A swan that's let go while a place is shown has that place after a second.
+pub fn let_go_for_a_place(start: Round, inputs: [Input]) -> Round {
+  require start.attempt is :running(_) and start.destination() is not none
+  require ticks_in(inputs) >= climb_ticks
+  claim start.destination() is some(place)
+    and result.formation.members
+      == start.formation.members + [Member { swan: start.line[0], place }]
+  claim result.line == start.line[1..] and result.ticks == start.ticks + climb_ticks
+
+  var round = start
+  _ = round.release()
+  for at, input in inputs {
+    invariant round.attempt is :climbing(_, ticks)
+      and ticks == ticks_in(inputs[..at])
+      and round.ticks == start.ticks + ticks
+    invariant round.destination() == start.destination()
+    invariant identical(round.formation, start.formation) and round.line == start.line
+
+    apply(edit round, input)
+    if round.attempt is :ready { break }
+  }
+
+  round
+}
+
+// One that flies with no place shown lands at the back of the line, unless the flock leaves first.
+pub fn let_go_for_no_place(start: Round, inputs: [Input]) -> Round {
+  require start.liftoff() is not none and start.destination() is none
+  require ticks_in(inputs) >= climb_ticks + glide_ticks
+  claim identical(result.formation, start.formation)
+  claim if result.attempt is :ready {
+    result.line == start.line[1..] + start.line[..1]
+      and result.ticks == start.ticks + climb_ticks + glide_ticks
+  } else {
+    result.is_over() and result.line == start.line
+  }
+
+  var round = start
+  _ = round.release()
+  for at, input in inputs {
+    invariant round.is_over() or round.ticks == start.ticks + ticks_in(inputs[..at])
+    invariant round.is_over() or match round.attempt {
+      :climbing(_, ticks) => round.ticks == start.ticks + ticks and round.destination() is none
+      :gliding_back(_, ticks) =>
+        round.ticks == start.ticks + climb_ticks + ticks and ticks < glide_ticks
+      else => false
+    }
+
+    invariant round.attempt is not :ready
+    invariant identical(round.formation, start.formation) and round.line == start.line
+
+    apply(edit round, input)
+    if round.attempt is :ready { break }
+  }
+
+  round
+}
+
+// One that never left the water gets back to the start, and is still at the front of the line.
+pub fn paddle_back(start: Round, run: Size, inputs: [Input]) -> Round {
+  require start.attempt == :paddling_back(run, 0)
+  require ticks_in(inputs) >= paddle_ticks(run)
+  claim result.attempt is :ready or result.is_over()
+  claim identical(result.formation, start.formation) and result.line == start.line
+
+  var round = start
+  for at, input in inputs {
+    invariant round.is_over()
+      or round.attempt is :paddling_back(length, ticks)
+        and length == run
+        and ticks == ticks_in(inputs[..at])
+        and ticks < paddle_ticks(run)
+    invariant identical(round.formation, start.formation) and round.line == start.line
+
+    apply(edit round, input)
+    if round.attempt is :ready { break }
+  }
+
+  round
+}
