@@ -54,6 +54,16 @@ test "the ring is as wide as the swan's reach, and only sheltered gaps are green
   expect is_green(tab, 773.0, 426.0) and not is_green(tab, 697.0, 455.0)
 }
 
+test "a figure is written in a sheltered gap, and none in a gap that saves nothing" {
+  tab = start_playing()
+  wait(7s)
+
+  // These go across the middles of the first two places on the low wing.
+  offsets = List.filled_by(25, i => F64(i - 12))
+  expect offsets.any(x => is_green(tab, 773.0 + x, 405.0))
+  expect not offsets.any(x => is_green(tab, 697.0 + x, 434.0))
+}
+
 test "a landmark's star is lit only if the flock reached it" {
   set_time_limit(3m)
   tab = start_lake(:dawn)

@@ -13,6 +13,20 @@ import ../rules/round { Round }
 import ../rules/swan { Swan, run_after }
 
 pub fn draw(pen: Pen, backdrop: Backdrop, round: Round, part: F64) {
+  // A gap is only drawn for an open place of this round, and just where that place is.
+  claim before draw_gap(_, shown, place, pose) {
+    identical(shown, round)
+      and not round.formation.is_taken(place)
+      and last orbit.of_place(_, located) returned found
+      and located == place
+      and identical(found, pose)
+  }
+
+  // While a swan is left, every open place is drawn.
+  claim round.line.is_empty() or every place: Place {
+    round.formation.is_taken(place) or draw_gap(_, _, place) called
+  }
+
   swan = round.line.first() else return
   leader = runner.leader_position(round, part)
   pen.save()
@@ -48,6 +62,13 @@ fn draw_link(pen: Pen, from: Pose, to: Pose) {
 
 // An open place shows what a bird would save there, and lights up if the swan would take it.
 fn draw_gap(pen: Pen, round: Round, place: Place, pose: Pose) {
+  // The player chooses by the figure, so it's the rules' own, and every sheltered gap has one.
+  claim before label(_, words, at) {
+    words == "{effort.saving(round.formation, place)}%" and identical(at, pose.at)
+  }
+
+  claim label.calls.size == if effort.saving(round.formation, place) > 0 { 1 } else { 0 }
+
   saving = effort.saving(round.formation, place)
   is_destination = round.destination() == place
   oval(pen, pose.at.x, pose.at.y, 27.0 * pose.scale, 27.0 * pose.scale)

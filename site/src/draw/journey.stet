@@ -112,6 +112,11 @@ pub fn draw_flock(pen: Pen, backdrop: Backdrop, round: Round, flight: Migration)
 
 // Each name is on the outside of the V.
 fn draw_name(pen: Pen, round: Round, member: Member, pose: Pose) {
+  spec saved = effort.saving(round.formation, member.place)
+  claim before label(_, written) {
+    written == if saved == 0 { member.swan.name } else { "{member.swan.name} {saved}%" }
+  }
+
   saving = effort.saving(round.formation, member.place)
   offset = if member.place == :lead {
     Point { x: 100.0, y: -4.0 }

@@ -14,6 +14,20 @@ fn line_ahead(formation: Formation, place: Place) -> Int {
   if formation.is_taken(ahead) { 1 + line_ahead(formation, ahead) } else { 0 }
 }
 
+// Whether one place is somewhere ahead of another on its wing. The lead is ahead on both.
+spec fn is_ahead(front: Place, back: Place) -> Bool {
+  front.rank < back.rank and (front == :lead or front.side == back.side)
+}
+
+// The birds ahead of a place that have no gap between them and it.
+spec fn sheltering_birds(formation: Formation, place: Place) -> Int {
+  Place.all.count(front => {
+    is_ahead(front, place) and formation.is_taken(front) and every between: Place {
+      if is_ahead(front, between) and is_ahead(between, place) { formation.is_taken(between) }
+    }
+  })
+}
+
 // The percentage of its effort that a bird saves in this place. It's 40 behind one bird, and the
 // rising air builds by 10 for each further bird in the line.
 pub fn saving(formation: Formation, place: Place) -> Int {
@@ -23,6 +37,9 @@ pub fn saving(formation: Formation, place: Place) -> Int {
   } else {
     result == 0
   }
+
+  spec birds = sheltering_birds(formation, place)
+  claim result == if birds == 0 { 0 } else { 40 + 10 * (birds - 1) }
 
   line = line_ahead(formation, place)
   if line == 0 { 0 } else { 30 + 10 * line }
@@ -73,4 +90,10 @@ pub proof fn more_birds_never_save_less(before: Formation, after: Formation, pla
   decreases place.rank
 
   if place.ahead() is some(ahead) { more_birds_never_save_less(before, after, ahead) }
+}
+
+// What a bird would save in an open place is just what it does save once it has joined there.
+pub proof fn a_gap_keeps_its_word(before: Formation, after: Formation, newcomer: Member) {
+  require after.members == before.members + [newcomer]
+  claim saving(after, newcomer.place) == saving(before, newcomer.place)
 }
