@@ -57,8 +57,19 @@ fn totals(formation: Formation) -> (Int, Int) {
   (formation.members.sum(member => effort(formation, member)), formation.members.sum(effort_alone))
 }
 
+// The shared effort is the birds' average effort, weighted by their kilograms: `work / weight`.
+spec fn work(formation: Formation) -> Int {
+  formation.members.sum(member => member.swan.kilograms * (100 - saving(formation, member.place)))
+}
+
+spec fn weight(formation: Formation) -> Int {
+  formation.members.sum(member => member.swan.kilograms)
+}
+
 // The flock's work as a percentage of flying alone, to the nearest whole number.
 pub fn shared_effort(formation: Formation) -> Int {
+  claim result == (2 * work(formation) + weight(formation)) / (2 * weight(formation))
+
   (together, alone) = totals(formation)
   (100 * together + alone / 2) / alone
 }
@@ -66,6 +77,9 @@ pub fn shared_effort(formation: Formation) -> Int {
 // How many kilometers the flock could fly if it were fresh. The birds swap places on the way, so
 // they share the work, and half the effort goes twice as far.
 pub fn fresh_range(formation: Formation) -> Int {
+  // That's 1,000 km divided by the shared effort, before the effort is rounded.
+  claim result == 1000 * 100 * weight(formation) / work(formation)
+
   // No arrangement is worse than flying alone.
   claim result >= lone_kilometers
 

@@ -88,6 +88,10 @@ pub fn Round.is_over(self) -> Bool {
 
 // How many kilometers the flock would migrate if it set off now.
 pub fn Round.range(self) -> Int {
+  // Each whole lap takes off 10 km, and never more laps than the leader has.
+  claim result == effort.fresh_range(@formation) - 10 * (@ticks / lap_ticks)
+  claim result >= 1000 - 10 * @laps
+
   effort.fresh_range(@formation) - kilometers_a_lap * @laps_flown()
 }
 
