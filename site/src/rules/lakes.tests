@@ -33,3 +33,34 @@ test "the last lap is a whole chance, even for the last place and the longest ru
   pilot.send(edit round, :high_4, late: 5)
   expect round.line.is_empty()
 }
+
+// The laps, the swans that are waiting, and the places that are taken at the start.
+fn opening(lake: Lake) -> (Int, Int, List<Place>) {
+  round = lake.new_round()
+  (round.laps_left(), round.line.size, round.formation.members.map(member => member.place))
+}
+
+test opening {
+  :dawn   => (7, 3, [:lead])
+  :willow => (7, 4, [:lead, :high_2, :low_3])
+  :tarn   => (8, 5, [:lead, :high_3, :low_4])
+  :gale   => (9, 6, [:lead, :high_4, :low_2])
+  :mist   => (8, 4, [:lead])
+  :aurora => (10, 8, [:lead])
+}
+
+test "every lake has a place and a long enough run for each swan, and no two share a name" {
+  lake = Lake.all[each(0..Lake.all.size)]
+  round = lake.new_round()
+  expect round.lake_length == lake.length and 7 <= round.laps <= 10
+  expect round.line.all(swan => swan.run_needed() < lake.length)
+
+  // The results tell the swans apart by name.
+  swans = round.line + round.formation.members.map(member => member.swan)
+  expect swans.size <= 9 and Set.of(swans.map(swan => swan.name)).size == swans.size
+}
+
+test "every lake has three landmarks, in the order that the flock reaches them" {
+  lake = Lake.all[each(0..Lake.all.size)]
+  expect lake.landmarks().map(landmark => lake.stars_for(landmark.kilometers)) == [1, 2, 3]
+}

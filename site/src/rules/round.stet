@@ -43,7 +43,7 @@ pub type Round {
   has_left_early: Bool = false,
 }
   // The leader circles only so long.
-  claim 0 <= @ticks <= @laps * lap_ticks
+  claim 0 <= @ticks <= @laps * lap_ticks and @laps <= u8.max_value()
   claim @attempt is :ready or not @line.is_empty()
   // No swan is in the air without a run that was long enough for its weight, and fit in the lake.
   claim match @attempt {
@@ -98,6 +98,18 @@ pub fn Round.range(self) -> Int {
 // How the running swan would leave the water if it were let go now. It climbs at the flock's own
 // speed, so it ends up as far behind the leader as it began.
 pub fn Round.liftoff(self) -> Liftoff? {
+  // The spot is where the swan is, beside the leader, once both have flown on through the climb.
+  claim match @attempt {
+    :running(ticks) if run_after(ticks) >= @line[0].run_needed() => result is some(liftoff)
+      and liftoff.run == run_after(ticks)
+      and liftoff.aim.height == @line[0].climb_after(liftoff.run)
+      and liftoff.aim.behind == circuit.behind_leader(
+        @ticks + climb_ticks,
+        liftoff.run + circuit.flock_speed * climb_ticks,
+      )
+    else => result is none
+  }
+
   :running(ticks) = @attempt else return none
   run = run_after(ticks)
   height = try @line[0].climb_after(run)

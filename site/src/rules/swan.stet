@@ -27,6 +27,9 @@ pub fn Swan.reach(self) -> Int { 800 - 20 * @kilograms }
 pub fn Swan.climb_after(self, run: Int) -> Int? {
   claim (result is none) == (run < @run_needed())
 
+  // It takes 4 m of lake for each kilogram to climb 15 m, and each further 5 cm climbs 4 cm higher.
+  claim if result is some(height) { height == 1500 + 4 * ((run - 400 * @kilograms) / 5) }
+
   if run < @run_needed() { return none }
   extra_run = run - @run_needed()
   lowest_climb + extra_run / 5 * 4
