@@ -37,6 +37,21 @@ test "the button says what to do at each stage" {
   expect tab.texts(css(".run > *")) == ["Hold to run", "Alba, 8 kg, needs 32 m"]
 }
 
+test "a run takes as long when the frames don't line up with the ticks" {
+  set_time_limit(2m)
+  tab = start_playing()
+  tab.resize(480, 270)
+  tab.set_frame_rate(each(25, 60))
+  wait(100ms)
+
+  // Pip can fly after 137 ticks, or 1.52 seconds.
+  tab.key_down("space")
+  wait(1450ms)
+  expect tab.is_visible("Keep holding")
+  wait(150ms)
+  expect tab.is_visible("Let go to fly")
+}
+
 test "the mouse works on the button and on the picture, even if it strays" {
   set_time_limit(2m)
   tab = start_playing()

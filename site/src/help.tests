@@ -28,6 +28,19 @@ test "leaving the tab during a run pauses the game and calls off the run" {
   expect remark(tab) == "The run was interrupted, so Pip goes back to the start."
 }
 
+test "Esc during a run calls it off, and the key that's still down doesn't resume or lift off" {
+  tab = start_playing()
+  tab.key_down("space")
+  wait(2s)
+  tab.press("escape")
+  tab.key_repeat("space")
+  tab.key_up("space")
+  tab.click("Resume")
+  expect remark(tab) == "The run was interrupted, so Pip goes back to the start."
+  wait(2s)
+  expect tab.texts(css(".run > *")) == ["Hold to run", "Pip, 7 kg, needs 28 m"]
+}
+
 test "a pause during a climb holds the swan in the air, and it then gets its gap" {
   tab = start_climbing()
   if each(true, false) {

@@ -80,6 +80,24 @@ test "a record outlasts a reload and a worse flight" {
   expect tab.texts(css(".record")) == ["Your best here is 1,197 km."]
 }
 
+test "a record is kept if the page is left during the flight, and equaling it isn't a new best" {
+  tab = start_playing()
+  tab.click("Set off now")
+  tab.reload()
+  tab.click("Play Dawn Mere")
+  leave(tab)
+  expect tab.texts(css(".record")) == ["Your best here is 1,000 km."]
+}
+
+test "two tabs that are playing at once keep each other's records" {
+  (first, second) = (start_lake(:dawn), start_lake(:tarn))
+  leave(first)
+  leave(second)
+  first.reload()
+  expect first.texts(css(".lake-dawn small, .lake-tarn small"))
+    == ["Best 1,000 km", "Best 1,000 km"]
+}
+
 test "the game goes on when nothing can be saved" {
   tab = start_playing()
   tab.set_storage_full(true)
