@@ -69,17 +69,14 @@ fn draw_gap(pen: Pen, round: Round, place: Place, pose: Pose) {
 
   claim label.calls.size == if effort.saving(round.formation, place) > 0 { 1 } else { 0 }
 
+  // The gap that lights up is the one that the swan would get, and no other.
+  claim gap_fill.calls.size == 1
+  claim before gap_fill(is_lit, _) { is_lit == (round.destination() == place) }
+
   saving = effort.saving(round.formation, place)
   is_destination = round.destination() == place
   oval(pen, pose.at.x, pose.at.y, 27.0 * pose.scale, 27.0 * pose.scale)
-  pen.fill_style = if is_destination {
-    "#e8960f"
-  } else if saving > 0 {
-    "#10163478"
-  } else {
-    "#10163428"
-  }
-
+  pen.fill_style = gap_fill(is_destination, saving > 0)
   pen.fill()
   pen.stroke_style = if saving > 0 { mint } else { "#ffffff98" }
   pen.line_width = if saving > 0 { 2.5 } else { 1.6 }
@@ -94,6 +91,12 @@ fn draw_gap(pen: Pen, round: Round, place: Place, pose: Pose) {
       size: 18.0 * pose.scale,
     )
   }
+}
+
+table gap_fill(is_lit: Bool, is_sheltered: Bool) -> Str {
+  true  | _     => "#e8960f"
+  false | true  => "#10163478"
+  false | false => "#10163428"
 }
 
 // A bar in front of the leader, which empties as it tires.

@@ -11,3 +11,18 @@ test seen {
   :low_3  => (2850, 2220, "third on the low wing")
   :low_4  => (3800, 1860, "last on the low wing")
 }
+
+type Behind = Int where -1000 <= it <= 5000
+type Height = Int where 1000 <= it <= 6000
+
+test "distance is a straight line, in every direction" (
+  place: Place,
+  behind: Behind,
+  height: Height,
+) {
+  line = F64(behind - place.spot().behind).hypot(F64(height - place.spot().height))
+  expect F64(place.squared_distance(Spot { behind, height })).sqrt().is_near(line, 0.000001)
+  for reach in [540, 600, 680] {
+    expect place.is_within(reach, Spot { behind, height }) == (line < F64(reach) + 0.000001)
+  }
+}

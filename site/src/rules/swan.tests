@@ -13,6 +13,11 @@ test "each five meters of extra run buy four meters of height" {
 
 test "a light swan swerves further" { expect light.reach() == 680 and heavy.reach() == 540 }
 
+test "each kilogram takes 20 cm off the reach" {
+  reaches = List.filled_by(8, i => Swan { name: "", kilograms: 6 + i }.reach())
+  expect reaches == [680, 660, 640, 620, 600, 580, 560, 540]
+}
+
 test "a run starts from rest, and never goes backward or jumps" {
   expect run_after(0) == 0 and run_after(50) == 625 and run_after(150) == 3125
   for ticks in 0..500 {
