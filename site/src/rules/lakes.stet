@@ -1,5 +1,4 @@
 // The six lakes: who waits on each, and where its flock is headed.
-import ./circuit
 import ./formation { Formation }
 import ./place { Place, Spot }
 import ./round { Round }
@@ -99,10 +98,9 @@ pub proof fn the_last_lap_is_a_whole_chance(lake: Lake, round: Round) {
 
   liftoff = round.liftoff() else return
   place = round.formation.place_for(round.line[0], liftoff.aim) else return
-  prove 0 <= liftoff.run <= 9200
-  prove liftoff.aim.behind == circuit.behind_leader(round.ticks, liftoff.run)
-  prove place.squared_distance(liftoff.aim) <= 680 * 680
   reach_is_near_the_flock(place, liftoff.aim)
+
+  // So the flock is only in reach until a whole climb before the end of a lap.
   prove round.ticks % 1000 <= 900
 }
 

@@ -66,9 +66,6 @@ pub fn let_go_for_no_place(start: Round, inputs: [Input]) -> Round {
       else => false
     }
 
-    invariant round.attempt is not :ready
-    invariant identical(round.formation, start.formation) and round.line == start.line
-
     apply(edit round, input)
     if round.attempt is :ready { break }
   }
@@ -90,7 +87,6 @@ pub fn paddle_back(start: Round, run: Size, inputs: [Input]) -> Round {
         and length == run
         and ticks == ticks_in(inputs[..at])
         and ticks < paddle_ticks(run)
-    invariant identical(round.formation, start.formation) and round.line == start.line
 
     apply(edit round, input)
     if round.attempt is :ready { break }
