@@ -44,42 +44,71 @@ The brief's rules are in bold, and the rest are this page's own choices.
 
 ## What's proved
 
-These hold for every input, and whatever the player does. They're claims in site/src/rules, and say
-nothing about a call that panics, as one would on numbers far larger than any lake's.
+These hold for every input, and whatever the player does. They say nothing about a call that panics,
+as one would on numbers far larger than any lake's.
+
+**The rules,** by claims in site/src/rules:
 
 - No two swans share a place, and nobody is moved or pushed out to make room.
 - A swan that finishes its climb joins if any open place is in its reach, and takes the nearest such
-  place. Otherwise the formation is unchanged. No swan is lost or doubled on the way.
+  place. A tie goes forward, and then to the high wing. Otherwise the formation is unchanged. No swan
+  is lost or doubled on the way.
 - No swan climbs without a run that was long enough for its weight and fit in the lake, and one that's
-  let go after such a run always lifts off. A heavier swan needs a longer run, and climbs less from
-  the same one.
+  let go after such a run lifts off, unless the round is over. It needs 4 m for each kilogram, and each
+  further 5 m climbs 4 m higher.
 - The place that the rules pick while a swan is running, at the moment it's let go, is the place that
-  it gets.
-- A bird saves from 40% to 70% if the place just ahead is taken, and nothing otherwise. A newcomer
-  never lowers another bird's saving.
-- Before the laps are taken off, no flock's range is under 1,000 km, and one with no shelter has
-  exactly that.
-- The leader never circles past its last lap, and once a round is over, time changes nothing in it.
+  it has when its climb ends. That's so on any lap, on a lake of any length, and whatever is pressed in
+  between. On the six lakes, no place in reach is ever held back for lack of time.
+- A swan that flies with no place picked lands at the back of the line, with the others in their order.
+  One that never left the water gets back to the start, and keeps its turn. Each takes a set time, and
+  only the flock's leaving can cut it short.
+- Pressing, letting go and calling off a run do nothing to a swan that's climbing or on its way back.
+- A bird saves nothing unless the place just ahead is taken. Then it saves 40%, and 10% more for each
+  further bird in the unbroken line. A newcomer saves just what its gap offered, and never lowers
+  another bird's saving.
+- The shared effort is the average by weight, to the nearest percent. The range is 1,000 km divided by
+  the exact average, rounded down, less 10 km for each whole lap. Before the laps are taken off, no
+  flock's range is under 1,000 km, and one with no shelter has exactly that.
+- A round is over just when the laps have run out, every swan has a place, or the flock has been sent
+  off. It can be sent off at any time but during a run or a climb. The leader never circles past its
+  last lap, and once a round is over, time changes nothing in it.
 - Adding a distance to the records never lowers one, or changes another lake's.
+
+Those stop at the rules' own functions. That the page calls the right one for each key, and shows its
+answer, is only tested.
+
+**The picture,** by claims in draw/guides.stet and draw/journey.stet:
+
+- While a swan is left, a gap is drawn for each open place and for no other. The gap that's lit is the
+  one that the rules pick.
+- Each sheltered gap is given one figure, which is the rules' saving for that place. So is the figure
+  beside a swan's name on the migration.
+
+Those stop at the words that are handed to `shapes.label`, and at whether a gap's fill is asked for as
+lit. They also take Stet's model of a page on trust.
 
 ## What's only tested
 
 - The measuring that those claims rest on: where the places are, the distance to them, a swan's reach,
-  and the spot that a run climbs to.
-- The exact savings, the shared effort, the kilometers and the stars, against answers worked by hand.
+  how fast it runs, and how long a climb and the way back take.
+- Each lake's laps and first formation, and the stars that a distance earns.
 - That all three stars can be won on every lake, even by starting each run ten ticks early or late.
   That's about a tenth of a second.
-- That the picture agrees with the rules: the start line, the buoy, the ring, the gap that lights up,
-  a swan's path and the landmarks.
-- The page: keys, mouse and touch, interrupted holds, pausing, saving, and a phone's layout.
+- That the picture agrees with the rules: the start line, the buoy, the ring, where the gaps are and
+  their colors, a swan's path and the landmarks. One test sees that a gap's figure gets painted.
+- The page: keys, mouse and touch, interrupted holds, presses and pauses during a climb, when "Set off
+  now" can be used, the figures, other frame rates, saving from one tab or two, and a phone's layout.
 
-Nothing checks how the sounds come out, how the scenery looks, or the lettering on the canvas.
+Nothing checks how the sounds come out or that muting silences them, how the scenery looks, or the
+other lettering on the canvas. The pause on leaving is tested for a hidden tab, but not for a window
+that only loses the focus, which a page test can't bring about.
 
 ## The code
 
 Everything is in site/src.
 
 - **rules/** is the game, in whole centimeters and ticks, with no vars or views. Start at round.stet.
+  promises.stet is there only for its claims, which follow a swan through a whole attempt.
 - **draw/** paints the canvas. Start at picture.stet.
 - **game.stet** holds the state, and **app.stet** puts the views together.
 
