@@ -1,4 +1,5 @@
 // The keyboard: Space runs a swan, and a few shortcuts do the rest.
+import browser
 import widgets/shortcuts { Command }
 import ./game
 import ./sound
@@ -20,10 +21,23 @@ pub fn press(event: KeyEvent) {
     press_space(event)
   } else if not event.repeat and @listener.press(event, @commands) is some(shortcut) {
     match shortcut {
-      :pause => game.pause()
+      :pause => {}  // `hear_escape` has done this.
       :start_over => game.start(game.lake)
       :mute => sound.toggle_mute()
     }
+  }
+}
+
+// A tooltip takes Esc for itself, so that `press` never hears it. The window hears it first.
+task listen_for_escape {
+  window.on_keydown(hear_escape, capture: true)
+  await sleep(forever)
+}
+
+fn hear_escape(event: KeyboardEvent) {
+  if event.key == "Escape" and not event.repeat and game.is_under_way {
+    event.prevent_default()
+    game.pause()
   }
 }
 
