@@ -58,3 +58,11 @@ test "each key does its job at the first press, whichever control the mouse or t
   tab.press("escape")
   expect tab.count(role(:dialog)) == 0
 }
+
+test "Esc that's held down leaves the game paused" {
+  tab = start_playing()
+  tab.key_down("escape")
+  tab.key_repeat("escape")
+  tab.key_up("escape")
+  expect tab.is_visible(role(:dialog, "Paused"))
+}
