@@ -1,5 +1,5 @@
 import test_tabs { BrowserTab, css, role, wait }
-import ./player { remark, start_playing }
+import ./player { leave, remark, start_playing }
 
 with test_tabs
 
@@ -65,4 +65,34 @@ test "Esc that's held down leaves the game paused" {
   tab.key_repeat("escape")
   tab.key_up("escape")
   expect tab.is_visible(role(:dialog, "Paused"))
+}
+
+type Screen = round | round_with_focus_on_mute | paused | results
+
+fn open_screen(screen: Screen) -> BrowserTab {
+  tab = start_playing()
+  match screen {
+    :round => {}
+    :round_with_focus_on_mute => tab.focus("Mute")
+    :paused => tab.click("Pause")
+    :results => leave(tab)
+  }
+
+  tab
+}
+
+fn all_that_shows(tab: BrowserTab) -> (Text, Text?) {
+  (tab.screen(), tab.attribute(css("[data-tip=Mute]"), "aria-pressed"))
+}
+
+test "a key that's held down acts once, on any screen" {
+  set_time_limit(3m)
+  tab = open_screen(Screen.all[each(0..Screen.all.size)])
+  key = each("escape", "enter", "space", "r", "m")
+  tab.key_down(key)
+  after_press = all_that_shows(tab)
+  for _ in 0..2 {
+    tab.key_repeat(key)
+    expect all_that_shows(tab) == after_press
+  }
 }
