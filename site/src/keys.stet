@@ -34,11 +34,11 @@ task listen_for_escape {
   await sleep(forever)
 }
 
+// The browser would close the pause screen at this very press, or at a repeat of it.
 fn hear_escape(event: KeyboardEvent) {
-  if event.key == "Escape" and not event.repeat and game.is_under_way {
-    event.prevent_default()
-    game.pause()
-  }
+  if event.key != "Escape" { return }
+  if event.repeat or game.is_under_way { event.prevent_default() }
+  if not event.repeat and game.is_under_way { game.pause() }
 }
 
 // Space runs a swan wherever the focus is, and so mustn't also press the button that has it. Nor
