@@ -1,3 +1,4 @@
+import ../commentary
 import ../rules/lakes { Lake }
 
 fn Round.tick_until(edit self, is_done: fn(Round) -> Bool) {
@@ -31,4 +32,32 @@ test "a heavy bird's start line stops as high as it can climb" {
 
   // That's 1500 + (6600 - 5200) × 4 / 5 = 2620 cm.
   expect line.last()?.y == 745.0 - 262.0
+}
+
+// The round as it is each time in its first lap that the opening words say to hold for this place.
+fn cues(start: Round, place: Place) -> List<Round> {
+  counts_both_ways = not commentary.opening(:dawn).contains("from the left")
+  [bottom, .., top] = start_line(start.line[0], start.lake_length) else panic("there's no line")
+  var round = start, found = List<Round>(), was_past = true
+  for _ in 0..lap_ticks {
+    gap = orbit.of_place(runner.leader_position(round, 0.0), place).at
+    is_past = gap.x >= scene.blend(bottom.x, top.x, (gap.y - bottom.y) / (top.y - bottom.y))
+    crosses = is_past != was_past and top.y <= gap.y <= bottom.y
+    if crosses and (is_past or counts_both_ways) { found.push(round) }
+    was_past = is_past
+    _ = round.tick()
+  }
+
+  found
+}
+
+// Whether a place lights up at some point in a run that starts now.
+fn lights_up(take round: Round, place: Place) -> Bool {
+  _ = round.hold()
+  round.tick_until(now => now.destination() == place or now.attempt is not :running(_))
+  round.destination() == place
+}
+
+test "a newcomer who holds at the very first cue gets the green gap" {
+  expect lights_up(cues(Lake.dawn.new_round(), :low_1)[0], :low_1)
 }
