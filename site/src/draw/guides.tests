@@ -1,4 +1,5 @@
 import ../commentary
+import ../rules/formation { Formation }
 import ../rules/lakes { Lake }
 
 fn Round.tick_until(edit self, is_done: fn(Round) -> Bool) {
@@ -60,4 +61,16 @@ fn lights_up(take round: Round, place: Place) -> Bool {
 
 test "a newcomer who holds at the very first cue gets the green gap" {
   expect lights_up(cues(Lake.dawn.new_round(), :low_1)[0], :low_1)
+}
+
+test "every swan has one cue a lap for each gap that its line spans, and no cue is false" {
+  lake = Lake.all[each(0..Lake.all.size)]
+  for swan in lake.swans() {
+    start = Round(lake.length, lake.laps, Formation(swan), [swan])
+    for place in Place.all[1..] {
+      is_spanned = place.spot().height <= (swan.climb_after(lake.length) else 0)
+      outcomes = cues(start, place).map(round => lights_up(round, place))
+      expect outcomes == List.filled(if is_spanned { 1 } else { 0 }, true)
+    }
+  }
 }
