@@ -13,8 +13,8 @@ It's written in Stet, whose web pages are experimental. It has been tried only i
 
 ## How to play
 
-1. **Hold** Space, the button or the picture as a gap crosses the start line. When you start decides
-   how far back in the V the swan arrives.
+1. **Hold** Space, the button or the picture as a gap crosses the start line from the left. When you
+   start decides how far back in the V the swan arrives.
 2. **Keep holding** past the buoy. How long you run decides how high it climbs.
 3. **Let go** when the gap lights up.
 

@@ -4,9 +4,12 @@ import ./rules/lakes { Lake }
 import ./rules/place { Place, Spot }
 import ./rules/round { Event, Round }
 
+// The low wing also crosses the line on its way back, so the direction matters.
+pub const start_cue = "crosses the start line from the left"
+
 pub fn opening(lake: Lake) -> Text {
   if lake != :dawn { return lakes.advice(lake) }
-  "Hold the button or Space just as a green gap crosses the start line."
+  "Hold the button or Space just as a green gap {start_cue}."
 }
 
 // Why the flock has stopped circling.

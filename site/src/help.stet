@@ -1,6 +1,7 @@
 // How to play. During a round, this is also the pause screen.
 import widgets/dialog
 import widgets/shortcuts
+import ./commentary
 import ./game
 import ./keys
 
@@ -28,7 +29,7 @@ pub view Help() {
     </header>
     <ol>
       <li>
-        <strong>"Hold as a gap crosses the start line. "</strong>
+        <strong>"Hold as a gap {commentary.start_cue}. "</strong>
         "Use Space, the button, or anywhere on the picture."
       </li>
       <li>

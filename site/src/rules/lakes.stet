@@ -19,7 +19,7 @@ pub table advice(lake: Lake) -> Str {
   :willow => "Two birds are already up, with nobody ahead of them. Close the gaps."
   :tarn   => "The lake is short, so keep the low places for the heavy birds."
   :gale   => "The wind is up, and everything happens faster."
-  :mist   => "The mist hides the start line. Start a moment before a gap is overhead."
+  :mist   => "The mist hides the start line. Start just before a gap comes over from the left."
   :aurora => "Eight swans, eight places, and only two laps to spare."
 }
 
