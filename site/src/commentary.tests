@@ -1,4 +1,7 @@
+import ./rules/circuit
 import ./rules/pilot
+import ./rules/round { climb_ticks }
+import ./rules/swan { run_after }
 
 fn on_joining(lake: Lake, place: Place) -> Text? {
   var round = lake.new_round()
@@ -27,6 +30,38 @@ test "a bird that can't climb to a gap isn't told to hold for longer" {
   for place in [Place.low_2, :low_1] { pilot.send(edit round, place) }
   expect round.line[0].name == "Bruno"
   expect advice(round, Spot { behind: 950, height: 2600 }).starts_with("That gap is too high")
+}
+
+// Presses as soon as a run of this many ticks will end this far behind the leader, and returns
+// what's said at the top of the climb.
+fn on_missing(take round: Round, held: Int, behind: Int) -> Text? {
+  while (circuit.behind_leader(round.ticks + held, run_after(held)) - behind).abs() > 13 {
+    _ = round.tick()
+  }
+
+  _ = round.hold()
+  for _ in 0..held { _ = round.tick() }
+  _ = round.release()
+  for _ in 1..climb_ticks { _ = round.tick() }
+  event = try round.tick()
+  remark(round, event)
+}
+
+test "a bird that has used the whole lake isn't told to hold for longer" {
+  var round = Lake.aurora.new_round()
+  pilot.send(edit round, :high_1)
+  expect run_after(321) == round.lake_length
+  expect on_missing(round, 321, 2300)
+    == "Bjorn returns to the lake. The gap had gone by, so start sooner."
+}
+
+test "a bird that can't climb to any gap isn't told to change its timing" {
+  var round = Lake.tarn.new_round()
+
+  // Bruno misses the high wing, while the others fill the low one.
+  for place in [Place.low_2, :low_1, :high_1, :low_3, :high_1] { pilot.send(edit round, place) }
+  expect on_missing(round, 280, each(-3000, 7000))
+    == "Bruno returns to the lake. Every open gap is too high for so heavy a bird."
 }
 
 test "the verdict names the last landmark reached, and the next" {
