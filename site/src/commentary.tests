@@ -1,7 +1,8 @@
 import ./rules/circuit
+import ./rules/formation { Formation }
 import ./rules/pilot
 import ./rules/round { climb_ticks }
-import ./rules/swan { run_after }
+import ./rules/swan { Kilograms, Swan, run_after }
 
 fn on_joining(lake: Lake, place: Place) -> Text? {
   var round = lake.new_round()
@@ -62,6 +63,55 @@ test "a bird that can't climb to any gap isn't told to change its timing" {
   for place in [Place.low_2, :low_1, :high_1, :low_3, :high_1] { pilot.send(edit round, place) }
   expect on_missing(round, 280, each(-3000, 7000))
     == "Bruno returns to the lake. Every open gap is too high for so heavy a bird."
+}
+
+// The height of each climb that a swan can really make on a lake, from the lowest.
+fn climbs(swan: Swan, lake: Lake) -> List<Int> {
+  runs = List.filled_by(500, ticks => run_after(ticks)).filter(run => run <= lake.length)
+  runs.filter_map(run => swan.climb_after(run))
+}
+
+// `gaps` are the open places that some run would get the swan to.
+fn is_sound(words: Str, round: Round, spot: Spot, gaps: [Place], highest: Int) -> Bool {
+  if gaps.is_empty() { return words.starts_with("Every open gap is too high") }
+  if words.starts_with("That gap is too high") {
+    return round.formation.nearest_open(spot) is some(nearest) and not gaps.has(nearest)
+  }
+
+  gaps.map(place => place.spot()).any(gap => {
+    words.ends_with("start sooner.") and gap.behind < spot.behind
+      or words.ends_with("start later.") and gap.behind > spot.behind
+      or words.ends_with("let go sooner.") and gap.height < spot.height
+      or words.ends_with("hold for longer.") and min(gap.height, highest) > spot.height
+  })
+}
+
+test "advice is always something that the swan can do, toward a gap that it can get" (
+  lake: Lake,
+  kilograms: Kilograms,
+  taken: List<Place>,
+) {
+  swan = Swan { name: "", kilograms }
+  var formation = Formation(swan)
+  for place in taken {
+    if formation.members.size < 8 { _ = formation.admit(swan, place.spot()) }
+  }
+
+  round = Round(lake.length, lake.laps, formation, [swan])
+  heights = climbs(swan, lake)
+  highest = heights[heights.size - 1]
+  gaps = Place.all.filter(place => heights.any(height => {
+    formation.place_for(swan, Spot { ..place.spot(), height }) == place
+  }))
+
+  for height in heights.reversed().chunks(20).map(chunk => chunk[0]) {
+    for behind in -1500..6000 by 75 {
+      spot = Spot { behind, height }
+      if formation.place_for(swan, spot) is none {
+        expect is_sound(advice(round, spot), round, spot, gaps, highest)
+      }
+    }
+  }
 }
 
 test "the verdict names the last landmark reached, and the next" {
