@@ -50,10 +50,27 @@ fn welcome(round: Round, place: Place) -> Text {
   "{arrival} {follower.swan.name} is sheltered now."
 }
 
-// Takes the nearest gap to be the one that the player wanted, and names the larger mistake.
+// Takes the nearest gap that the swan can climb to as the one to aim for, and names the larger
+// mistake.
 fn advice(round: Round, spot: Spot) -> Str {
-  gap = round.formation.nearest_open(spot)?.spot() else return "The flock is full."
-  (late, high) = (spot.behind - gap.behind, spot.height - gap.height)
+  swan = round.line[0]
+  highest = swan.climb_after(round.lake_length) else panic("this swan has just flown")
+  ceiling = highest + swan.reach()
+  nearest = round.formation.nearest_open(spot)?.spot() else return "The flock is full."
+  low_enough = Place.all.filter(
+    place => not round.formation.is_taken(place) and place.spot().height <= ceiling
+  )
+  gap = low_enough.min_by(place => place.squared_distance(spot))?.spot()
+    else return "Every open gap is too high for so heavy a bird."
+
+  // A swan that came up right under a gap was surely meant for that one.
+  is_under_nearest = (spot.behind - nearest.behind).abs() <= nearest.height - spot.height
+  if is_under_nearest and nearest.height > ceiling {
+    return "That gap is too high for so heavy a bird on this lake."
+  }
+
+  // It's no mistake to stay below a height that the lake is too short for.
+  (late, high) = (spot.behind - gap.behind, spot.height - min(gap.height, highest))
   if late.abs() > high.abs() {
     return if late > 0 {
       "The gap had gone by, so start sooner."
@@ -62,11 +79,8 @@ fn advice(round: Round, spot: Spot) -> Str {
     }
   }
 
-  if high > 0 { return "That was above the gap, so let go sooner." }
-  swan = round.line[0]
-  highest = (swan.climb_after(round.lake_length) else 0) + swan.reach()
-  if highest < gap.height {
-    "That gap is too high for so heavy a bird on this lake."
+  if high > 0 {
+    "That was above the gap, so let go sooner."
   } else {
     "That was below the gap, so hold for longer."
   }
