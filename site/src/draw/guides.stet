@@ -13,7 +13,8 @@ import ../rules/round { Round }
 import ../rules/swan { Swan, run_after }
 
 pub fn draw(pen: Pen, backdrop: Backdrop, round: Round, part: F64) {
-  // A gap is only drawn for an open place of this round, and just where that place is.
+  // A gap is only drawn for an open place of this round, and in that place's own pose. Where the
+  // leader is, which the pose depends on, is only tested.
   claim before draw_gap(_, shown, place, pose) {
     identical(shown, round)
       and not round.formation.is_taken(place)

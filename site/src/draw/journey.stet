@@ -117,6 +117,8 @@ fn draw_name(pen: Pen, round: Round, member: Member, pose: Pose) {
     written == if saved == 0 { member.swan.name } else { "{member.swan.name} {saved}%" }
   }
 
+  claim label.calls.size == 1
+
   saving = effort.saving(round.formation, member.place)
   offset = if member.place == :lead {
     Point { x: 100.0, y: -4.0 }
