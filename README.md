@@ -11,12 +11,28 @@ It's written in Stet, whose web pages are experimental. It has been tried only i
     stet test --thorough --scripts      # runs the tests, which need Node 22.15 and Chromium
     stet release                        # writes the site to site/dist
 
+## Open questions
+
+The brief doesn't settle these. Each says what the page does today, and what it could do instead.
+
+- **Should a newcomer ever shorten the trip?** Today one that saves less than the average does. On
+  Northern Light, the best flock with four newcomers flies 1,766 km, and the best with five or six
+  flies less. Three stars still take every swan. Instead, each arrival could always add to the range.
+- **Should the flock leave when no waiting swan can reach a gap?** Today it circles on, at 10 km a lap,
+  until you send it. A miss is told that every open gap is too high.
+- **Should Mute cut off a note that's ringing?** Today it only stops new sounds, so a chime can take
+  up to two seconds to die away.
+- **How small a window has to work?** The tests try a phone of 360 by 740, both ways up. In some
+  smaller or squarer windows, such as 568 by 320 and 750 by 600, the advice lies over the swans' lane.
+
 ## How to play
 
 1. **Hold** Space, the button or the picture as a gap crosses the start line from the left. When you
    start decides how far back in the V the swan arrives.
 2. **Keep holding** past the buoy. How long you run decides how high it climbs.
 3. **Let go** when the gap lights up.
+
+After a miss, the page names the larger mistake, for the nearest gap that the swan can climb to.
 
 Esc pauses, R starts over and M mutes. Your best distances and the mute button are remembered in the
 browser.
@@ -44,7 +60,8 @@ The brief's rules are in bold, and the rest are this page's own choices.
 
 ## What's proved
 
-These hold for every input, and whatever the player does. They say nothing about a call that panics,
+These hold for every input, and whatever the player does within a round. Starting over or going back
+to the menu drops the round, even in the middle of a climb. They say nothing about a call that panics,
 as one would on numbers far larger than any lake's.
 
 **The rules,** by claims in site/src/rules:
@@ -89,17 +106,20 @@ lit. They also take Stet's model of a page on trust.
 
 ## What's only tested
 
-- The measuring that those claims rest on: where the places are, the distance to them, a swan's reach,
-  how fast it runs, and how long a climb and the way back take.
-- Each lake's laps and first formation, and the stars that a distance earns.
+- The measuring that those claims rest on: where the places are, which are taken, the distance to them,
+  a swan's reach, how fast it runs, and how long a climb and the way back take.
+- Each lake's laps and first formation, the stars that a distance earns, and looking up a record.
+- That a run which starts as a gap crosses the start line from the left gets that gap, for every swan.
+- That the advice after a miss is something the swan can do, toward a gap that it can get.
 - That all three stars can be won on every lake, even by starting each run ten ticks early or late.
   That's about a tenth of a second.
 - That the picture agrees with the rules: the start line, the buoy, the ring, where the gaps are and
   their colors, a swan's path and the landmarks. One test sees that a gap's figure gets painted.
-- The page: keys, mouse and touch, interrupted holds, presses and pauses during a climb, when "Set off
-  now" can be used, the figures, other frame rates, saving from one tab or two, and a phone's layout.
+- The page: keys, mouse and touch, keys that are held or pressed over a tooltip, interrupted holds,
+  presses and pauses during a climb, when "Set off now" can be used, the figures, other frame rates,
+  saving from one tab or two, and a phone's layout.
 
-Nothing checks how the sounds come out or that muting silences them, how the scenery looks, or the
+No test checks how the sounds come out or that muting silences them, how the scenery looks, or the
 other lettering on the canvas. The pause on leaving is tested for a hidden tab, but not for a window
 that only loses the focus, which a page test can't bring about.
 
@@ -113,5 +133,6 @@ Everything is in site/src.
 - **game.stet** holds the state, and **app.stet** puts the views together.
 
 The page uses Stet's look, icons, dialog, tooltips and shortcuts. Space is handled by hand, since a
-shortcut doesn't report being let go. It leaves out toasts, because advice has to stay up in one place
-until the next run, and extra/data_table, because the results are a few short phrases and not a table.
+shortcut doesn't report being let go, and so is Esc, since a tooltip takes it before a shortcut can.
+It leaves out toasts, because advice has to stay up in one place until the next run, and
+extra/data_table, because the results are a few short phrases and not a table.
