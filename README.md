@@ -16,8 +16,8 @@ It's written in Stet, whose web pages are experimental. It has been tried only i
 The brief doesn't settle these. Each says what the page does today, and what it could do instead.
 
 - **Should a newcomer ever shorten the trip?** Today one that saves less than the average does. On
-  Northern Light, the best flock with four newcomers flies 1,766 km, and the best with five or six
-  flies less. Three stars still take every swan. Instead, each arrival could always add to the range.
+  Dawn Mere, with Pip behind the leader, Alba takes 71 km off the range by joining behind a gap. So it
+  can pay to leave a swan behind. Instead, each arrival could always add to the range.
 - **Should the flock leave when no waiting swan can reach a gap?** Today it circles on, at 10 km a lap,
   until you send it. A miss is told that every open gap is too high.
 - **Should Mute cut off a note that's ringing?** Today it only stops new sounds, so a chime can take
