@@ -36,7 +36,11 @@ pub fn ticks_to_wait(now: Int, held: Int, place: Place) -> Int {
 
 // Sends the next swan to a place, pressing `late` ticks after the best moment.
 pub fn send(edit round: Round, place: Place, late: Int = 0) {
-  held = ticks_to_hold(round.line[0], place, round.lake_length)
+  send_after(edit round, ticks_to_hold(round.line[0], place, round.lake_length), place, late: late)
+}
+
+// The same, with a run of `held` ticks.
+pub fn send_after(edit round: Round, held: Int, place: Place, late: Int = 0) {
   for _ in 0..ticks_to_wait(round.ticks, held, place) + late { _ = round.tick() }
   _ = round.hold()
   for _ in 0..held { _ = round.tick() }

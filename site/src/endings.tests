@@ -1,0 +1,90 @@
+// When the flock stops circling, and what the page says then.
+import test_tabs { css }
+import ./commentary { farewell }
+import ./player { remark, send_swans, start_lake }
+import ./rules/circuit { lap_ticks }
+import ./rules/lakes { Lake }
+import ./rules/pilot
+import ./rules/place { Place }
+import ./rules/round { Round }
+import ./rules/swan { run_after }
+
+const no_reach = "No swan on the lake can reach a gap."
+
+// Sends a swan toward each place in turn. The flock has to be circling for every one of them.
+fn after_sending(take round: Round, places: [Place]) -> Round {
+  for place in places {
+    expect not round.is_over()
+    pilot.send(edit round, place)
+  }
+
+  round
+}
+
+fn waiting(round: Round) -> List<Text> { round.line.map(swan => swan.name) }
+
+test "the flock sets off as Dot joins, since Edda can reach no gap" with test_tabs {
+  set_time_limit(3m)
+  tab = start_lake(:tarn)
+  tab.resize(568, 320)
+  send_swans(tab, :tarn, [:low_1, :low_2, :low_3, :high_1])
+  expect remark(tab) == no_reach
+  tab.click("Skip")
+  expect tab.texts(css(".distance")) == ["1,545 km"] and tab.count(css(".results .won")) == 1
+  expect tab.texts(css(".savings .left")) == ["Edda stayed behind"]
+  tab.reload()
+  expect tab.texts(css(".lake-tarn small")) == ["Best 1,545 km"]
+}
+
+test "the flock circles on for a swan that's behind one with no chance" {
+  // Bruno misses, and so does Edda, who is sent too high.
+  var round = after_sending(Lake.tarn.new_round(), [:low_1, :low_2, :high_1, :low_3, :high_2])
+  expect waiting(round) == ["Bruno", "Edda"]
+  round = after_sending(round, [:high_1, :high_1])
+  expect round.is_over() and farewell(round) == no_reach and waiting(round) == ["Bruno"]
+}
+
+// Northern Light with only Freya left, once Aino has taken this place.
+fn all_but_freya(ainos_place: Place) -> Round {
+  places = [Place.low_1, :low_2, :low_3, :low_4, :high_1, :high_2, ainos_place]
+  after_sending(Lake.aurora.new_round(), places)
+}
+
+test "the flock sets off as Aino joins, if she leaves Freya only the highest place" {
+  round = all_but_freya(:high_3)
+  expect round.is_over() and farewell(round) == no_reach
+  expect waiting(round) == ["Freya"] and round.range() == 1730
+}
+
+test "the flock circles on for a narrow chance, which Freya takes" {
+  var round = all_but_freya(:high_4)
+  expect not round.is_over() and run_after(317) == 7300
+  pilot.send_after(edit round, 317, :high_3)
+  expect round.is_over() and farewell(round) == "Every swan has a place." and round.range() == 1822
+}
+
+test "the flock circles to the last for a chance that's never taken" {
+  var round = all_but_freya(:high_4)
+  while not round.is_over() { _ = round.tick() }
+  expect round.ticks == 10 * lap_ticks and round.range() == 1490
+  expect farewell(round) == "Saga can circle no longer."
+}
+
+test "the lack of a gap is the reason given, even if the laps run out in the same tick" {
+  // No lake of the six is long enough for a climb to end with the lap. On this one, Bruno takes
+  // the only open place in the last tick.
+  swans = Lake.tarn.swans()
+  (bruno, dot) = (swans[2], swans[3])
+  var flock = Lake.dawn.new_round().formation
+  for place in [Place.low_1, :low_2, :low_3, :low_4, :high_1, :high_2, :high_3] {
+    _ = flock.admit(dot, place.spot())
+  }
+
+  var round = Round(9700, 1, flock, [bruno, dot])
+  for _ in 0..490 { _ = round.tick() }
+  _ = round.hold()
+  for _ in 0..410 { _ = round.tick() }
+  _ = round.release()
+  for _ in 0..100 { _ = round.tick() }
+  expect round.is_leader_spent() and waiting(round) == ["Dot"] and farewell(round) == no_reach
+}
