@@ -1,4 +1,5 @@
 // One visit to a lake, from the first lap until the flock sets off.
+import ./chance
 import ./circuit { lap_ticks }
 import ./effort
 import ./formation { Formation }
@@ -79,9 +80,23 @@ pub fn Round.laps_flown(self) -> Int { @ticks / lap_ticks }
 pub fn Round.laps_left(self) -> Int { @laps - @laps_flown() }
 pub fn Round.is_leader_spent(self) -> Bool { @ticks == @laps * lap_ticks }
 
+// Whether any swan in the line has a chance of any open place, whatever it's doing now.
+spec fn Round.is_worth_circling(self) -> Bool {
+  any swan in @line {
+    any place: Place {
+      not @formation.is_taken(place) and chance.has_chance(swan, place, @lake_length)
+    }
+  }
+}
+
 pub fn Round.is_over(self) -> Bool {
-  // The flock leaves when the laps run out, when every swan has a place, or when it's sent.
-  claim result == (@ticks >= @laps * lap_ticks or @line.size == 0 or @has_left_early)
+  // The flock leaves when the laps run out, when every swan has a place, when no waiting swan can
+  // reach one, or when it's sent.
+  claim result
+    == (@ticks >= @laps * lap_ticks
+      or @line.size == 0
+      or not @is_worth_circling()
+      or @has_left_early)
 
   @line.is_empty() or @is_leader_spent() or @has_left_early
 }

@@ -1,3 +1,5 @@
+import ./swan { Kilograms }
+
 const greta = Swan { name: "Greta", kilograms: 10 }
 const pip = Swan { name: "Pip", kilograms: 6 }
 const bruno = Swan { name: "Bruno", kilograms: 13 }
@@ -120,4 +122,43 @@ test "no swan is lost or doubled, whatever the player does" (steps: List<Step>) 
       round.formation.members.map(member => member.swan.name) + round.line.map(swan => swan.name)
     expect names.sorted() == ["Bruno", "Greta", "Pip"]
   }
+}
+
+// Whether a gap would ever light up for a swan. This tries every run, at every moment of a lap at
+// which the flock is anywhere near.
+fn could_join(swan: Swan, flock: Formation, lake_length: Int) -> Bool {
+  for held in 0..500 {
+    run = run_after(held)
+    if run > lake_length { break }
+    height = swan.climb_after(run) else continue
+    for moment in 0..lap_ticks {
+      behind = circuit.behind_leader(moment, run)
+      if -1000 < behind < 5000 and flock.place_for(swan, Spot { behind, height }) is not none {
+        return true
+      }
+    }
+  }
+
+  false
+}
+
+type LakeLength = Int where 2000 <= it <= 9000
+
+test "the flock circles, at 10 km a lap, just if some swan could still join it" (
+  length: LakeLength,
+  weights: (Kilograms, Kilograms),
+  open: (Place, Place),
+) {
+  var flock = Formation(greta)
+  for place in Place.all[1..] {
+    if place != open.0 and place != open.1 { _ = flock.admit(pip, place.spot()) }
+  }
+
+  line = [weights.0, weights.1].map(kilograms => Swan { name: "", kilograms })
+  has_hope = line.any(swan => could_join(swan, flock, length))
+  var round = Round(length, 3, flock, line)
+  fresh = round.range()
+  _ = round.wait(lap_ticks)
+  expect round.is_over() == not has_hope
+  expect round.range() == if has_hope { fresh - 10 } else { fresh }
 }
