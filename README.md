@@ -18,8 +18,6 @@ The brief doesn't settle these. Each says what the page does today, and what it 
 - **Should a newcomer ever shorten the trip?** Today one that saves less than the average does. On
   Dawn Mere, with Pip behind the leader, Alba takes 71 km off the range by joining behind a gap. So it
   can pay to leave a swan behind. Instead, each arrival could always add to the range.
-- **Should the flock leave when no waiting swan can reach a gap?** Today it circles on, at 10 km a lap,
-  until you send it. A miss is told that every open gap is too high.
 - **Should Mute cut off a note that's ringing?** Today it only stops new sounds, so a chime can take
   up to two seconds to die away.
 - **How small a window has to work?** The tests try a phone of 360 by 740, both ways up. In some
@@ -57,6 +55,11 @@ The brief's rules are in bold, and the rest are this page's own choices.
   shortens the trip.
 - **A tired leader can circle only so long:** from 7 to 10 laps, each of which takes 10 km off the
   range. The flock leaves when the laps run out, when every swan has a place, or when you send it.
+- The flock also leaves as soon as no waiting swan can reach an open place. A swan can reach a place if
+  some run that fits in the lake, started at the right moment, would bring it within reach, however
+  narrow the chance and whatever time is left. Every swan in the line counts, even one that's running,
+  climbing or on its way back. The migration then opens with "No swan on the lake can reach a gap.",
+  even if the laps ran out at the same moment.
 
 ## What's proved
 
@@ -86,9 +89,11 @@ as one would on numbers far larger than any lake's.
 - The shared effort is the average by weight, to the nearest percent. The range is 1,000 km divided by
   the exact average, rounded down, less 10 km for each whole lap. Before the laps are taken off, no
   flock's range is under 1,000 km, and one with no shelter has exactly that.
-- A round is over just when the laps have run out, every swan has a place, or the flock has been sent
-  off. It can be sent off at any time but during a run or a climb. The leader never circles past its
-  last lap, and once a round is over, time changes nothing in it.
+- A round is over just when the laps have run out, every swan has a place, no waiting swan can reach an
+  open place by any run at any moment, or the flock has been sent off. It can be sent off at any time
+  but during a run or a climb, and only the last lap can end a round then. The leader never circles
+  past its last lap, and once a round is over, time changes nothing in it, so no more laps come off
+  the range.
 - Adding a distance to the records never lowers one, or changes another lake's.
 
 Those stop at the rules' own functions. That the page calls the right one for each key, and shows its
@@ -108,6 +113,7 @@ lit. They also take Stet's model of a page on trust.
 
 - The measuring that those claims rest on: where the places are, which are taken, the distance to them,
   a swan's reach, how fast it runs, and how long a climb and the way back take.
+- Which reason the page gives for the flock's leaving.
 - Each lake's laps and first formation, the stars that a distance earns, and looking up a record.
 - That a run which starts as a gap crosses the start line from the left gets that gap, for every swan.
 - That the advice after a miss is something the swan can do, toward a gap that it can get.

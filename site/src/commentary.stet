@@ -15,6 +15,7 @@ pub fn opening(lake: Lake) -> Text {
 // Why the flock has stopped circling.
 pub fn farewell(round: Round) -> Text {
   if round.line.is_empty() { return "Every swan has a place." }
+  if not round.can_anyone_join() { return "No swan on the lake can reach a gap." }
   if round.is_leader_spent() {
     "{round.formation.leader().name} can circle no longer."
   } else {
@@ -55,17 +56,15 @@ fn welcome(round: Round, place: Place) -> Text {
 fn advice(round: Round, spot: Spot) -> Str {
   swan = round.line[0]
   highest = swan.climb_after(round.lake_length) else panic("this swan has just flown")
-  ceiling = highest + swan.reach()
-  nearest = round.formation.nearest_open(spot)?.spot() else return "The flock is full."
-  low_enough = Place.all.filter(
-    place => not round.formation.is_taken(place) and place.spot().height <= ceiling
-  )
+  nearest = round.formation.nearest_open(spot) else return "The flock is full."
+  low_enough = Place.all.filter(place => round.is_gap_for(swan, place))
   gap = low_enough.min_by(place => place.squared_distance(spot))?.spot()
     else return "Every open gap is too high for so heavy a bird."
 
   // A swan that came up right under a gap was surely meant for that one.
-  is_under_nearest = (spot.behind - nearest.behind).abs() <= nearest.height - spot.height
-  if is_under_nearest and nearest.height > ceiling {
+  is_under_nearest =
+    (spot.behind - nearest.spot().behind).abs() <= nearest.spot().height - spot.height
+  if is_under_nearest and not low_enough.has(nearest) {
     return "That gap is too high for so heavy a bird on this lake."
   }
 

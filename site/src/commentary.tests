@@ -59,8 +59,9 @@ test "a bird that has used the whole lake isn't told to hold for longer" {
 test "a bird that can't climb to any gap isn't told to change its timing" {
   var round = Lake.tarn.new_round()
 
-  // Bruno misses the high wing, while the others fill the low one.
-  for place in [Place.low_2, :low_1, :high_1, :low_3, :high_1] { pilot.send(edit round, place) }
+  // Bruno misses the high wing, while the others fill the low one. Edda misses too, so the flock
+  // circles on for her.
+  for place in [Place.low_2, :low_1, :high_1, :low_3, :high_2] { pilot.send(edit round, place) }
   expect on_missing(round, 280, each(-3000, 7000))
     == "Bruno returns to the lake. Every open gap is too high for so heavy a bird."
 }

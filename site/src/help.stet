@@ -46,7 +46,7 @@ pub view Help() {
       </li>
       <li>
         <strong>"Don't keep the leader waiting. "</strong>
-        "Each lap takes 10 km off the migration, and after the last the flock leaves."
+        "Each lap takes 10 km off the migration, and after the last the flock leaves. It leaves at once if no swan on the lake can reach a gap."
       </li>
     </ol>
     <shortcuts.Sheet class="keys wide-only" commands={keys.commands}/>

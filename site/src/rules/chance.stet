@@ -5,11 +5,19 @@ import ./swan { Swan, run_after }
 
 // Whether a run of `held` ticks fits in the lake, and brings a place within the swan's reach if it
 // ends at this moment.
-pub spec fn is_reached(swan: Swan, place: Place, lake_length: Size, held: Size, moment: Int) -> Bool {
+pub spec fn is_reached(
+  swan: Swan,
+  place: Place,
+  lake_length: Size,
+  held: Size,
+  moment: Int,
+) -> Bool {
   run = run_after(held)
-  run <= lake_length
-    and swan.climb_after(run) is some(height)
-    and place.is_within(swan.reach(), Spot { behind: circuit.behind_leader(moment, run), height })
+  if run > lake_length { return false }
+  height = swan.climb_after(run) else return false
+  across = place.spot().behind - circuit.behind_leader(moment, run)
+  up = place.spot().height - height
+  across * across + up * up <= swan.reach() * swan.reach()
 }
 
 // Any run counts, at any moment of a lap, however narrow the chance is.
@@ -17,4 +25,67 @@ pub spec fn has_chance(swan: Swan, place: Place, lake_length: Size) -> Bool {
   any held: Size {
     any moment in 0..lap_ticks { is_reached(swan, place, lake_length, held, moment) }
   }
+}
+
+// Only the best run needs trying, at its best moment.
+pub fn can_reach(swan: Swan, place: Place, lake_length: Size) -> Bool {
+  claim result == has_chance(swan, place, lake_length)
+
+  best = swan.ticks_to_climb(place.spot().height, lake_length)
+  run = run_after(best)
+  best_moment = circuit.best_moment(run, place.spot().behind)
+  prove every held: Size {
+    every moment in 0..lap_ticks {
+      if is_reached(swan, place, lake_length, held, moment) {
+        is_reached(swan, place, lake_length, best, best_moment)
+      }
+    }
+  } by {
+    no_run_beats_the_best(swan, place, lake_length, held, moment)
+  }
+
+  height = swan.climb_after(run) else return false
+  place.is_within(swan.reach(), Spot { behind: circuit.behind_leader(best_moment, run), height })
+}
+
+proof fn no_run_beats_the_best(
+  swan: Swan,
+  place: Place,
+  lake_length: Size,
+  held: Size,
+  moment: Int,
+) {
+  require 0 <= moment < lap_ticks and is_reached(swan, place, lake_length, held, moment)
+
+  spec best = swan.ticks_to_climb(place.spot().height, lake_length)
+  spec best_moment = circuit.best_moment(run_after(best), place.spot().behind)
+  claim is_reached(swan, place, lake_length, best, best_moment)
+
+  gap = place.spot()
+  (run, best_run) = (run_after(held), run_after(best))
+  prove held >= 50
+  prove run == 25 * (held - 25)
+  prove best_run == 25 * (best - 25)
+  prove swan.run_needed() <= best_run <= lake_length
+  height = swan.climb_after(run) else return
+  best_height = swan.climb_after(best_run) else return
+  across = gap.behind - circuit.behind_leader(moment, run)
+  best_across = gap.behind - circuit.behind_leader(best_moment, best_run)
+  (up, best_up) = (gap.height - height, gap.height - best_height)
+  prove -13 <= best_across <= 13
+  if run == best_run {
+    prove best_across.abs() <= across.abs()
+  } else {
+    prove best_up == 0 or 0 < best_up <= up - 20
+  }
+
+  proof is_nearer(across, up, best_across, best_up, swan.reach())
+}
+
+proof fn is_nearer(across: Int, up: Int, best_across: Int, best_up: Int, reach: Int) {
+  require across * across + up * up <= reach * reach and reach >= 13 and -13 <= best_across <= 13
+  require best_up == 0
+    or 0 < best_up <= up - 20
+    or best_up == up and best_across.abs() <= across.abs()
+  claim best_across * best_across + best_up * best_up <= reach * reach
 }

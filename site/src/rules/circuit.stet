@@ -20,3 +20,8 @@ pub fn behind_leader(ticks: Int, position: Int) -> Int {
 
   (leader_position(ticks) - position + lap_length / 2).floor_mod(lap_length) - lap_length / 2
 }
+
+// The moment of a lap at which a position is most nearly this far behind the leader.
+pub fn best_moment(position: Int, behind: Int) -> Int {
+  (position + behind - lap_start + flock_speed / 2).floor_mod(lap_length) / flock_speed
+}

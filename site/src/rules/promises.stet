@@ -1,7 +1,11 @@
 // What becomes of a swan over a whole attempt, whatever the player does in the meantime. Nothing
 // here is part of the page: these functions are only here for their claims.
+import ./chance
+import ./circuit
 import ./formation { Member }
+import ./place { Spot }
 import ./round { Round, climb_ticks, glide_ticks, paddle_ticks }
+import ./swan { Swan, run_after }
 
 // Everything that can happen to a round.
 pub type Input = hold | release | call_off | leave_early | tick
@@ -93,4 +97,18 @@ pub fn paddle_back(start: Round, run: Size, inputs: [Input]) -> Round {
   }
 
   round
+}
+
+// The flock never gives up on a swan that could still join it, by any run and on any lap.
+pub proof fn nobody_is_given_up_on(round: Round, swan: Swan, held: Size, moment: u32, aim: Spot) {
+  spec run = run_after(held)
+
+  require round.line.has(swan) and run <= round.lake_length
+  require swan.climb_after(run) == aim.height and aim.behind == circuit.behind_leader(moment, run)
+  require round.formation.place_for(swan, aim) is not none
+
+  claim round.can_anyone_join()
+
+  place = round.formation.place_for(swan, aim) else return
+  prove chance.is_reached(swan, place, round.lake_length, held, moment % circuit.lap_ticks)
 }

@@ -53,8 +53,9 @@ pub type Round {
     else => true
   }
   claim if @attempt is :climbing(_, ticks) { 0 <= ticks < climb_ticks }
-  // The flock is never sent off while a swan is on its way to it.
+  // The flock is never sent off while a swan is on its way to it, and never gives up on it.
   claim not (@has_left_early and @attempt is :running(_) | :climbing(_, _))
+  claim if @attempt is :running(_) | :climbing(_, _) { @is_worth_circling() }
   // Only time moves a swan that has finished its run, and only time changes the flock or the line.
   // This covers any control that's added later.
   claim every pub method except [tick] {
@@ -89,6 +90,17 @@ spec fn Round.is_worth_circling(self) -> Bool {
   }
 }
 
+// Whether a place is open, and this swan could get to it, given all the time that it needed.
+pub fn Round.is_gap_for(self, swan: Swan, place: Place) -> Bool {
+  not @formation.is_taken(place) and chance.can_reach(swan, place, @lake_length)
+}
+
+pub fn Round.can_anyone_join(self) -> Bool {
+  claim result == @is_worth_circling()
+
+  @line.any(swan => Place.all.any(place => @is_gap_for(swan, place)))
+}
+
 pub fn Round.is_over(self) -> Bool {
   // The flock leaves when the laps run out, when every swan has a place, when no waiting swan can
   // reach one, or when it's sent.
@@ -98,7 +110,7 @@ pub fn Round.is_over(self) -> Bool {
       or not @is_worth_circling()
       or @has_left_early)
 
-  @line.is_empty() or @is_leader_spent() or @has_left_early
+  not @can_anyone_join() or @is_leader_spent() or @has_left_early
 }
 
 // How many kilometers the flock would migrate if it set off now.

@@ -41,6 +41,12 @@ pub fn run_after(ticks: Int) -> Int {
   top_speed * (ticks - ticks_to_top_speed / 2)
 }
 
+// How long to run, to climb as near to this height as a lake allows without going above it.
+pub fn Swan.ticks_to_climb(self, height: Int, lake_length: Int) -> Int {
+  run = min(@run_needed() + (height - lowest_climb) / 4 * 5, lake_length)
+  run / top_speed + ticks_to_top_speed / 2
+}
+
 pub proof fn heavy_birds_need_more_lake(light: Swan, heavy: Swan, run: Int) {
   require light.kilograms < heavy.kilograms
   claim light.run_needed() < heavy.run_needed()
