@@ -72,10 +72,13 @@ proof fn no_run_beats_the_best(
   across = gap.behind - circuit.behind_leader(moment, run)
   best_across = gap.behind - circuit.behind_leader(best_moment, best_run)
   (up, best_up) = (gap.height - height, gap.height - best_height)
+
+  // The flock moves 27 cm in a tick, so the best moment is at most half of that out.
   prove -13 <= best_across <= 13
   if run == best_run {
     prove best_across.abs() <= across.abs()
   } else {
+    // Each tick of a run climbs 20 cm higher, which outweighs those 13 cm.
     prove best_up == 0 or 0 < best_up <= up - 20
   }
 
