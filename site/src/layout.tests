@@ -1,7 +1,13 @@
 // Where the words, figures and buttons lie, in windows of every shape.
+import random
 import test_tabs { BoundingBox, BrowserTab, css, wait }
+import ./commentary
 import ./draw/scene { Camera, Point, start_x, waterline }
 import ./player { remark, send_swans, start_lake }
+import ./rules/formation { Formation }
+import ./rules/lakes { Lake }
+import ./rules/place { Place, Spot }
+import ./rules/round { Event, Round }
 
 with test_tabs
 
@@ -87,6 +93,67 @@ test "all the advice for Bruno can be read, and none of it lies over the lane or
   expect remark(tab)
     == "Bruno returns to the lake. That gap is too high for so heavy a bird on this lake."
   for size in small_windows {
+    frame = frame_at(tab, size)
+    expect frame.is_bright_near(start_x, waterline - 8.0)
+    frame.expect_clear_lane()
+  }
+}
+
+// Windows within README.md's limit: those on each side of a change of layout, and some at random.
+fn windows() -> List<(Int, Int)> {
+  widths = [320, 360, 560, 561, 640, 641, 760, 761, 900, 901, 1100, 1101, 1920]
+  var sizes =
+    widths.flat_map(width => [320, 400, 560, 561, 720, 1102].map(height => (width, height)))
+  var rng = random.new(1)
+  for _ in 0..40 { sizes.push((320 + rng.below(1000), 320 + rng.below(600))) }
+  sizes.filter(((width, height)) => max(width, height) >= 560)
+}
+
+const longest_remark =
+  "Barnaby is second on the high wing, but saves nothing behind a gap. Sedge is sheltered now."
+
+test "no remark is longer than the one that the layout is tried with" {
+  lake = Lake.all[each(0..Lake.all.size)]
+  expect commentary.opening(lake).size <= longest_remark.size
+  flying = lake.new_round().formation.members[1..].map(member => member.swan)
+  for swan in lake.swans() {
+    for follower in (lake.swans() + flying).filter(other => other != swan) {
+      for behind in Place.all[3..] {
+        place = behind.ahead() else panic("only the lead has nothing ahead")
+        var flock = Formation(swan)
+        _ = flock.admit(follower, behind.spot())
+        _ = flock.admit(swan, place.spot())
+        round = Round(lake.length, lake.laps, flock, [swan])
+        miss = Event.found_no_place(Spot { ..behind.spot(), height: 1500 })
+        for event in [miss, :joined(place), :started, :let_go_too_soon, :ran_out_of_lake] {
+          expect (commentary.remark(round, event) else "").size <= longest_remark.size
+        }
+      }
+    }
+  }
+}
+
+test "in any window, the longest remark leaves everything in view and the lane clear" {
+  set_time_limit(5m)
+  tab = start_lake(:mist)
+  tab.resize(568, 320)
+
+  // Teal misses, so that the flock is still circling when Barnaby has joined.
+  send_swans(tab, :mist, [:high_3, :low_4, :low_4, :high_2])
+  wait(2s)
+  for size in windows() {
+    frame = frame_at(tab, size)
+    expect remark(tab) == longest_remark and frame.is_bright_near(start_x, waterline - 8.0)
+    frame.expect_clear_lane()
+  }
+}
+
+test "every lake opens with everything in view and the lane clear, in the tightest windows" {
+  set_time_limit(3m)
+  tab = start_lake(Lake.all[each(0..Lake.all.size)])
+  tab.resize(568, 320)
+  wait(2s)
+  for size in [(320, 560), (560, 320), (560, 560), (562, 561), (761, 561), (1101, 561)] {
     frame = frame_at(tab, size)
     expect frame.is_bright_near(start_x, waterline - 8.0)
     frame.expect_clear_lane()
