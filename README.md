@@ -20,8 +20,6 @@ The brief doesn't settle these. Each says what the page does today, and what it 
   can pay to leave a swan behind. Instead, each arrival could always add to the range.
 - **Should Mute cut off a note that's ringing?** Today it only stops new sounds, so a chime can take
   up to two seconds to die away.
-- **How small a window has to work?** The tests try a phone of 360 by 740, both ways up. In some
-  smaller or squarer windows, such as 568 by 320 and 750 by 600, the advice lies over the swans' lane.
 
 ## How to play
 
@@ -60,6 +58,15 @@ The brief's rules are in bold, and the rest are this page's own choices.
   narrow the chance and whatever time is left. Every swan in the line counts, even one that's running,
   climbing or on its way back. The migration then opens with "No swan on the lake can reach a gap.",
   even if the laps ran out at the same moment.
+
+## The window
+
+The page works in any window whose shorter side is at least 320 and whose longer side is at least 560.
+There the words, figures and buttons stay inside the window, clear of each other, and clear of the
+lane, the swans on the water, the buoy and its distance. The advice is never cut short.
+
+The picture slides up to make room for them, and shrinks if that isn't enough. A tall window shows
+part of the lake at a time and follows the swan, so the far end of the lane can be off its edge.
 
 ## What's proved
 
@@ -123,7 +130,9 @@ lit. They also take Stet's model of a page on trust.
   their colors, a swan's path and the landmarks. One test sees that a gap's figure gets painted.
 - The page: keys, mouse and touch, keys that are held or pressed over a tooltip, interrupted holds,
   presses and pauses during a climb, when "Set off now" can be used, the figures, other frame rates,
-  saving from one tab or two, and a phone's layout.
+  and saving from one tab or two.
+- The layout of a round, with the longest advice, in over a hundred windows. The tests use only the
+  fonts of the machine that they run on.
 
 No test checks how the sounds come out or that muting silences them, how the scenery looks, or the
 other lettering on the canvas. The pause on leaving is tested for a hidden tab, but not for a window

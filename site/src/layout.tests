@@ -2,7 +2,7 @@
 import random
 import test_tabs { BoundingBox, BrowserTab, css, wait }
 import ./commentary
-import ./draw/scene { Camera, Point, start_x, waterline }
+import ./draw/scene { Camera, Margins, Point, start_x, waterline }
 import ./player { remark, send_swans, start_lake }
 import ./rules/formation { Formation }
 import ./rules/lakes { Lake }
@@ -17,11 +17,18 @@ const small_windows = [(750, 600), (568, 320), (360, 560), (320, 568)]
 data Frame { tab: BrowserTab, width: F64, height: F64, camera: Camera }
 
 // Resizes the window, and lets it paint once. `swan_x` is where the front swan is.
-fn frame_at(tab: BrowserTab, size: (Int, Int), swan_x: F64 = start_x) -> Frame {
-  tab.resize(size.0, size.1)
+fn frame_at(
+  tab: BrowserTab,
+  size: (Int, Int),
+  swan_x: F64 = start_x,
+  pixel_ratio: F64 = 1.0,
+) -> Frame {
+  tab.resize(size.0, size.1, pixel_ratio: pixel_ratio)
   wait(100ms)
   (width, height) = (F64(size.0), F64(size.1))
-  Frame { tab, width, height, camera: Camera(width, height, swan_x - 40.0) }
+  (goals, dashboard) = (tab.bounding_box(css(".goals")), tab.bounding_box(css(".dashboard")))
+  margins = Margins { top: goals.y + goals.height, bottom: dashboard.height }
+  Frame { tab, width, height, camera: Camera(width, height, swan_x - 40.0, margins: margins) }
 }
 
 fn Frame.pixel(self, x: F64, y: F64) -> Point {
@@ -93,7 +100,7 @@ test "all the advice for Bruno can be read, and none of it lies over the lane or
   expect remark(tab)
     == "Bruno returns to the lake. That gap is too high for so heavy a bird on this lake."
   for size in small_windows {
-    frame = frame_at(tab, size)
+    frame = frame_at(tab, size, pixel_ratio: 3.0)
     expect frame.is_bright_near(start_x, waterline - 8.0)
     frame.expect_clear_lane()
   }
@@ -101,9 +108,9 @@ test "all the advice for Bruno can be read, and none of it lies over the lane or
 
 // Windows within README.md's limit: those on each side of a change of layout, and some at random.
 fn windows() -> List<(Int, Int)> {
-  widths = [320, 360, 560, 561, 640, 641, 760, 761, 900, 901, 1100, 1101, 1920]
+  widths = [320, 360, 560, 561, 700, 701, 760, 761, 900, 901, 1100, 1101, 1920]
   var sizes =
-    widths.flat_map(width => [320, 400, 560, 561, 720, 1102].map(height => (width, height)))
+    widths.flat_map(width => [320, 400, 560, 561, 640, 641, 1102].map(height => (width, height)))
   var rng = random.new(1)
   for _ in 0..40 { sizes.push((320 + rng.below(1000), 320 + rng.below(600))) }
   sizes.filter(((width, height)) => max(width, height) >= 560)
@@ -136,15 +143,23 @@ test "no remark is longer than the one that the layout is tried with" {
 test "in any window, the longest remark leaves everything in view and the lane clear" {
   set_time_limit(5m)
   tab = start_lake(:mist)
+  first_dashboards = windows().map(((width, height)) => {
+    tab.resize(width, height)
+    tab.bounding_box(css(".dashboard"))
+  })
+
   tab.resize(568, 320)
 
   // Teal misses, so that the flock is still circling when Barnaby has joined.
   send_swans(tab, :mist, [:high_3, :low_4, :low_4, :high_2])
   wait(2s)
-  for size in windows() {
+  for i, size in windows() {
     frame = frame_at(tab, size)
     expect remark(tab) == longest_remark and frame.is_bright_near(start_x, waterline - 8.0)
     frame.expect_clear_lane()
+
+    // If the words had made the dashboard grow, the picture would have jumped.
+    expect tab.bounding_box(css(".dashboard")) == first_dashboards[i]
   }
 }
 

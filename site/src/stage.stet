@@ -1,9 +1,10 @@
 // The canvas, and the loop that paints it.
 import browser
+import page
 import ./commentary
 import ./draw/colors
 import ./draw/landscape { Backdrop }
-import ./draw/scene { Camera }
+import ./draw/scene { Camera, Margins }
 import ./draw/shapes { Pen }
 import ./draw/journey
 import ./draw/picture
@@ -35,7 +36,7 @@ pub view Stage() {
 
 fn animate(canvas: HTMLCanvasElement) {
   pen = canvas.get_context("2d") else return
-  var focus = subject()
+  var focus = subject(), margins = Margins {}
   var last_frame = await Window.next_frame()
   loop {
     now = await Window.next_frame()
@@ -44,9 +45,18 @@ fn animate(canvas: HTMLCanvasElement) {
     game.advance(elapsed)
 
     // The camera trails its subject a little, so that it never jumps.
-    focus = scene.blend(focus, subject(), min(1.0, 4.0 * elapsed))
-    paint(pen, fit(canvas, pen, focus))
+    catch_up = min(1.0, 4.0 * elapsed)
+    focus = scene.blend(focus, subject(), catch_up)
+    margins = round_margins() else (margins * (1.0 - catch_up))
+    paint(pen, fit(canvas, pen, focus, margins))
   }
+}
+
+// The room that the top bar and the dashboard take during a round. It's measured, since it depends
+// on the window and the font.
+fn round_margins() -> Margins? {
+  (goals, dashboard) = (try page.rect(".goals"), try page.rect(".dashboard"))
+  Margins { top: goals.y + goals.height, bottom: dashboard.height }
 }
 
 // The x that a narrow window should keep in view.
@@ -73,7 +83,7 @@ fn paint(pen: Pen, camera: Camera) {
 }
 
 // Sizes the canvas to the window, and sets the pen to draw in the picture's coordinates.
-fn fit(canvas: HTMLCanvasElement, pen: Pen, focus: F64) -> Camera {
+fn fit(canvas: HTMLCanvasElement, pen: Pen, focus: F64, margins: Margins) -> Camera {
   (window_width, window_height) = Window.size()
   ratio = min(window.device_pixel_ratio, greatest_pixel_ratio)
   width = (F64(window_width) * ratio).to_int_clamped(1, 16_000)
@@ -83,7 +93,7 @@ fn fit(canvas: HTMLCanvasElement, pen: Pen, focus: F64) -> Camera {
     canvas.height = height
   }
 
-  camera = Camera(F64(width), F64(height), focus)
+  camera = Camera(F64(width), F64(height), focus, margins: margins * ratio)
   scale = camera.scale
   pen.set_transform(scale, 0, 0, scale, -camera.left * scale, -camera.top * scale)
   pen.line_cap = :round

@@ -19,3 +19,8 @@ h1 { margin: 0; font: clamp(1.15rem, 3.4vmin, 1.6rem)/2.2rem var(--font-heading)
 .goals li { display: flex; align-items: center; gap: 0.3rem; margin: 0; }
 .goals .met { color: var(--gold); }
 .goals .met :global(svg) { fill: currentColor; }
+
+@media (max-height: 560px) and (orientation: landscape) {
+  h1 { line-height: 1.4rem; }
+  .goals { margin: 0; font-size: 0.8rem; }
+}

@@ -25,8 +25,24 @@ const narrow_width = 700.0
 // It also shows more water in the foreground, to go behind its taller controls.
 const narrow_height = 1240.0
 
-// Fits the picture to a window. If it can't all be shown, `focus` is kept near the middle.
-pub fn Camera.new(window_width: F64, window_height: F64, focus: F64) -> Camera {
+// The flock is never drawn above the first of these heights. All that the player aims by is between
+// the other two, from the start line's name down to the buoy's distance.
+const flock_top = 60.0
+const guides_top = 195.0
+const guides_bottom = waterline + 45.0
+
+// How many pixels the words and buttons take up, at the top and the bottom of the window.
+pub data Margins { top: F64 = 0.0, bottom: F64 = 0.0 }
+pub Margins is vector
+
+// Fits the picture to a window. If it can't all be shown, `focus` is kept near the middle. The
+// picture slides up to keep the lane out of the margins, and shrinks if that isn't enough.
+pub fn Camera.new(
+  window_width: F64,
+  window_height: F64,
+  focus: F64,
+  margins: Margins = Margins {},
+) -> Camera {
   is_wide = window_width > window_height
   (least_width, least_height) = if is_wide {
     (width, height)
@@ -34,7 +50,12 @@ pub fn Camera.new(window_width: F64, window_height: F64, focus: F64) -> Camera {
     (narrow_width, narrow_height)
   }
 
-  scale = min(window_width / least_width, window_height / least_height)
+  // A window that's far under README.md's limit may have no room between its margins.
+  floor = max(window_height - margins.bottom, margins.top + window_height / 4.0)
+  scale = min(
+    min(window_width / least_width, window_height / least_height),
+    min(floor / (guides_bottom - flock_top), (floor - margins.top) / (guides_bottom - guides_top)),
+  )
   (shown_width, shown_height) = (window_width / scale, window_height / scale)
   left = if shown_width >= width {
     (width - shown_width) / 2.0
@@ -42,13 +63,9 @@ pub fn Camera.new(window_width: F64, window_height: F64, focus: F64) -> Camera {
     (focus - shown_width / 2.0).clamp(0.0, width - shown_width)
   }
 
-  Camera {
-    scale,
-    left,
-    top: (height - shown_height) * (if is_wide { 0.55 } else { 0.2 }),
-    width: shown_width,
-    height: shown_height,
-  }
+  resting_top = (height - shown_height) * (if is_wide { 0.55 } else { 0.2 })
+  top = max(guides_bottom - floor / scale, min(resting_top, guides_top - margins.top / scale))
+  Camera { scale, left, top, width: shown_width, height: shown_height }
 }
 
 pub fn Camera.right(self) -> F64 { @left + @width }

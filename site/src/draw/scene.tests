@@ -15,3 +15,24 @@ test "a tall window keeps the swans above its controls, which take up 200 pixels
   camera = Camera(window_width, window_height, start_x)
   expect (camera.bottom() - waterline) * camera.scale > 210.0
 }
+
+type Side = Int where 320 <= it <= 4000
+type Percent = Int where 0 <= it <= 100
+
+test "the start line and the lane stay between any margins, and the flock stays in the window" (
+  size: (Side, Side),
+  shares: (Percent, Percent),
+) {
+  // The margins may take up to a quarter of the window at the top, and half of it at the bottom.
+  (window_width, window_height) = (F64(size.0), F64(size.1))
+  margins = Margins { top: F64(shares.0) / 400.0, bottom: F64(shares.1) / 200.0 } * window_height
+  camera = Camera(window_width, window_height, start_x, margins: margins)
+  expect (200.0 - camera.top) * camera.scale > margins.top and camera.top < 61.0
+  expect (camera.bottom() - 787.0) * camera.scale > margins.bottom
+}
+
+test "a roomy window's picture isn't moved by its margins, and a tiny one still has a picture" {
+  margins = Margins { top: 70.0, bottom: 86.0 }
+  expect Camera(1280.0, 720.0, start_x, margins: margins) == Camera(1280.0, 720.0, start_x)
+  expect Camera(100.0, 50.0, start_x, margins: margins).scale > 0.0
+}
