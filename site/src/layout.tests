@@ -3,7 +3,7 @@ import random
 import test_tabs { BoundingBox, BrowserTab, css, wait }
 import ./commentary
 import ./draw/scene { Camera, Margins, Point, start_x, waterline }
-import ./player { remark, send_swans, start_lake }
+import ./player { leave, open_menu, remark, send_swans, start_lake }
 import ./rules/formation { Formation }
 import ./rules/lakes { Lake }
 import ./rules/place { Place, Spot }
@@ -14,7 +14,7 @@ with test_tabs
 const small_windows = [(750, 600), (568, 320), (360, 560), (320, 568)]
 
 // A window, and how the picture should be lying in it.
-data Frame { tab: BrowserTab, width: F64, height: F64, camera: Camera }
+data Frame { tab: BrowserTab, width: F64, camera: Camera }
 
 // Resizes the window, and lets it paint once. `swan_x` is where the front swan is.
 fn frame_at(
@@ -28,7 +28,7 @@ fn frame_at(
   (width, height) = (F64(size.0), F64(size.1))
   (goals, dashboard) = (tab.bounding_box(css(".goals")), tab.bounding_box(css(".dashboard")))
   margins = Margins { top: goals.y + goals.height, bottom: dashboard.height }
-  Frame { tab, width, height, camera: Camera(width, height, swan_x - 40.0, margins: margins) }
+  Frame { tab, width, camera: Camera(width, height, swan_x - 40.0, margins: margins) }
 }
 
 fn Frame.pixel(self, x: F64, y: F64) -> Point {
@@ -44,14 +44,19 @@ fn Frame.is_bright_near(self, x: F64, y: F64) -> Bool {
   })
 }
 
-// These boxes are inside the window, and clear of each other.
-fn Frame.expect_apart(self, boxes: [BoundingBox]) {
-  window = BoundingBox { x: 0.0, y: 0.0, width: @width, height: @height }
+// These boxes are inside `outer`, and clear of each other.
+fn expect_apart(outer: BoundingBox, boxes: [BoundingBox]) {
   for i, box in boxes {
-    expect (window, boxes[..i].filter(other => other.overlaps(box))) == (window, [])
-    expect box.x >= 0.0 and box.x + box.width <= window.width
-    expect box.y >= 0.0 and box.y + box.height <= window.height
+    expect boxes[..i].filter(other => other.overlaps(box)) == []
+    expect box.x >= outer.x and box.x + box.width <= outer.x + outer.width
+    expect box.y >= outer.y and box.y + box.height <= outer.y + outer.height
   }
+}
+
+// What matches `words` is all shown, inside the window, and clear of the rest and of `scenery`.
+fn expect_clear(tab: BrowserTab, words: Str, scenery: [BoundingBox] = []) {
+  expect_apart(tab.bounding_box(css("canvas")), tab.bounding_boxes(css(words)) + scenery)
+  expect not tab.overflows_horizontally(css(words))
 }
 
 // The strip of the window between two heights of the picture.
@@ -64,13 +69,10 @@ fn Frame.strip(self, from_y: F64, to_y: F64) -> BoundingBox {
   }
 }
 
-const round_words = "h1, .goals li, button, .figures div, [role=status]"
-
 // The lane's strip runs from a running swan's wingtips to the foot of the buoy's distance.
 fn Frame.expect_clear_lane(self) {
   lane = @strip(waterline - 85.0, waterline + 42.0)
-  @expect_apart(@tab.bounding_boxes(css(round_words)) + [lane])
-  expect not @tab.overflows_horizontally(css(round_words))
+  expect_clear(@tab, "h1, .goals li, button, .figures div, [role=status]", scenery: [lane])
 }
 
 test "nothing lies over Pip, the lane, the buoy or its distance as he runs past it" {
@@ -173,4 +175,38 @@ test "every lake opens with everything in view and the lane clear, in the tighte
     expect frame.is_bright_near(start_x, waterline - 8.0)
     frame.expect_clear_lane()
   }
+}
+
+fn expect_clear_menu(tab: BrowserTab) { expect_clear(tab, "h1, p, button") }
+
+test "the menu's title is clear of the buttons in a squarish window" {
+  tab = open_menu()
+  tab.resize(600, 580)
+  expect_clear_menu(tab)
+}
+
+// The card scrolls if it has to, so what's on it has to be inside it too.
+fn expect_clear_results(tab: BrowserTab) {
+  expect_clear(tab, "h1, main > header button, .results")
+  parts = tab.bounding_boxes(css(".results :is(h2, .stars, p, li, button)"))
+  expect_apart(tab.bounding_box(css(".results")), parts)
+}
+
+// Nine swans, two landmarks, a new best and three buttons make the fullest results.
+fn fullest_migration() -> BrowserTab {
+  tab = start_lake(:gale)
+  tab.resize(568, 320)
+  leave(tab)
+  tab.click("Try again")
+  send_swans(tab, :gale, [:low_1, :high_1, :low_3])
+  tab.click("Set off now")
+  tab
+}
+
+test "all of the results show on a phone that's on its side" {
+  set_time_limit(3m)
+  tab = fullest_migration()
+  tab.click("Skip")
+  expect remark(tab).starts_with("The flock passed Gannet Rock, and came down")
+  expect_clear_results(tab)
 }
