@@ -2,6 +2,7 @@
 import random
 import test_tabs { BoundingBox, BrowserTab, css, wait }
 import ./commentary
+import ./draw/journey { leader_x }
 import ./draw/scene { Camera, Margins, Point, start_x, waterline }
 import ./player { leave, open_menu, remark, send_swans, start_lake }
 import ./rules/formation { Formation }
@@ -209,4 +210,42 @@ test "all of the results show on a phone that's on its side" {
   tab.click("Skip")
   expect remark(tab).starts_with("The flock passed Gannet Rock, and came down")
   expect_clear_results(tab)
+}
+
+test "in any window, all of the menu shows, with a record on every lake and the longest advice" {
+  set_time_limit(3m)
+  tab = open_menu()
+  records = Lake.all.map(lake => "\"{lake.name}\": 1888").join(", ")
+  tab.store(:local, "records", "\{\"kilometers\": \{{records}}}")
+  wordiest = Lake.all.max_by(lake => lakes.advice(lake).size) else panic("there are no lakes")
+  tab.click(css(".lake-{wordiest.name}"))
+  expect tab.count(css(".lake .won")) == 18
+  for (width, height) in windows() {
+    tab.resize(width, height)
+    expect_clear_menu(tab)
+  }
+}
+
+// With no dashboard, the picture has no margins, and a tall window follows the flock.
+fn migration_at(tab: BrowserTab, size: (Int, Int)) -> Frame {
+  tab.resize(size.0, size.1)
+  Frame { tab, width: F64(size.0), camera: Camera(F64(size.0), F64(size.1), leader_x - 160.0) }
+}
+
+test "in any window, the migration's words are clear of the swans that land, and the results show" {
+  set_time_limit(5m)
+  tab = fullest_migration()
+  frame = migration_at(tab, (568, 320))
+  wait(9900ms)
+  expect frame.is_bright_near(leader_x, waterline + 37.0)
+  for size in windows() {
+    water = migration_at(tab, size).strip(waterline - 60.0, waterline + 130.0)
+    expect_clear(tab, "h1, p, button", scenery: [water])
+  }
+
+  tab.click("Skip")
+  for (width, height) in windows() {
+    tab.resize(width, height)
+    expect_clear_results(tab)
+  }
 }
