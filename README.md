@@ -66,7 +66,9 @@ There the words, figures and buttons stay inside the window, clear of each other
 lane, the swans on the water, the buoy and its distance. The advice is never cut short.
 
 The picture slides up to make room for them, and shrinks if that isn't enough. A tall window shows
-part of the lake at a time and follows the swan, so the far end of the lane can be off its edge.
+part of the lake at a time and follows the swan, so the far end of the lane can be off its edge. In a
+small window, the flock passes behind the top bar on its way back, and the help scrolls. The help and
+the results are cards that lie over the picture.
 
 ## What's proved
 
@@ -131,8 +133,8 @@ lit. They also take Stet's model of a page on trust.
 - The page: keys, mouse and touch, keys that are held or pressed over a tooltip, interrupted holds,
   presses and pauses during a climb, when "Set off now" can be used, the figures, other frame rates,
   and saving from one tab or two.
-- The layout of a round, with the longest advice, in over a hundred windows. The tests use only the
-  fonts of the machine that they run on.
+- The layout of the menu, a round with the longest advice, the migration and the results, each in
+  over a hundred windows. The tests use only the fonts of the machine that they run on.
 
 No test checks how the sounds come out or that muting silences them, how the scenery looks, or the
 other lettering on the canvas. The pause on leaving is tested for a hidden tab, but not for a window

@@ -111,9 +111,10 @@ test "all the advice for Bruno can be read, and none of it lies over the lane or
 
 // Windows within README.md's limit: those on each side of a change of layout, and some at random.
 fn windows() -> List<(Int, Int)> {
-  widths = [320, 360, 560, 561, 700, 701, 760, 761, 900, 901, 1100, 1101, 1920]
-  var sizes =
-    widths.flat_map(width => [320, 400, 560, 561, 640, 641, 1102].map(height => (width, height)))
+  widths = [320, 360, 441, 560, 561, 700, 701, 760, 761, 900, 901, 1100, 1101, 1920]
+  var sizes = widths.flat_map(
+    width => [320, 400, 441, 560, 561, 640, 641, 701, 1102].map(height => (width, height))
+  )
   var rng = random.new(1)
   for _ in 0..40 { sizes.push((320 + rng.below(1000), 320 + rng.below(600))) }
   sizes.filter(((width, height)) => max(width, height) >= 560)
@@ -144,7 +145,7 @@ test "no remark is longer than the one that the layout is tried with" {
 }
 
 test "in any window, the longest remark leaves everything in view and the lane clear" {
-  set_time_limit(5m)
+  set_time_limit(8m)
   tab = start_lake(:mist)
   first_dashboards = windows().map(((width, height)) => {
     tab.resize(width, height)
@@ -247,5 +248,16 @@ test "in any window, the migration's words are clear of the swans that land, and
   for (width, height) in windows() {
     tab.resize(width, height)
     expect_clear_results(tab)
+  }
+}
+
+test "the pause screen fits across the smallest windows, with its buttons in view" {
+  tab = start_lake(:dawn)
+  tab.click("Pause")
+  wait(500ms)
+  for (width, height) in [(320, 560), (560, 320)] {
+    tab.resize(width, height)
+    expect_clear(tab, "dialog")
+    expect_apart(tab.bounding_box(css("dialog")), tab.bounding_boxes(css("dialog :is(h2, button)")))
   }
 }

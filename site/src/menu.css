@@ -14,7 +14,9 @@
 }
 
 hgroup { display: block; text-shadow: 0 1px 12px rgb(8 12 30 / 0.55); }
-h1 { margin: 0; font: clamp(2rem, min(9vh, 10vw), 4.6rem)/1.1 var(--font-heading); }
+
+/* The title leaves room beside it for the top bar's buttons, unless it's below them. */
+h1 { width: fit-content; margin: 0 auto; font: clamp(2rem, min(9vh, 12.5vw - 2.8rem), 4.6rem)/1.1 var(--font-heading); }
 hgroup p { margin: 0.4rem 0 0; text-wrap: balance; color: var(--ink); font-size: clamp(0.9rem, 2.4vh, 1.2rem); }
 
 .start { display: grid; justify-items: center; gap: 0.6rem; }
@@ -48,8 +50,15 @@ hgroup p { margin: 0.4rem 0 0; text-wrap: balance; color: var(--ink); font-size:
 .lake-mist { --overhead: #30504f; --low-sky: #567168; }
 .lake-aurora { --overhead: #080e2b; --low-sky: #17625c; }
 
-@media (max-width: 640px) and (orientation: portrait) {
+@media (max-width: 700px) and (orientation: landscape) {
+  .lakes { gap: 0.3rem; }
+  .lake strong { font-size: 0.8rem; }
+  .lake small { font-size: 0.7rem; }
+}
+
+@media (max-width: 700px) and (orientation: portrait) {
   .menu { padding-top: 3.6rem; }
+  h1 { font-size: clamp(2rem, min(9vh, 10vw), 4.6rem); }
   .lakes { grid-template-columns: repeat(3, 1fr); gap: 0.45rem; }
 }
 

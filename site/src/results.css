@@ -45,7 +45,16 @@ p { margin: 0; }
 .savings .sheltered { background: rgb(157 245 216 / 0.14); color: var(--mint); }
 .savings .left { color: #ffb9ad; }
 
+@media (max-height: 440px), (max-height: 700px) and (max-width: 440px) {
+  .results { gap: 0.3rem; padding: 0.6rem; font-size: 0.8rem; }
+  .verdict { font-size: 0.95rem; }
+  .savings { gap: 0.2rem; }
+  .savings li { padding-inline: 0.45rem; }
+  .results footer { gap: 0.4rem; }
+  .results button { padding-inline: 0.65rem; }
+}
+
 /* A tall window has the flock near the top, and open water below. */
 @media (orientation: portrait) {
-  .odometer { inset: auto 0 6vh; }
+  .odometer { inset: auto 0 3vh; }
 }

@@ -24,3 +24,9 @@ h1 { margin: 0; font: clamp(1.15rem, 3.4vmin, 1.6rem)/2.2rem var(--font-heading)
   h1 { line-height: 1.4rem; }
   .goals { margin: 0; font-size: 0.8rem; }
 }
+
+/* The longest name would touch the buttons, in any font that's wider than Times. */
+@media (max-width: 350px) {
+  h1 { font-size: 1rem; }
+  button:not(.icon) { padding-inline: 0.6rem; }
+}
