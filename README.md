@@ -11,16 +11,6 @@ It's written in Stet, whose web pages are experimental. It has been tried only i
     stet test --thorough --scripts      # runs the tests, which need Node 22.15 and Chromium
     stet release                        # writes the site to site/dist
 
-## Open questions
-
-The brief doesn't settle these. Each says what the page does today, and what it could do instead.
-
-- **Should a newcomer ever shorten the trip?** Today one that saves less than the average does. On
-  Dawn Mere, with Pip behind the leader, Alba takes 71 km off the range by joining behind a gap. So it
-  can pay to leave a swan behind. Instead, each arrival could always add to the range.
-- **Should Mute cut off a note that's ringing?** Today it only stops new sounds, so a chime can take
-  up to two seconds to die away.
-
 ## How to play
 
 1. **Hold** Space, the button or the picture as a gap crosses the start line from the left. When you
@@ -31,7 +21,7 @@ The brief doesn't settle these. Each says what the page does today, and what it 
 After a miss, the page names the larger mistake, for the nearest gap that the swan can climb to.
 
 Esc pauses, R starts over and M mutes. Your best distances and the mute button are remembered in the
-browser.
+browser. Mute stops new sounds, and a note that's ringing may die away.
 
 ## The rules
 
@@ -42,15 +32,17 @@ The brief's rules are in bold, and the rest are this page's own choices.
 - **Each place holds one swan.** There's a leader, and four places on each wing.
 - **A newcomer takes the nearest open place that it can reach, or returns to the lake.** Its reach is
   a circle around the top of its climb, from 6.8 m for the lightest swan to 5.4 m for the heaviest. A
-  tie goes forward, and then to the high wing. No place is in reach if the leader will have left by
-  the top of the climb, which takes a longer lake than any of the six.
+  tie goes forward, and then to the high wing.
+- A gap isn't lit, and can't be taken, if the leader will have left by the top of the climb. That takes
+  a longer lake than any of the six.
 - A swan that flew and found no place goes to the back of the line. One that never left the water
   tries again. A pause, or leaving the window, calls off a run.
 - **A bird saves energy only when another is flying in the place just ahead of it.** It saves 40%
   behind one bird, and 10% more for each further bird in the unbroken line.
 - **Each arrival changes the shared effort,** which is the birds' average effort, weighted by their
-  kilograms. The flock's range is 1,000 km divided by that, so a bird that saves less than the average
-  shortens the trip.
+  kilograms. The flock's range is 1,000 km divided by that.
+- A newcomer may shorten the trip, and does if it saves less than the average. Choosing well is the
+  game.
 - **A tired leader can circle only so long:** from 7 to 10 laps, each of which takes 10 km off the
   range. The flock leaves when the laps run out, when every swan has a place, or when you send it.
 - The flock also leaves as soon as no waiting swan can reach an open place. A swan can reach a place if
@@ -145,7 +137,8 @@ that only loses the focus, which a page test can't bring about.
 Everything is in site/src.
 
 - **rules/** is the game, in whole centimeters and ticks, with no vars or views. Start at round.stet.
-  promises.stet is there only for its claims, which follow a swan through a whole attempt.
+  promises.stet is there only for its claims, which follow a swan through a whole attempt, and see that
+  the flock never gives up on one.
 - **draw/** paints the canvas. Start at picture.stet.
 - **game.stet** holds the state, and **app.stet** puts the views together.
 

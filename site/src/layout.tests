@@ -76,7 +76,7 @@ fn Frame.expect_clear_lane(self) {
   expect_clear(@tab, "h1, .goals li, button, .figures div, [role=status]", scenery: [lane])
 }
 
-test "nothing lies over Pip, the lane, the buoy or its distance as he runs past it" {
+test "nothing lies over the lane, the buoy, its distance or Pip, who has just passed it" {
   set_time_limit(2m)
   tab = start_lake(:dawn)
   size = small_windows[each(0..4)]
@@ -85,7 +85,7 @@ test "nothing lies over Pip, the lane, the buoy or its distance as he runs past 
   tab.key_down("space")
   wait(1600ms)
 
-  // After 153 ticks Pip has run 32 m, and the camera trails him by 34 units.
+  // After 153 ticks Pip has run 32 m, and the camera trails by 34 units.
   frame = frame_at(tab, size, swan_x: 740.0 - 34.0)
   expect remark(tab) == "Keep holding, and let go when the ring is on a gap."
   frame.expect_clear_lane()
