@@ -20,6 +20,8 @@ It's written in Stet, whose web pages are experimental. It has been tried only i
 
 After a miss, the page names the larger mistake, for the nearest gap that the swan can climb to.
 
+To choose who runs, **call** a swan with a click or a tap on its button, or with its number key.
+
 Esc pauses, R starts over and M mutes. Your best distances and the mute button are remembered in the
 browser. Mute stops new sounds, and a note that's ringing may die away.
 
@@ -51,16 +53,52 @@ The brief's rules are in bold, and the rest are this page's own choices.
   climbing or on its way back. The migration then opens with "No swan on the lake can reach a gap.",
   even if the laps ran out at the same moment.
 
+### Calling a swan
+
+- Each of the lake's swans has a button with its number, name and weight. They're numbered from 1 in
+  the opening order, and keep their numbers and positions all round. The front swan's is marked, and
+  one that has joined is disabled. One that can reach no open place says "no gap", but can be called.
+- If the front swan is resting at the start, the called one takes the front, and can run at once. The
+  others keep their order.
+- A swan that's running, climbing or on its way back carries on. The called one is marked as next, and
+  comes to the front when that attempt ends, even past a swan that would have kept its turn.
+- Only the latest call counts. Calling the swan that's on the move gives it another go, unless it joins.
+- A call changes only the order of the line. It never starts or ends a run, and the laps go on.
+- Nobody can be called during a pause, but an earlier call outlasts it. Starting over forgets it.
+
+### The marks on the gaps
+
+They're for the front swan, until its attempt is over. The narrowest chance counts, and the time that's
+left plays no part.
+
+- A gap is crossed out if no run at any moment would light it, because it's out of reach or another
+  open place would always be nearer. It isn't green, and has no figure.
+- Count the most waiting swans that could all have open places within their reach, one each. A gap
+  that isn't crossed out has a warning triangle if taking it would lower that count by more than one.
+  It keeps its figure, and can still be lit and taken.
+
+### Lost stars
+
+Take the best range that the flock could have if all, some or none of the waiting swans took open
+places within their reach, one each. Take off the laps flown so far, and none to come. A star's distance
+in the top bar is struck through when it's more than that. It then stays struck out, and can't be won in
+that round, but the round goes on.
+
 ## The window
 
 The page works in any window whose shorter side is at least 320 and whose longer side is at least 560.
 There the words, figures and buttons stay inside the window, clear of each other, and clear of the
-lane, the swans on the water, the buoy and its distance. The advice is never cut short.
+lane, the swans on the water, the buoy and its distance. The advice is never cut short. The swans'
+buttons are at least 32 pixels each way, and the buoy's distance is in type of at least 10 pixels.
 
 The picture slides up to make room for them, and shrinks if that isn't enough. A tall window shows
-part of the lake at a time and follows the swan, so the far end of the lane can be off its edge. In a
-small window, the flock passes behind the top bar on its way back, and the help scrolls. The help and
-the results are cards that lie over the picture.
+part of the lake at a time and follows the swan, so the far end of the lane can be off its edge. While
+none of the flock's birds is in sight, an arrow at the edge shows where they are. In a small window,
+the flock passes behind the top bar on its way back, and the help scrolls. The help and the results are
+cards that lie over the picture.
+
+The start line and the ring never hide a gap's figure or mark, and the stamina bar clears the leader's
+wing.
 
 ## What's proved
 
