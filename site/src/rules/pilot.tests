@@ -47,3 +47,7 @@ pub fn send_after(edit round: Round, held: Int, place: Place, late: Int = 0) {
   _ = round.release()
   while round.attempt is not :ready and not round.is_over() { _ = round.tick() }
 }
+
+pub fn call(edit round: Round, name: Str) {
+  round.call(round.line.first_where(swan => swan.name == name) else panic("{name} isn't waiting"))
+}

@@ -8,13 +8,14 @@ import ./round { Round, climb_ticks, glide_ticks, paddle_ticks }
 import ./swan { Swan, run_after }
 
 // Everything that can happen to a round.
-pub type Input = hold | release | call_off | leave_early | tick
+pub type Input = hold | release | call_off | call(Swan) | leave_early | tick
 
 fn apply(edit round: Round, input: Input) {
   match input {
     :hold => _ = round.hold()
     :release => _ = round.release()
     :call_off => round.call_off()
+    :call(swan) => round.call(swan)
     :leave_early => round.leave_early()
     :tick => _ = round.tick()
   }
@@ -22,14 +23,20 @@ fn apply(edit round: Round, input: Input) {
 
 fn ticks_in(inputs: [Input]) -> Int { inputs.count(input => input == :tick) }
 
-// A swan that's let go while a place is shown has that place after a second.
+// Whether nobody is called during the attempt that `start` is in.
+spec fn has_no_calls(start: Round, inputs: [Input]) -> Bool {
+  start.next is none and every input in inputs { input is not :call(_) }
+}
+
+// A swan that's let go while a place is shown has that place after a second, whoever is called.
 pub fn let_go_for_a_place(start: Round, inputs: [Input]) -> Round {
   require start.attempt is :running(_) and start.destination() is not none
   require ticks_in(inputs) >= climb_ticks
   claim start.destination() is some(place)
     and result.formation.members
       == start.formation.members + [Member { swan: start.line[0], place }]
-  claim result.line == start.line[1..] and result.ticks == start.ticks + climb_ticks
+  claim is_permutation(result.line, start.line[1..]) and result.ticks == start.ticks + climb_ticks
+  claim if has_no_calls(start, inputs) { result.line == start.line[1..] }
 
   var round = start
   _ = round.release()
@@ -39,6 +46,7 @@ pub fn let_go_for_a_place(start: Round, inputs: [Input]) -> Round {
       and round.ticks == start.ticks + ticks
     invariant round.destination() == start.destination()
     invariant identical(round.formation, start.formation) and round.line == start.line
+    invariant if has_no_calls(start, inputs) { round.next is none }
 
     apply(edit round, input)
     if round.attempt is :ready { break }
@@ -47,16 +55,21 @@ pub fn let_go_for_a_place(start: Round, inputs: [Input]) -> Round {
   round
 }
 
-// One that flies with no place shown lands at the back of the line, unless the flock leaves first.
+// One that flies with no place shown lands again, unless the flock leaves first. With no calls,
+// it's at the back of the line.
 pub fn let_go_for_no_place(start: Round, inputs: [Input]) -> Round {
   require start.liftoff() is not none and start.destination() is none
   require ticks_in(inputs) >= climb_ticks + glide_ticks
   claim identical(result.formation, start.formation)
   claim if result.attempt is :ready {
-    result.line == start.line[1..] + start.line[..1]
+    is_permutation(result.line, start.line)
       and result.ticks == start.ticks + climb_ticks + glide_ticks
   } else {
     result.is_over() and result.line == start.line
+  }
+
+  claim if result.attempt is :ready and has_no_calls(start, inputs) {
+    result.line == start.line[1..] + start.line[..1]
   }
 
   var round = start
@@ -70,6 +83,9 @@ pub fn let_go_for_no_place(start: Round, inputs: [Input]) -> Round {
       else => false
     }
 
+    invariant round.attempt is not :ready and round.line == start.line
+    invariant if has_no_calls(start, inputs) { round.next is none }
+
     apply(edit round, input)
     if round.attempt is :ready { break }
   }
@@ -77,12 +93,13 @@ pub fn let_go_for_no_place(start: Round, inputs: [Input]) -> Round {
   round
 }
 
-// One that never left the water gets back to the start, and is still at the front of the line.
+// One that never left the water gets back to the start. With no calls, it's still at the front.
 pub fn paddle_back(start: Round, run: Size, inputs: [Input]) -> Round {
   require start.attempt == :paddling_back(run, 0)
   require ticks_in(inputs) >= paddle_ticks(run)
   claim result.attempt is :ready or result.is_over()
-  claim identical(result.formation, start.formation) and result.line == start.line
+  claim identical(result.formation, start.formation) and is_permutation(result.line, start.line)
+  claim if has_no_calls(start, inputs) { result.line == start.line }
 
   var round = start
   for at, input in inputs {
@@ -91,6 +108,8 @@ pub fn paddle_back(start: Round, run: Size, inputs: [Input]) -> Round {
         and length == run
         and ticks == ticks_in(inputs[..at])
         and ticks < paddle_ticks(run)
+    invariant round.attempt is not :ready and round.line == start.line
+    invariant if has_no_calls(start, inputs) { round.next is none }
 
     apply(edit round, input)
     if round.attempt is :ready { break }

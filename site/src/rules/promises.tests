@@ -41,3 +41,11 @@ test "on any lap, a swan whose run is called off paddles back, and keeps its tur
   expect round.attempt is :ready and round.ticks == start.ticks + 185
   expect names(round) == ["Pip", "Alba", "Otto"]
 }
+
+test "a swan gets its place whoever is called during its climb" {
+  swans = Lake.dawn.swans()
+  presses = [Input.call(swans[1]), :call(swans[0]), :hold, :call(swans[2])]
+  round = let_go_for_a_place(pip_running(387), fidget(presses, 100))
+  expect round.formation.members.last() == Member { swan: swans[0], place: :high_1 }
+  expect names(round) == ["Otto", "Alba"]
+}

@@ -1,4 +1,5 @@
 // One visit to a lake, from the first lap until the flock sets off.
+import ./calls
 import ./chance
 import ./circuit { lap_ticks }
 import ./effort
@@ -40,12 +41,16 @@ pub type Round {
   // A swan stays at the front of the line until it has a place, or is back on the water.
   pub readonly line: List<Swan>,
   pub readonly attempt: Attempt = :ready,
+  // The swan that comes to the front when this attempt ends.
+  pub readonly next: Swan? = none,
   pub readonly ticks: Int = 0,
   has_left_early: Bool = false,
 }
   // The leader circles only so long.
   claim 0 <= @ticks <= @laps * lap_ticks and @laps <= u8.max_value()
   claim @attempt is :ready or not @line.is_empty()
+  // Only a waiting swan is ever next, and only while an attempt keeps it from the front.
+  claim if @next is some(swan) { @line.has(swan) and @attempt is not :ready }
   // No swan is in the air without a run that was long enough for its weight, and fit in the lake.
   claim match @attempt {
     :running(ticks) => run_after(ticks) <= @lake_length
@@ -56,9 +61,9 @@ pub type Round {
   // The flock is never sent off while a swan is on its way to it, and never gives up on it.
   claim not (@has_left_early and @attempt is :running(_) | :climbing(_, _))
   claim if @attempt is :running(_) | :climbing(_, _) { @is_worth_circling() }
-  // Only time moves a swan that has finished its run, and only time changes the flock or the line.
-  // This covers any control that's added later.
-  claim every pub method except [tick] {
+  // Only time moves a swan that has finished its run, or changes the flock, and only time or a call
+  // changes the line. This covers any control that's added later.
+  claim every pub method except [tick, call] {
     identical(self, Round { ..old self, attempt: @attempt, has_left_early: @has_left_early })
       and (old @attempt is :ready | :running(_) or @attempt == old @attempt)
   }
@@ -70,6 +75,7 @@ pub fn Round.new(lake_length: Size, laps: u8, formation: Formation, line: List<S
     formation,
     line,
     attempt: :ready,
+    next: none,
     ticks: 0,
     has_left_early: false,
   })
@@ -218,6 +224,27 @@ pub fn Round.call_off(edit self) {
   if @attempt is :running(ticks) { @attempt = :paddling_back(run_after(ticks), 0) }
 }
 
+// The player picks the swan that's to run next.
+pub fn Round.call(edit self, swan: Swan) {
+  // A call changes only the order of the line. It never costs a swan the place that's lit for it,
+  // and never ends the round.
+  claim identical(self, Round { ..old self, line: @line, next: @next })
+  claim is_permutation(@line, old @line)
+  claim @destination() == old @destination() and @is_over() == old @is_over()
+
+  // The swan takes the front at once, or else waits for the one on the move in place of any other.
+  claim if old @is_over() or not (old @line).has(swan) {
+    identical(self, old self)
+  } else if @attempt is :ready {
+    calls.is_answered(swan, old @line, @line) and @line[0] == swan
+  } else {
+    @line == old @line and @next == swan
+  }
+
+  if @is_over() or not @line.has(swan) { return }
+  if @attempt is :ready { calls.answer(swan, edit @line) } else { @next = swan }
+}
+
 // The flock may leave the rest behind, but not a swan that's on its way to it.
 pub fn Round.can_leave(self) -> Bool {
   claim result == (@attempt is :ready | :gliding_back(_, _) | :paddling_back(_, _))
@@ -249,7 +276,7 @@ pub fn Round.tick(edit self) -> Event? {
       and old @formation.is_best(old @line[0], aim, place)
       and @formation.members
         == old @formation.members + [formation.Member { swan: old @line[0], place }]
-      and @line == old @line[1..]
+      and is_permutation(@line, old @line[1..])
     else => identical(@formation, old @formation) and is_permutation(@line, old @line)
   }
 
@@ -292,11 +319,18 @@ pub fn Round.tick(edit self) -> Event? {
     }
   }
 
-  // A swan that missed lands at the back of the line, and the others always keep their order.
-  claim @line == match result {
+  // A swan that missed lands at the back of the line. As any attempt ends, the swan that was called
+  // comes to the front, and the others always keep their order.
+  spec uncalled = match result {
     some(:joined(_)) => old @line[1..]
     some(:splashed_down) => old @line[1..] + old @line[..1]
     else => old @line[..]
+  }
+
+  claim if @attempt is :ready {
+    calls.is_answered(old @next, uncalled, @line)
+  } else {
+    @line == old @line and @next == old @next
   }
 
   if @is_over() { return none }
@@ -307,7 +341,13 @@ pub fn Round.tick(edit self) -> Event? {
     :climbing(liftoff, ticks) => @climb_on(liftoff, ticks + 1)
     :gliding_back(liftoff, ticks) => @glide_on(liftoff, ticks + 1)
     :paddling_back(run, ticks) => {
-      @attempt = if ticks + 1 < paddle_ticks(run) { :paddling_back(run, ticks + 1) } else { :ready }
+      if ticks + 1 < paddle_ticks(run) {
+        @attempt = :paddling_back(run, ticks + 1)
+      } else {
+        @attempt = :ready
+        calls.answer(@next.take(), edit @line)
+      }
+
       none
     }
   }
@@ -342,6 +382,7 @@ fn Round.climb_on(edit self, liftoff: Liftoff, ticks: Int) -> Event? {
   if @formation.admit(@line[0], liftoff.aim) is some(place) {
     @attempt = :ready
     _ = @line.remove(0)
+    calls.answer(@next.take(), edit @line)
     return :joined(place)
   }
 
@@ -350,7 +391,7 @@ fn Round.climb_on(edit self, liftoff: Liftoff, ticks: Int) -> Event? {
 }
 
 // A swan that has flown lands at the back of the line, so one that can't find a place never holds
-// up the others.
+// up the others, unless it's called again.
 fn Round.glide_on(edit self, liftoff: Liftoff, ticks: Int) -> Event? {
   proved require @attempt is :gliding_back(_, _)
 
@@ -361,5 +402,6 @@ fn Round.glide_on(edit self, liftoff: Liftoff, ticks: Int) -> Event? {
 
   @attempt = :ready
   @line.push(@line.remove(0))
+  calls.answer(@next.take(), edit @line)
   :splashed_down
 }

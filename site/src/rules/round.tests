@@ -105,7 +105,7 @@ test "that gap is shown and taken if the climb ends on the last tick, or another
   expect round.wait(100) == [:joined(:high_4)]
 }
 
-type Step = hold | release | call_off | wait(u8) | wait_for_flock
+type Step = hold | release | call_off | call(is_pip: Bool) | wait(u8) | wait_for_flock
 
 test "no swan is lost or doubled, whatever the player does" (steps: List<Step>) {
   var round = Round(7000, 9, Formation(greta), [pip, bruno])
@@ -114,6 +114,7 @@ test "no swan is lost or doubled, whatever the player does" (steps: List<Step>) 
       :hold => _ = round.hold()
       :release => _ = round.release()
       :call_off => round.call_off()
+      :call(is_pip) => round.call(if is_pip { pip } else { bruno })
       :wait(ticks) => _ = round.wait(ticks)
       :wait_for_flock => _ = round.run((400 - round.ticks).floor_mod(lap_ticks), 240)
     }
