@@ -4,10 +4,10 @@
   position: absolute;
   inset: auto 0 0;
   display: grid;
-  grid-template: "figures advice run" / auto 1fr auto;
+  grid-template: "roster roster roster" "figures advice run" / auto minmax(0, 1fr) auto;
   align-items: center;
-  gap: 0.6rem 2rem;
-  padding: 0 1.75rem 1.1rem;
+  gap: 0.3rem 2rem;
+  padding: 0 1.75rem 1rem;
   background: linear-gradient(transparent, rgb(8 12 30 / 0.6));
   pointer-events: none;
 }
@@ -41,14 +41,14 @@
 .run.waiting { background: #4a5078; color: var(--ink); box-shadow: 0 4px 0 #2c3153; }
 
 @media (max-width: 1100px) {
-  .dashboard { grid-template: "advice run" minmax(2.5rem, auto) "figures run" / 1fr auto; row-gap: 0.2rem; }
+  .dashboard { grid-template: "roster roster" "advice run" minmax(2.5rem, auto) "figures run" / minmax(0, 1fr) auto; row-gap: 0.2rem; }
   [role="status"] { font-size: 1rem; }
   .figures { justify-content: space-around; text-align: center; }
   .figures dd { font-size: 1.4rem; }
 }
 
 @media (max-width: 900px) and (orientation: portrait), (max-width: 760px) and (min-height: 561px) {
-  .dashboard { grid-template: "advice" minmax(3.75rem, auto) "figures" "run" / 1fr; gap: 0.6rem; padding: 0 1rem 1rem; }
+  .dashboard { grid-template: "roster" "advice" minmax(3.75rem, auto) "figures" "run" / minmax(0, 1fr); gap: 0.6rem; padding: 0 1rem 1rem; }
   [role="status"] { align-self: end; }
   .figures { gap: 0; }
   .run { width: 100%; }
@@ -61,7 +61,7 @@
 }
 
 @media (max-height: 560px) and (orientation: landscape) {
-  .dashboard { grid-template: "figures advice run" minmax(3rem, auto) / auto 1fr auto; gap: 0 1rem; padding: 0 0.75rem 0.4rem; }
+  .dashboard { grid-template: "roster roster roster" "figures advice run" minmax(3rem, auto) / auto minmax(0, 1fr) auto; gap: 0 1rem; padding: 0 0.75rem 0.4rem; }
   [role="status"] { font-size: 0.8rem; line-height: 1.2; }
   .figures { gap: 0.9rem; text-align: start; }
   .figures dt, .run small { font-size: 0.7rem; }
@@ -70,6 +70,6 @@
 }
 
 @media (max-height: 560px) and (orientation: landscape) and (max-width: 700px) {
-  .dashboard { grid-template: "advice run" minmax(2rem, auto) "figures run" / 1fr auto; }
+  .dashboard { grid-template: "roster roster" "advice run" minmax(2rem, auto) "figures run" / minmax(0, 1fr) auto; }
   .figures div { display: flex; align-items: baseline; gap: 0.3rem; }
 }

@@ -1,9 +1,11 @@
-// The figures and the button that lie over the picture during a round.
+// The figures and the buttons that lie over the picture during a round.
 import ./game
+import ./roster { Roster }
 import ./rules/effort
 
 pub view Dashboard() {
   <footer class="dashboard">
+    <Roster/>
     <Figures/>
     <p role="status">{game.remark}</p>
     <RunButton/>

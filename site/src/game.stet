@@ -6,6 +6,7 @@ import ./migration { Migration, flight_time }
 import ./rules/lakes { Lake }
 import ./rules/records { Records }
 import ./rules/round { Event }
+import ./rules/swan { Swan }
 import ./sound
 
 // What's holding the button down. Only that can let go of it.
@@ -124,6 +125,10 @@ pub fn skip_flight() {
   if @flight is some(current) {
     @phase = :migrating(Migration { ..current, seconds: flight_time })
   }
+}
+
+pub fn call(swan: Swan) {
+  if @is_under_way { @round.call(swan) }
 }
 
 pub fn hold(by: Grip) {

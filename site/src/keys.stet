@@ -1,10 +1,11 @@
-// The keyboard: Space runs a swan, and a few shortcuts do the rest.
+// The keyboard: Space runs a swan, a number calls one, and a few shortcuts do the rest.
 import browser
 import widgets/shortcuts { Command }
 import ./game
+import ./rules/swan { Swan }
 import ./sound
 
-pub type Shortcut = pause | start_over | mute
+pub type Shortcut = pause | start_over | mute | call(Swan)
 
 const all_commands: List<Command<Shortcut>> = [
   Command { id: :pause, label: "Pause", keys: "escape" },
@@ -14,16 +15,23 @@ const all_commands: List<Command<Shortcut>> = [
 
 pub live commands = all_commands.filter(command => command.id == :mute or game.phase == :playing)
 
+// The help explains these in a sentence, so they're kept off its list of keys.
+live calls = List.filled_by(game.lake.swans().size, i => {
+  swan = game.lake.swans()[i]
+  Command { id: Shortcut.call(swan), label: "Call {swan.name}", keys: "{i + 1}" }
+})
+
 var listener = shortcuts.Listener()
 
 pub fn press(event: KeyEvent) {
   if event.key == " " {
     press_space(event)
-  } else if not event.repeat and @listener.press(event, @commands) is some(shortcut) {
+  } else if not event.repeat and @listener.press(event, @commands + @calls) is some(shortcut) {
     match shortcut {
       :pause => {}  // `hear_escape` has done this.
       :start_over => game.start(game.lake)
       :mute => sound.toggle_mute()
+      :call(swan) => game.call(swan)
     }
   }
 }

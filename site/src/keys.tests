@@ -88,7 +88,7 @@ fn all_that_shows(tab: BrowserTab) -> (Text, Text?) {
 test "a key that's held down acts once, on any screen" {
   set_time_limit(3m)
   tab = open_screen(Screen.all[each(0..Screen.all.size)])
-  key = each("escape", "enter", "space", "r", "m")
+  key = each("escape", "enter", "space", "r", "m", "2")
   tab.key_down(key)
   after_press = all_that_shows(tab)
   for _ in 0..2 {

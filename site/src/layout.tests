@@ -4,7 +4,7 @@ import test_tabs { BoundingBox, BrowserTab, css, wait }
 import ./commentary
 import ./draw/journey { leader_x }
 import ./draw/scene { Camera, Margins, Point, start_x, waterline }
-import ./player { leave, open_menu, remark, send_swans, start_lake }
+import ./player { leave, open_menu, remark, send_swan, send_swans, start_lake, swan_button }
 import ./rules/formation { Formation }
 import ./rules/lakes { Lake }
 import ./rules/place { Place, Spot }
@@ -259,5 +259,57 @@ test "the pause screen fits across the smallest windows, with its buttons in vie
     tab.resize(width, height)
     expect_clear(tab, "dialog")
     expect_apart(tab.bounding_box(css("dialog")), tab.bounding_boxes(css("dialog :is(h2, button)")))
+  }
+}
+
+// The buttons are big enough, all their words are inside them, and the lane is clear of them.
+fn Frame.expect_usable_roster(self) -> List<BoundingBox> {
+  @expect_clear_lane()
+  buttons = @tab.bounding_boxes(css(".roster button"))
+  expect buttons.all(button => button.width >= 32.0 and button.height >= 32.0)
+  for words in @tab.bounding_boxes(css(".roster button > *, .roster small > *")) {
+    expect_apart(buttons.first_where(button => button.overlaps(words)) else panic("astray"), [words])
+  }
+
+  buttons
+}
+
+test "in any window, all eight swans' buttons fit, and stay where they are as swans are called" {
+  set_time_limit(8m)
+  tab = start_lake(:aurora)
+  sizes = windows() + [(1280, 720), (568, 320), (320, 568), (390, 844), (559, 800)]
+  openings = sizes.map(((width, height)) => {
+    tab.resize(width, height)
+    tab.bounding_boxes(css(".roster button"))
+  })
+
+  tab.resize(568, 320)
+  wait(2s)
+  for i, size in sizes {
+    tab.press("{i % 8 + 1}")
+    frame = frame_at(tab, size)
+    expect frame.is_bright_near(start_x, waterline - 8.0)
+    expect openings[i].size == 8 and frame.expect_usable_roster() == openings[i]
+  }
+}
+
+test "a swan's button has room to say both that it's next and that it has no gap" {
+  set_time_limit(3m)
+  tab = start_lake(:aurora)
+  tab.resize(568, 320)
+
+  // Thor is too heavy for the two highest places, which are all that's left. He misses, and is
+  // called again on his way back.
+  var now = 0
+  for (number, place) in [(1, Place.high_1), (2, :low_1), (3, :high_2), (4, :low_2), (7, :low_3), (8, :low_4)] {
+    tab.press("{number}")
+    send_swan(tab, :aurora, edit now, number, place)
+  }
+
+  send_swan(tab, :aurora, edit now, 5, :high_3)
+  tab.press("5")
+  for size in [(560, 320), (320, 560), (560, 800), (1100, 600), (1101, 600)] {
+    _ = frame_at(tab, size).expect_usable_roster()
+    expect tab.texts(swan_button(5)) == ["5 Thor 13 kg next no gap"]
   }
 }

@@ -60,15 +60,20 @@ pub fn fill_high_wing(tab: BrowserTab) {
 // Plays a lake from its start, sending its swans to these places.
 pub fn send_swans(tab: BrowserTab, lake: Lake, places: [Place]) {
   var now = 0
-  for i, place in places {
-    held = pilot.ticks_to_hold(lake.swans()[i], place, lake.length)
-    pause = frames(lake, pilot.ticks_to_wait(now, held, place))
-    wait(100ms * pause)
-    hold_space(tab, 100ms * frames(lake, held))
-    wait(1200ms)
-    now += (pause + frames(lake, held) + 12) * lake.pace / 10
-  }
+  for i, place in places { send_swan(tab, lake, edit now, i + 1, place) }
 }
+
+// Sends the front swan, which has this number, to a place. `now` counts the round's ticks.
+pub fn send_swan(tab: BrowserTab, lake: Lake, edit now: Int, number: Int, place: Place) {
+  held = pilot.ticks_to_hold(lake.swans()[number - 1], place, lake.length)
+  pause = frames(lake, pilot.ticks_to_wait(now, held, place))
+  wait(100ms * pause)
+  hold_space(tab, 100ms * frames(lake, held))
+  wait(1200ms)
+  now += (pause + frames(lake, held) + 12) * lake.pace / 10
+}
+
+pub fn swan_button(number: Int) -> Text { css(".roster button:nth-child({number})") }
 
 // The nearest whole number of frames, at ten a second.
 fn frames(lake: Lake, ticks: Int) -> Int { (10 * ticks + lake.pace / 2) / lake.pace }

@@ -101,10 +101,18 @@ pub fn Round.is_gap_for(self, swan: Swan, place: Place) -> Bool {
   not @formation.is_taken(place) and chance.can_reach(swan, place, @lake_length)
 }
 
+pub fn Round.has_gap_for(self, swan: Swan) -> Bool {
+  claim result == any place: Place {
+    not @formation.is_taken(place) and chance.has_chance(swan, place, @lake_length)
+  }
+
+  Place.all.any(place => @is_gap_for(swan, place))
+}
+
 pub fn Round.can_anyone_join(self) -> Bool {
   claim result == @is_worth_circling()
 
-  @line.any(swan => Place.all.any(place => @is_gap_for(swan, place)))
+  @line.any(swan => @has_gap_for(swan))
 }
 
 pub fn Round.is_over(self) -> Bool {
