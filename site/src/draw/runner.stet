@@ -5,6 +5,7 @@ import ./bird { Wingbeat }
 import ./orbit { Pose }
 import ./scene { Point, blend, ease, noise, waterline }
 import ./shapes { Pen }
+import ../rules/calls
 import ../rules/circuit { flock_speed }
 import ../rules/round { Liftoff, Round, climb_ticks, glide_ticks, paddle_ticks }
 import ../rules/swan { Swan, run_after, stride }
@@ -28,9 +29,20 @@ pub fn pose(round: Round, part: F64) -> Pose {
       running(blend(scene.x_of(run_after(ticks)), scene.x_of(run_after(ticks + 1)), part))
     :climbing(liftoff, ticks) => climbing(round, liftoff, F64(ticks) + part, part)
     :gliding_back(liftoff, ticks) =>
-      gliding(liftoff, round.line.size - 1, (F64(ticks) + part) / F64(glide_ticks))
-    :paddling_back(run, ticks) => paddling(run, (F64(ticks) + part) / F64(paddle_ticks(run)))
+      gliding(liftoff, homes(round)[0], (F64(ticks) + part) / F64(glide_ticks))
+    :paddling_back(run, ticks) =>
+      paddling(run, homes(round)[0], (F64(ticks) + part) / F64(paddle_ticks(run)))
   }
+}
+
+// Where each swan in the line will rest once this attempt is over. One that's joining the flock is
+// given the back of the line, which the others move up from in just the same way.
+fn homes(round: Round) -> List<Pose> {
+  var line = round.line
+  if round.attempt is :climbing(_, _) | :gliding_back(_, _) { line.push(line.remove(0)) }
+  is_joining = round.attempt is :climbing(_, _) and round.destination() is not none
+  if not (is_joining and round.next == round.line[0]) { calls.answer(round.next, edit line) }
+  round.line.map(swan => place_in_line(line.find(swan) else panic("a call has lost a swan")))
 }
 
 // The line is staggered, so that eight swans fit behind the start.
@@ -59,10 +71,9 @@ fn climbing(round: Round, liftoff: Liftoff, ticks: F64, part: F64) -> Pose {
   Pose { ..between, pitch: between.pitch + 0.5 * (progress * pi).sin() }
 }
 
-// The swan wheels around, and comes down at the back of the line.
-fn gliding(liftoff: Liftoff, index: Int, progress: F64) -> Pose {
+// The swan wheels around, and comes down at its place in the line.
+fn gliding(liftoff: Liftoff, home: Pose, progress: F64) -> Pose {
   top = orbit.pose(F64(liftoff.run + flock_speed * climb_ticks), liftoff.aim.height)
-  home = place_in_line(index)
   onward = top.at + Point { x: 230.0 * top.heading.cos(), y: 40.0 }
   approach = home.at + Point { x: 260.0, y: 0.0 }
   Pose {
@@ -81,24 +92,30 @@ fn along_curve(points: [Point], part: F64) -> Point {
   )
 }
 
-fn paddling(run: Int, progress: F64) -> Pose {
-  x = blend(scene.x_of(run), scene.start_x, ease(progress))
-  Pose { at: Point { x, y: waterline }, heading: if 0.06 < progress < 0.94 { pi } else { 0.0 } }
+fn paddling(run: Int, home: Pose, progress: F64) -> Pose {
+  now = Pose { at: Point { x: scene.x_of(run), y: waterline } }.toward(home, ease(progress))
+  Pose { ..now, heading: if 0.06 < progress < 0.94 { pi } else { 0.0 } }
 }
 
-// The swans that are waiting their turn. They move up as the one in front leaves its place.
-pub fn draw_line(pen: Pen, round: Round, seconds: F64) {
+// The swans that are waiting their turn. They move up as the one in front leaves its place, and one
+// that has been called swims past the others.
+fn waiting(round: Round) -> List<(Swan, Pose)> {
   moved_up = match round.attempt {
     :climbing(_, ticks) if round.destination() is not none => ease(F64(ticks) / F64(climb_ticks))
     :gliding_back(_, ticks) => ease(F64(ticks) / F64(glide_ticks))
+    :paddling_back(run, ticks) => ease(F64(ticks) / F64(paddle_ticks(run)))
     else => 0.0
   }
 
-  waiting = List.filled_by(
+  goals = homes(round)
+  List.filled_by(
     max(0, round.line.size - 1),
-    i => (round.line[i + 1], place_in_line(i + 1).toward(place_in_line(i), moved_up)),
+    i => (round.line[i + 1], place_in_line(i + 1).toward(goals[i + 1], moved_up)),
   )
-  for (swan, spot) in waiting.sorted_by(((_, spot)) => spot.at.y.ordered_bits()) {
+}
+
+pub fn draw_line(pen: Pen, round: Round, seconds: F64) {
+  for (swan, spot) in waiting(round).sorted_by(((_, spot)) => spot.at.y.ordered_bits()) {
     bird.draw_floating(pen, swan, spot, seconds)
   }
 }

@@ -39,3 +39,33 @@ test "a swan that doesn't fly is drawn all the way back to the start" {
   var round = Lake.dawn.new_round()
   expect follow(edit round, each(60, 900)) == Point { x: 420.0, y: 745.0 }
 }
+
+// Where each of the lake's swans is drawn, if it's in the line.
+fn whereabouts(round: Round) -> List<Point?> {
+  shown = waiting(round) + [(round.line[0], pose(round, 0.0))]
+  Lake.aurora.swans().map(swan => shown.first_where(((other, _)) => other == swan)?.1.at)
+}
+
+test "whoever is called during a run, no swan jumps from then until the next one is ready" {
+  var round = Lake.aurora.new_round()
+
+  // Liv is let go too soon, or misses, or joins.
+  (pause, held) = each((0, 60), (0, 260), (387, 260))
+  for _ in 0..pause { _ = round.tick() }
+  _ = round.hold()
+  for _ in 0..held { _ = round.tick() }
+  called = round.line[each(0..8)]
+  round.call(called)
+  _ = round.release()
+  while round.attempt is not :ready {
+    before = whereabouts(round)
+    _ = round.tick()
+    for i, now in whereabouts(round) {
+      if now is some(to) and before[i] is some(from) {
+        expect (to.x - from.x).hypot(to.y - from.y) < stride_height
+      }
+    }
+  }
+
+  expect round.line.size == if pause == 0 { 8 } else { 7 }
+}
