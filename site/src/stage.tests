@@ -1,8 +1,11 @@
 // These read the canvas back. In the tests' window, a point (x, y) of the picture is drawn at
 // (0.8 x, 0.8 y + 44).
 import test_tabs { BrowserTab, css, wait }
-import ./player { leave, send_swans, start_lake, start_playing }
+import ./draw/orbit
+import ./player { leave, send_swan, send_swans, start_lake, start_playing }
+import ./rules/circuit
 import ./rules/lakes { Lake }
+import ./rules/place { Place }
 
 with test_tabs
 
@@ -14,6 +17,55 @@ fn is_gold(tab: BrowserTab, x: F64, y: F64) -> Bool {
 fn is_green(tab: BrowserTab, x: F64, y: F64) -> Bool {
   color = tab.color_at(css("canvas"), x, y)
   color.g > color.r + 40
+}
+
+// Little Tarn's sky is green too, but not this bright.
+fn is_mint(tab: BrowserTab, x: F64, y: F64) -> Bool {
+  color = tab.color_at(css("canvas"), x, y)
+  color.g > color.r + 40 and color.g > 200
+}
+
+fn is_coral(tab: BrowserTab, x: F64, y: F64) -> Bool {
+  color = tab.color_at(css("canvas"), x, y)
+  color.r > 235 and 145 < color.g < 175 and 125 < color.b < 160
+}
+
+// What's painted on a gap at this tick, while the flock is over the lake.
+fn gap_shows(tab: BrowserTab, tick: Int, place: Place) -> Text {
+  at = orbit.of_place(F64(circuit.leader_position(tick)), place).at
+  (x, y) = (0.8 * at.x, 0.8 * at.y + 44.0)
+  sights = [
+    ("cross", [-8.0, 8.0].all(down => is_coral(tab, x + 8.0, y + down))),
+    ("green", [21.0, 22.0].any(down => is_mint(tab, x, y + down))),
+    ("figure", List.filled_by(25, i => F64(i - 12)).any(across => is_mint(tab, x + across, y))),
+  ]
+
+  sights.filter(((_, is_seen)) => is_seen).map(((sight, _)) => sight).join(" ")
+}
+
+test "a gap is crossed out for the front swan, until a run could light it" {
+  set_time_limit(3m)
+  tab = start_lake(:tarn)
+  tab.resize(480, 270)
+  tab.press("5")
+  wait(6400ms)
+  tab.resize(1280, 800)
+  wait(100ms)
+  expect [Place.high_1, :high_2, :high_4, :low_1, :low_2].map(place => gap_shows(tab, 650, place))
+    == ["cross", "cross", "cross", "green figure", ""]
+
+  // The buoy is at Edda's 44 m.
+  expect is_gold(tab, 685.0, 648.0)
+
+  var now = 650
+  tab.resize(480, 270)
+  tab.press("1")
+  send_swan(tab, :tarn, edit now, 1, :low_1)
+  tab.press("5")
+  tab.resize(1280, 800)
+  wait(100ms)
+  expect [Place.high_1, :high_2].map(place => gap_shows(tab, now + 10, place))
+    == ["green figure", "cross"]
 }
 
 test "the buoy is as far along as the swan has to run" {

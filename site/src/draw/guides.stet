@@ -1,6 +1,6 @@
 // The marks that help the player to aim.
 import browser
-import ./colors { gold, mint, white }
+import ./colors { coral, gold, mint, white }
 import ./landscape { Backdrop }
 import ./orbit { Pose }
 import ./runner
@@ -8,6 +8,7 @@ import ./scene { Point, waterline }
 import ./shapes { Pen, label, oval, trace }
 import ../rules/circuit { flock_speed, lap_ticks }
 import ../rules/effort
+import ../rules/marks
 import ../rules/place { Place }
 import ../rules/round { Round }
 import ../rules/swan { Swan, run_after }
@@ -61,29 +62,41 @@ fn draw_link(pen: Pen, from: Pose, to: Pose) {
   stroke(pen, [from.toward(to, 0.3).at, from.toward(to, 0.7).at], "#ffffff50", 1.5)
 }
 
-// An open place shows what a bird would save there, and lights up if the swan would take it.
+// An open place shows what a bird would save there, and lights up if the swan would take it. One
+// that the swan can't get is crossed out instead.
 fn draw_gap(pen: Pen, round: Round, place: Place, pose: Pose) {
-  // The player chooses by the figure, so it's the rules' own, and every sheltered gap has one.
+  require not round.line.is_empty()
+
+  // The player chooses by the figure, so it's the rules' own, and every sheltered gap has one unless
+  // it's crossed out.
   claim before label(_, words, at) {
     words == "{effort.saving(round.formation, place)}%" and identical(at, pose.at)
   }
 
-  claim label.calls.size == if effort.saving(round.formation, place) > 0 { 1 } else { 0 }
+  spec is_crossed_out = marks.of(round, place) == :crossed_out
+  claim label.calls.size
+    == if effort.saving(round.formation, place) > 0 and not is_crossed_out { 1 } else { 0 }
+
+  // The marks are the rules' own too.
+  claim draw_cross.calls.size == if is_crossed_out { 1 } else { 0 }
 
   // The gap that lights up is the one that the swan would get, and no other.
   claim gap_fill.calls.size == 1
   claim before gap_fill(is_lit, _) { is_lit == (round.destination() == place) }
 
+  mark = marks.of(round, place)
   saving = effort.saving(round.formation, place)
+  is_green = saving > 0 and mark != :crossed_out
   is_destination = round.destination() == place
   oval(pen, pose.at.x, pose.at.y, 27.0 * pose.scale, 27.0 * pose.scale)
-  pen.fill_style = gap_fill(is_destination, saving > 0)
+  pen.fill_style = gap_fill(is_destination, is_green)
   pen.fill()
-  pen.stroke_style = if saving > 0 { mint } else { "#ffffff98" }
-  pen.line_width = if saving > 0 { 2.5 } else { 1.6 }
-  pen.set_line_dash([5.0 * pose.scale, if saving > 0 { 0.0 } else { 7.1 * pose.scale }])
+  pen.stroke_style = if is_green { mint } else { "#ffffff98" }
+  pen.line_width = if is_green { 2.5 } else { 1.6 }
+  pen.set_line_dash([5.0 * pose.scale, if is_green { 0.0 } else { 7.1 * pose.scale }])
   pen.stroke()
-  if saving > 0 {
+  if mark == :crossed_out { draw_cross(pen, pose) }
+  if is_green {
     label(
       pen,
       "{saving}%",
@@ -94,7 +107,17 @@ fn draw_gap(pen: Pen, round: Round, place: Place, pose: Pose) {
   }
 }
 
-table gap_fill(is_lit: Bool, is_sheltered: Bool) -> Str {
+// Like a figure, the cross has a dark edge so that it shows against any sky.
+fn draw_cross(pen: Pen, pose: Pose) {
+  for (color, width) in [("#101634a0", 8.0), (coral, 4.0)] {
+    for slope in [-1.0, 1.0] {
+      arm = Point { x: 14.0, y: 14.0 * slope } * pose.scale
+      stroke(pen, [pose.at - arm, pose.at + arm], color, width * pose.scale)
+    }
+  }
+}
+
+table gap_fill(is_lit: Bool, is_green: Bool) -> Str {
   true  | _     => "#e8960f"
   false | true  => "#10163478"
   false | false => "#10163428"
@@ -110,7 +133,7 @@ fn draw_stamina(pen: Pen, round: Round, leader: Pose) {
     "#10163490",
     7.0 * leader.scale,
   )
-  color = if round.laps_left() <= 2 { "#ff9f8f" } else { white }
+  color = if round.laps_left() <= 2 { coral } else { white }
   stroke(
     pen,
     [left, left + Point { x: 40.0 * leader.scale * strength, y: 0.0 }],

@@ -27,13 +27,19 @@ pub spec fn has_chance(swan: Swan, place: Place, lake_length: Size) -> Bool {
   }
 }
 
+// Where the best run for a place ends up at its best moment, or none if the swan can't fly here.
+pub fn best_aim(swan: Swan, place: Place, lake_length: Size) -> Spot? {
+  run = run_after(swan.ticks_to_climb(place.spot().height, lake_length))
+  moment = circuit.best_moment(run, place.spot().behind)
+  Spot { behind: circuit.behind_leader(moment, run), height: try swan.climb_after(run) }
+}
+
 // Only the best run needs trying, at its best moment.
 pub fn can_reach(swan: Swan, place: Place, lake_length: Size) -> Bool {
   claim result == has_chance(swan, place, lake_length)
 
-  best = swan.ticks_to_climb(place.spot().height, lake_length)
-  run = run_after(best)
-  best_moment = circuit.best_moment(run, place.spot().behind)
+  spec best = swan.ticks_to_climb(place.spot().height, lake_length)
+  spec best_moment = circuit.best_moment(run_after(best), place.spot().behind)
   prove every held: Size {
     every moment in 0..lap_ticks {
       if is_reached(swan, place, lake_length, held, moment) {
@@ -44,8 +50,7 @@ pub fn can_reach(swan: Swan, place: Place, lake_length: Size) -> Bool {
     no_run_beats_the_best(swan, place, lake_length, held, moment)
   }
 
-  height = swan.climb_after(run) else return false
-  place.is_within(swan.reach(), Spot { behind: circuit.behind_leader(best_moment, run), height })
+  best_aim(swan, place, lake_length) is some(aim) and place.is_within(swan.reach(), aim)
 }
 
 proof fn no_run_beats_the_best(

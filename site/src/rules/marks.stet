@@ -1,0 +1,62 @@
+// What the player is told about each gap, on behalf of the swan at the front of the line.
+import ./chance
+import ./circuit { lap_ticks }
+import ./formation { Formation }
+import ./place { Place, Spot }
+import ./round { Round }
+import ./swan { Swan, run_after }
+
+pub type Mark = plain | crossed_out
+
+// The mark on an open place.
+pub fn of(round: Round, place: Place) -> Mark {
+  require not round.line.is_empty()
+
+  // A gap is crossed out just if no run at any moment would light it.
+  claim (result == :crossed_out)
+    == not has_lighting_run(round.formation, round.line[0], place, round.lake_length)
+
+  // So one that's crossed out is never lit, either during a run or during the climb.
+  claim if result == :crossed_out { round.destination() != place }
+
+  if can_light(round.formation, round.line[0], place, round.lake_length) {
+    :plain
+  } else {
+    :crossed_out
+  }
+}
+
+// Whether a run of `held` ticks fits in the lake, and lights a place if it ends at this moment.
+spec fn is_lit(
+  formation: Formation,
+  swan: Swan,
+  place: Place,
+  lake_length: Size,
+  held: Size,
+  moment: Int,
+) -> Bool {
+  run = run_after(held)
+  height = swan.climb_after(run) else return false
+  aim = Spot { behind: circuit.behind_leader(moment, run), height }
+  run <= lake_length and formation.place_for(swan, aim) == place
+}
+
+spec fn has_lighting_run(
+  formation: Formation,
+  swan: Swan,
+  place: Place,
+  lake_length: Size,
+) -> Bool {
+  any held: Size {
+    any moment in 0..lap_ticks { is_lit(formation, swan, place, lake_length, held, moment) }
+  }
+}
+
+// Only the best run needs trying. It ends right under the place, out of reach of every other rank,
+// and no run ends nearer to the place's own wing.
+fn can_light(formation: Formation, swan: Swan, place: Place, lake_length: Size) -> Bool {
+  claim result == has_lighting_run(formation, swan, place, lake_length)
+
+  aim = chance.best_aim(swan, place, lake_length) else return false
+  formation.place_for(swan, aim) == place
+}
