@@ -36,6 +36,7 @@ fn gap_shows(tab: BrowserTab, tick: Int, place: Place) -> Text {
   (x, y) = (0.8 * at.x, 0.8 * at.y + 44.0)
   sights = [
     ("cross", [-8.0, 8.0].all(down => is_coral(tab, x + 8.0, y + down))),
+    ("warning", is_coral(tab, x + 30.0, y - 13.0)),
     ("green", [21.0, 22.0].any(down => is_mint(tab, x, y + down))),
     ("figure", List.filled_by(25, i => F64(i - 12)).any(across => is_mint(tab, x + across, y))),
   ]
@@ -66,6 +67,21 @@ test "a gap is crossed out for the front swan, until a run could light it" {
   wait(100ms)
   expect [Place.high_1, :high_2].map(place => gap_shows(tab, now + 10, place))
     == ["green figure", "cross"]
+}
+
+test "a gap that would strand another swan has a warning, and keeps its figure" {
+  set_time_limit(3m)
+  tab = start_lake(:tarn)
+  tab.resize(480, 270)
+  var now = 0
+  tab.press("4")
+  send_swan(tab, :tarn, edit now, 4, :high_1)
+  tab.press("2")
+  tab.resize(1280, 800)
+  wait(100ms)
+  places = [Place.low_1, :low_2, :low_3, :high_2, :high_4]
+  expect places.map(place => gap_shows(tab, now + 10, place))
+    == ["warning green figure", "warning", "warning", "green figure", "green figure"]
 }
 
 test "the buoy is as far along as the swan has to run" {

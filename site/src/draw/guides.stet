@@ -79,6 +79,7 @@ fn draw_gap(pen: Pen, round: Round, place: Place, pose: Pose) {
 
   // The marks are the rules' own too.
   claim draw_cross.calls.size == if is_crossed_out { 1 } else { 0 }
+  claim draw_warning.calls.size == if marks.of(round, place) == :warning { 1 } else { 0 }
 
   // The gap that lights up is the one that the swan would get, and no other.
   claim gap_fill.calls.size == 1
@@ -96,6 +97,7 @@ fn draw_gap(pen: Pen, round: Round, place: Place, pose: Pose) {
   pen.set_line_dash([5.0 * pose.scale, if is_green { 0.0 } else { 7.1 * pose.scale }])
   pen.stroke()
   if mark == :crossed_out { draw_cross(pen, pose) }
+  if mark == :warning { draw_warning(pen, pose) }
   if is_green {
     label(
       pen,
@@ -115,6 +117,21 @@ fn draw_cross(pen: Pen, pose: Pose) {
       stroke(pen, [pose.at - arm, pose.at + arm], color, width * pose.scale)
     }
   }
+}
+
+// A triangle with an exclamation mark, on the gap's rim where it's clear of the figure.
+fn draw_warning(pen: Pen, pose: Pose) {
+  pen.save()
+  pen.translate(pose.at.x + 29.0 * pose.scale, pose.at.y - 24.0 * pose.scale)
+  pen.scale(pose.scale, pose.scale)
+  corners = [Point { x: 0.0, y: -18.0 }, Point { x: 18.0, y: 13.0 }, Point { x: -18.0, y: 13.0 }]
+  stroke(pen, [corners[2], corners[0], corners[1], corners[2]], "#101634a0", 4.0)
+  pen.fill_style = coral
+  pen.fill()
+  stroke(pen, [Point { x: 0.0, y: -7.0 }, Point { x: 0.0, y: 1.5 }], "#101634", 4.0)
+  pen.fill_style = "#101634"
+  shapes.disc(pen, 0.0, 8.0, 2.3)
+  pen.restore()
 }
 
 table gap_fill(is_lit: Bool, is_green: Bool) -> Str {

@@ -6,7 +6,7 @@ import ./place { Place, Spot }
 import ./round { Round }
 import ./swan { Swan, run_after }
 
-pub type Mark = plain | crossed_out
+pub type Mark = plain | crossed_out | warning
 
 // The mark on an open place.
 pub fn of(round: Round, place: Place) -> Mark {
@@ -19,11 +19,8 @@ pub fn of(round: Round, place: Place) -> Mark {
   // So one that's crossed out is never lit, either during a run or during the climb.
   claim if result == :crossed_out { round.destination() != place }
 
-  if can_light(round.formation, round.line[0], place, round.lake_length) {
-    :plain
-  } else {
-    :crossed_out
-  }
+  if not can_light(round.formation, round.line[0], place, round.lake_length) { return :crossed_out }
+  if strands_another(round, place) { :warning } else { :plain }
 }
 
 // Whether a run of `held` ticks fits in the lake, and lights a place if it ends at this moment.
@@ -59,4 +56,27 @@ fn can_light(formation: Formation, swan: Swan, place: Place, lake_length: Size) 
 
   aim = chance.best_aim(swan, place, lake_length) else return false
   formation.place_for(swan, aim) == place
+}
+
+// Whether the front swan's taking a place would leave room for fewer of the others than it could.
+fn strands_another(round: Round, place: Place) -> Bool {
+  open = Place.all.filter(other => not round.formation.is_taken(other))
+  before = most_placed(round.line, open, round.lake_length)
+  after = most_placed(round.line[1..], open.filter(other => other != place), round.lake_length)
+  before - after > 1
+}
+
+// How many of these swans could all have places within their reach, one each. A swan can reach all
+// that a heavier one can, and all below any place that it can reach. So it's never a mistake to
+// give the lowest place to the heaviest swan that can get there.
+fn most_placed(swans: [Swan], places: [Place], lake_length: Size) -> Int {
+  lowest_first = places.sorted_by(place => place.spot().height)
+  var placed = 0
+  for swan in swans.sorted_by(swan => -swan.kilograms) {
+    if lowest_first.get(placed) is some(place) and chance.can_reach(swan, place, lake_length) {
+      placed += 1
+    }
+  }
+
+  placed
 }
