@@ -17,6 +17,8 @@ h1 { margin: 0; font: clamp(1.15rem, 3.4vmin, 1.6rem)/2.2rem var(--font-heading)
 
 .goals { display: flex; gap: 0.9rem; margin: 0.15rem 0 0; padding: 0; list-style: none; color: var(--faint-ink); }
 .goals li { display: flex; align-items: center; gap: 0.3rem; margin: 0; }
+.goals .lost { color: #ffb9ad; }
+.goals s { text-decoration-thickness: 0.12em; }
 .goals .met { color: var(--gold); }
 .goals .met :global(svg) { fill: currentColor; }
 

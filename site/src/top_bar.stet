@@ -1,6 +1,7 @@
 // The strip along the top, which names the lake and what's needed for each star.
 import icons { Icon }
 import ./game
+import ./rules/outlook
 import ./sound
 
 pub view TopBar() {
@@ -38,15 +39,32 @@ pub view TopBar() {
 view Heading() {
   <div class="heading">
     <h1>{game.lake.title}</h1>
-    if game.phase == :playing {
-      <ul class="goals" aria-label="The range needed for each star">
-        for landmark in game.lake.landmarks() key landmark.name {
-          <li class.met={game.round.range() >= landmark.kilometers}>
-            <Icon name={icons.star}/>
-            "{landmark.kilometers.with_commas()} km"
-          </li>
-        }
-      </ul>
-    }
+    if game.phase == :playing { <Goals/> }
   </div>
+}
+
+view Goals() {
+  // The search takes a few milliseconds. It's given only what changes when a swan joins, so that it
+  // isn't run again at every tick.
+  live formation = game.round.formation
+  live waiting = outlook.tally(game.round.line)
+  live lake_length = game.round.lake_length
+  live best_fresh_range = outlook.best_fresh_range(@formation, @waiting, @lake_length)
+  live best_range = game.round.less_laps(@best_fresh_range)
+
+  <ul class="goals" aria-label="The range needed for each star">
+    for landmark in game.lake.landmarks() key landmark.name {
+      distance = "{landmark.kilometers.with_commas()} km"
+      is_lost = landmark.kilometers > @best_range
+      <li class.met={game.round.range() >= landmark.kilometers} class.lost={is_lost}>
+        <Icon name={icons.star}/>
+        if is_lost {
+          <s>{distance}</s>
+          <span class="sr-only">" lost"</span>
+        } else {
+          {distance}
+        }
+      </li>
+    }
+  </ul>
 }

@@ -41,8 +41,11 @@ pub fn saving(formation: Formation, place: Place) -> Int {
   spec birds = sheltering_birds(formation, place)
   claim result == if birds == 0 { 0 } else { 40 + 10 * (birds - 1) }
 
-  line = line_ahead(formation, place)
-  if line == 0 { 0 } else { 30 + 10 * line }
+  saving_behind(line_ahead(formation, place))
+}
+
+pub fn saving_behind(birds: Int) -> Int {
+  if birds == 0 { 0 } else { 30 + 10 * birds }
 }
 
 // A heavy bird works harder, so its shelter counts for more.

@@ -63,6 +63,16 @@ test "Tansy is warned off the low wing, which the three heavy swans need" {
   expect marked(round, :plain) == [:high_2, :high_4]
 }
 
+test "every gap is crossed out for Bruno, once Dot has taken the last low one" {
+  var round = Lake.tarn.new_round()
+  for place in [Place.low_1, :low_2] { pilot.send(edit round, place) }
+  pilot.call(edit round, "Dot")
+  expect of(round, :low_3) == :warning
+  pilot.send(edit round, :low_3)
+  expect round.line[0].name == "Bruno"
+    and marked(round, :crossed_out) == [:high_1, :high_2, :high_4]
+}
+
 test "Dot is warned off the only gap that Edda can reach, and can still take it" {
   var round = Lake.tarn.new_round()
   for place in [Place.low_1, :low_2, :low_3] { pilot.send(edit round, place) }

@@ -133,7 +133,12 @@ pub fn Round.range(self) -> Int {
   claim result == effort.fresh_range(@formation) - 10 * (@ticks / lap_ticks)
   claim result >= 1000 - 10 * @laps
 
-  effort.fresh_range(@formation) - kilometers_a_lap * @laps_flown()
+  @less_laps(effort.fresh_range(@formation))
+}
+
+// What's left of a fresh flock's range after the laps flown so far.
+pub fn Round.less_laps(self, kilometers: Int) -> Int {
+  kilometers - kilometers_a_lap * @laps_flown()
 }
 
 // How the running swan would leave the water if it were let go now. It climbs at the flock's own

@@ -1,0 +1,80 @@
+import ./lakes { Lake }
+import ./pilot
+import ./swan { Kilograms }
+
+fn after_sending(lake: Lake, moves: [(Str, Place)]) -> Round {
+  var round = lake.new_round()
+  for (name, place) in moves {
+    pilot.call(edit round, name)
+    pilot.send(edit round, place)
+  }
+
+  round
+}
+
+test "the best range is 1,500 km once Dot has taken Bruno's last gap" {
+  round = after_sending(:tarn, [("Magnus", :low_1), ("Tansy", :low_2), ("Dot", :low_3)])
+  expect best_range(round) == 1500
+}
+
+test "the best range depends on the place that Fern takes" {
+  expect best_range(after_sending(:willow, [("Fern", :high_4)])) == 1612
+  expect best_range(after_sending(:willow, [("Fern", :high_3)])) == 1739
+}
+
+// The slow way: the first swan tries each place in turn, and staying on the lake.
+fn best_by_trial(flock: Formation, swans: [Swan], lake_length: Size) -> Int {
+  swan = swans.first() else return effort.fresh_range(flock)
+  var best = best_by_trial(flock, swans[1..], lake_length)
+  for place in Place.all {
+    if not flock.is_taken(place) and chance.can_reach(swan, place, lake_length) {
+      var larger = copy flock
+      _ = larger.admit(swan, place.spot())
+      best = max(best, best_by_trial(larger, swans[1..], lake_length))
+    }
+  }
+
+  best
+}
+
+test "every lake opens with the best range that trying every arrangement finds, and no star lost" {
+  set_time_limit(3m)
+  lake = Lake.all[each(0..Lake.all.size)]
+  round = lake.new_round()
+  expect best_range(round) == best_by_trial(round.formation, round.line, lake.length)
+  expect lake.stars_for(best_range(round)) == 3
+}
+
+type LakeLength = Int where 2000 <= it <= 9000
+type Weights = List<Kilograms> where it.size <= 4
+type Followers = List<(Kilograms, Place)> where it.size <= 8
+
+test "the best range is the best of every arrangement, for any flock and line" (
+  length: LakeLength,
+  leader: Kilograms,
+  followers: Followers,
+  weights: Weights,
+) {
+  var flock = Formation(Swan { name: "", kilograms: leader })
+  for (kilograms, place) in followers {
+    _ = flock.admit(Swan { name: "", kilograms }, place.spot())
+  }
+
+  line = weights.map(kilograms => Swan { name: "", kilograms })
+  expect best_range(Round(length, 1, flock, line)) == best_by_trial(flock, line, length)
+}
+
+test "the best range never rises, and is never under the range, whoever is sent where" (
+  lake: Lake,
+  moves: List<(u8, Place)>,
+) {
+  var round = lake.new_round()
+  var best = best_range(round)
+  for (pick, place) in moves {
+    if round.is_over() { break }
+    round.call(round.line[Int(pick) % round.line.size])
+    pilot.send(edit round, place)
+    expect round.range() <= best_range(round) <= best
+    best = best_range(round)
+  }
+}

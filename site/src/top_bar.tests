@@ -1,0 +1,75 @@
+import test_tabs { BrowserTab, css, wait }
+import ./player { figures, hold_space, remark, send_swan, start_lake }
+import ./rules/lakes { Lake }
+import ./rules/place { Place }
+
+with test_tabs
+
+fn struck_out(tab: BrowserTab) -> List<Text> { tab.texts(css(".goals s")) }
+
+fn open_small(lake: Lake) -> BrowserTab {
+  tab = start_lake(lake)
+  tab.resize(568, 320)
+  tab
+}
+
+test "a well-planned flock wins three stars on Little Tarn, and none is ever struck out" {
+  set_time_limit(3m)
+  tab = open_small(:tarn)
+  var now = 0
+  for (number, place) in [(4, Place.high_1), (2, :high_2), (5, :low_1), (1, :low_2), (3, :low_3)] {
+    // Magnus and Bruno come to the front by themselves.
+    if number != 1 and number != 3 { tab.press("{number}") }
+    expect tab.count(css(".goals li")) == 3 and struck_out(tab) == []
+    send_swan(tab, :tarn, edit now, number, place)
+  }
+
+  tab.click("Skip")
+  expect tab.texts(css(".distance")) == ["1,797 km"] and tab.count(css(".results .won")) == 3
+}
+
+test "two stars are struck out as Dot takes Bruno's last gap, and the round goes on" {
+  set_time_limit(3m)
+  tab = open_small(:tarn)
+  var now = 0
+  for (number, place) in [(1, Place.low_1), (2, :low_2), (4, :low_3)] {
+    tab.press("{number}")
+    expect struck_out(tab) == []
+    send_swan(tab, :tarn, edit now, number, place)
+  }
+
+  expect struck_out(tab) == ["1,550 km", "1,750 km"]
+  expect tab.texts(css(".goals li")) == ["1,350 km", "1,550 km lost", "1,750 km lost"]
+  expect tab.texts(css(".front")) == ["3 Bruno 13 kg no gap"]
+
+  // Edda has to run nearly the whole lake, which can't be timed at ten frames a second.
+  tab.press("5")
+  wait(10ms * (3390 - now))
+  tab.set_frame_rate(20)
+  hold_space(tab, 2850ms)
+  wait(1200ms)
+  expect remark(tab) == "No swan on the lake can reach a gap."
+  tab.click("Skip")
+  expect tab.texts(css(".distance")) == ["1,490 km"]
+  expect tab.texts(css(".savings .left")) == ["Bruno stayed behind"]
+}
+
+test "a star is struck out as Fern takes the last high place, and starting over brings it back" {
+  tab = open_small(:willow)
+  var now = 0
+  send_swan(tab, :willow, edit now, 1, :high_4)
+  expect struck_out(tab) == ["1,700 km"]
+  tab.press("r")
+  expect struck_out(tab) == []
+}
+
+test "a star is struck out just as the lap that loses it is flown" {
+  set_time_limit(3m)
+  tab = open_small(:willow)
+  var now = 0
+  send_swan(tab, :willow, edit now, 1, :high_3)
+  wait(10ms * (3990 - now))
+  expect figures(tab)[0] == "4" and struck_out(tab) == []
+  wait(100ms)
+  expect figures(tab)[0] == "3" and struck_out(tab) == ["1,700 km"]
+}
