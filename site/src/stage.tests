@@ -146,3 +146,46 @@ test "a landmark's star is lit only if the flock reached it" {
   expect tab.texts(css(".distance")) == ["1,363 km"]
   expect is_gold(tab, 349.0, 542.0) and not is_gold(tab, 893.0, 542.0)
 }
+
+// Whether any of the start line or the ring shows in the middle of a gap, where its figure or its
+// cross is.
+fn has_gold_in(tab: BrowserTab, tick: Int, place: Place) -> Bool {
+  at = orbit.of_place(F64(circuit.leader_position(tick)), place).at
+  offsets = List.filled_by(15, i => F64(2 * i - 14))
+  offsets.any(across => offsets.any(down => {
+    color = tab.color_at(css("canvas"), 0.8 * at.x + across, 0.8 * at.y + 44.0 + down)
+    color.g > color.b + 20 and color.r > color.g
+  }))
+}
+
+test "the start line passes behind a gap's figure, and behind a cross" {
+  tab = start_lake(:tarn)
+  tab.press("5")
+  wait(3800ms)
+
+  // At tick 380, the first places are at x = 291, and Edda's line runs through the low one.
+  // Its name is written across the high one.
+  expect List.filled_by(12, i => 236.0 + F64(i)).any(x => is_gold(tab, x, 440.0))
+  expect not has_gold_in(tab, 380, :low_1) and not has_gold_in(tab, 380, :high_1)
+  expect gap_shows(tab, 380, :low_1) == "green figure" and gap_shows(tab, 380, :high_1) == "cross"
+}
+
+test "the ring passes behind a gap's figure" {
+  tab = start_playing()
+  wait(4300ms)
+  tab.key_down("space")
+  wait(2900ms)
+
+  // Pip is at x = 1010 and would climb to y = 347, so the dotted line under the ring runs through
+  // the first low gap.
+  expect is_gold(tab, 808.0, 268.8)
+  expect not has_gold_in(tab, 648, :low_1) and gap_shows(tab, 648, :low_1) == "green figure"
+}
+
+test "the stamina bar is above the leader's wing" {
+  tab = start_playing()
+  wait(5s)
+
+  // The leader is at (575, 415), and the bar is 74 higher.
+  expect tab.color_at(css("canvas"), 460.0, 316.8).g > 240
+}

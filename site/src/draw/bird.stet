@@ -88,16 +88,22 @@ const wing_outline = [
 
 const wrist = 21.0
 
+// No wing ever rises further than this above a flying swan's pose.
+pub const wing_height = 68.0
+
 // The outer wing lags behind the inner one, which makes the beat ripple.
-fn draw_wing(pen: Pen, heading: F64, side: F64, beat: Wingbeat, color: Str) {
+fn wing_points(heading: F64, side: F64, beat: Wingbeat) -> List<Point> {
   inner = 0.42 + 0.75 * beat.depth * beat.phase.sin()
   outer = 0.3 + 0.95 * beat.depth * (beat.phase - 0.7).sin()
-  trace(pen, wing_outline.map(((forward, out)) => {
+  wing_outline.map(((forward, out)) => {
     (arm, hand) = (min(out, wrist), max(0.0, out - wrist))
     left = side * (arm * inner.cos() + hand * outer.cos())
     project(heading, forward, left, 3.0 + arm * inner.sin() + hand * outer.sin())
-  }))
+  })
+}
 
+fn draw_wing(pen: Pen, heading: F64, side: F64, beat: Wingbeat, color: Str) {
+  trace(pen, wing_points(heading, side, beat))
   pen.fill_style = color
   pen.fill()
   pen.stroke_style = edge

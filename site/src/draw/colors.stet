@@ -2,7 +2,8 @@
 import ./scene { Point }
 import ../rules/lakes { Lake }
 
-// These mean the same on every lake. Gold is for aiming, mint is for shelter, and coral is for trouble.
+// These mean the same on every lake. Gold is for aiming, mint is for shelter, and coral is for
+// trouble.
 pub const gold = "#ffd98a"
 pub const mint = "#9df5d8"
 pub const coral = "#ff9f8f"

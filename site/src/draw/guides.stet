@@ -1,10 +1,12 @@
 // The marks that help the player to aim.
 import browser
+import math { tau }
+import ./bird
 import ./colors { coral, gold, mint, white }
 import ./landscape { Backdrop }
 import ./orbit { Pose }
 import ./runner
-import ./scene { Point, waterline }
+import ./scene { Camera, Point, waterline }
 import ./shapes { Pen, label, oval, trace }
 import ../rules/circuit { flock_speed, lap_ticks }
 import ../rules/effort
@@ -12,6 +14,8 @@ import ../rules/marks
 import ../rules/place { Place }
 import ../rules/round { Round }
 import ../rules/swan { Swan, run_after }
+
+const gap_radius = 27.0
 
 pub fn draw(pen: Pen, backdrop: Backdrop, round: Round, part: F64) {
   // A gap is only drawn for an open place of this round, and in that place's own pose. Where the
@@ -38,14 +42,12 @@ pub fn draw(pen: Pen, backdrop: Backdrop, round: Round, part: F64) {
     }
   }
 
-  for place in Place.all {
-    if not round.formation.is_taken(place) {
-      draw_gap(pen, round, place, orbit.of_place(leader, place))
-    }
-  }
-
   draw_stamina(pen, round, orbit.of_place(leader, :lead))
   if round.attempt is :ready | :running(_) { draw_lane(pen, swan, round.lake_length) }
+
+  // The start line and the ring pass behind the gaps, so that they never hide a figure or a mark.
+  pen.save()
+  clip_out_gaps(pen, backdrop.camera, round, leader)
   if round.attempt is :ready and not backdrop.lake.is_misty {
     draw_start_line(pen, start_line(swan, round.lake_length))
   }
@@ -55,6 +57,26 @@ pub fn draw(pen: Pen, backdrop: Backdrop, round: Round, part: F64) {
   }
 
   pen.restore()
+  for place in Place.all {
+    if not round.formation.is_taken(place) {
+      draw_gap(pen, round, place, orbit.of_place(leader, place))
+    }
+  }
+
+  pen.restore()
+}
+
+// A gap's fill lets the sky through, so drawing it last isn't enough to keep its figure clear.
+fn clip_out_gaps(pen: Pen, camera: Camera, round: Round, leader: F64) {
+  pen.begin_path()
+  pen.rect(camera.left, camera.top, camera.width, camera.height)
+  for place in Place.all.filter(place => not round.formation.is_taken(place)) {
+    Pose { at, scale, .. } = orbit.of_place(leader, place)
+    pen.move_to(at.x, at.y)
+    pen.arc(at.x, at.y, gap_radius * scale, 0, tau)
+  }
+
+  pen.clip(:evenodd)
 }
 
 // A faint line from each place to the one ahead keeps the V readable through the turns.
@@ -67,8 +89,8 @@ fn draw_link(pen: Pen, from: Pose, to: Pose) {
 fn draw_gap(pen: Pen, round: Round, place: Place, pose: Pose) {
   require not round.line.is_empty()
 
-  // The player chooses by the figure, so it's the rules' own, and every sheltered gap has one unless
-  // it's crossed out.
+  // The player chooses by the figure, so it's the rules' own, and every sheltered gap has one
+  // unless it's crossed out.
   claim before label(_, words, at) {
     words == "{effort.saving(round.formation, place)}%" and identical(at, pose.at)
   }
@@ -89,7 +111,7 @@ fn draw_gap(pen: Pen, round: Round, place: Place, pose: Pose) {
   saving = effort.saving(round.formation, place)
   is_green = saving > 0 and mark != :crossed_out
   is_destination = round.destination() == place
-  oval(pen, pose.at.x, pose.at.y, 27.0 * pose.scale, 27.0 * pose.scale)
+  oval(pen, pose.at.x, pose.at.y, gap_radius * pose.scale, gap_radius * pose.scale)
   pen.fill_style = gap_fill(is_destination, is_green)
   pen.fill()
   pen.stroke_style = if is_green { mint } else { "#ffffff98" }
@@ -140,10 +162,11 @@ table gap_fill(is_lit: Bool, is_green: Bool) -> Str {
   false | false => "#10163428"
 }
 
-// A bar in front of the leader, which empties as it tires.
+// A bar above the leader, which empties as it tires. It's clear of the wings whichever way they
+// face.
 fn draw_stamina(pen: Pen, round: Round, leader: Pose) {
   strength = 1.0 - F64(round.ticks) / F64(round.laps * lap_ticks)
-  left = leader.at + Point { x: 38.0 * leader.heading.cos() - 20.0, y: -24.0 } * leader.scale
+  left = leader.at + Point { x: -20.0, y: -bird.wing_height - 6.0 } * leader.scale
   stroke(
     pen,
     [left, left + Point { x: 40.0 * leader.scale, y: 0.0 }],
