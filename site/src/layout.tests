@@ -3,7 +3,7 @@ import random
 import test_tabs { BoundingBox, BrowserTab, css, wait }
 import ./commentary
 import ./draw/journey { leader_x }
-import ./draw/scene { Camera, Margins, Point, start_x, waterline }
+import ./draw/scene { Camera, Margins, Point, distance_top, start_x, waterline }
 import ./player { leave, open_menu, remark, send_swan, send_swans, start_lake, swan_button }
 import ./rules/formation { Formation }
 import ./rules/lakes { Lake }
@@ -72,7 +72,7 @@ fn Frame.strip(self, from_y: F64, to_y: F64) -> BoundingBox {
 
 // The lane's strip runs from a running swan's wingtips to the foot of the buoy's distance.
 fn Frame.expect_clear_lane(self) {
-  lane = @strip(waterline - 85.0, waterline + 42.0)
+  lane = @strip(waterline - 85.0, distance_top + @camera.distance_size() + 2.0)
   expect_clear(@tab, "h1, .goals li, button, .figures div, [role=status]", scenery: [lane])
 }
 
@@ -91,7 +91,25 @@ test "nothing lies over the lane, the buoy, its distance or Pip, who has just pa
   frame.expect_clear_lane()
   expect frame.is_bright_near(738.0, waterline - 16.0)
   expect frame.is_bright_near(700.0, waterline + 12.0)
-  expect [688.0, 696.0, 710.0].any(x => frame.is_bright_near(x, waterline + 32.0))
+  middle = distance_top + frame.camera.distance_size() / 2.0
+  expect [688.0, 696.0, 710.0].any(x => frame.is_bright_near(x, middle))
+}
+
+test "the buoy's distance is painted in type of at least 10 pixels, on a screen of any density" {
+  tab = start_lake(:aurora)
+  tab.resize(568, 320)
+  wait(2s)
+  frame = frame_at(tab, (568, 320), pixel_ratio: each(1.0, 3.0))
+
+  // Figures in type of 10 pixels are 7 high. Liv's buoy is at x = 740.
+  top = frame.pixel(740.0, distance_top)
+  lit_rows = List.filled_by(12, down => top.y + F64(down)).count(y => {
+    List
+      .filled_by(14, left => top.x - F64(left))
+      .any(x => tab.color_at(css("canvas"), x, y).r > 150)
+  })
+
+  expect lit_rows >= 7
 }
 
 test "all the advice for Bruno can be read, and none of it lies over the lane or a swan" {
@@ -268,7 +286,9 @@ fn Frame.expect_usable_roster(self) -> List<BoundingBox> {
   buttons = @tab.bounding_boxes(css(".roster button"))
   expect buttons.all(button => button.width >= 32.0 and button.height >= 32.0)
   for words in @tab.bounding_boxes(css(".roster button > *, .roster small > *")) {
-    expect_apart(buttons.first_where(button => button.overlaps(words)) else panic("astray"), [words])
+    expect_apart(buttons.first_where(button => button.overlaps(words)) else panic("astray"), [
+      words,
+    ])
   }
 
   buttons
@@ -301,7 +321,14 @@ test "a swan's button has room to say both that it's next and that it has no gap
   // Thor is too heavy for the two highest places, which are all that's left. He misses, and is
   // called again on his way back.
   var now = 0
-  for (number, place) in [(1, Place.high_1), (2, :low_1), (3, :high_2), (4, :low_2), (7, :low_3), (8, :low_4)] {
+  for (number, place) in [
+    (1, Place.high_1),
+    (2, :low_1),
+    (3, :high_2),
+    (4, :low_2),
+    (7, :low_3),
+    (8, :low_4),
+  ] {
     tab.press("{number}")
     send_swan(tab, :aurora, edit now, number, place)
   }

@@ -93,8 +93,8 @@ fn fit(canvas: HTMLCanvasElement, pen: Pen, focus: F64, margins: Margins) -> Cam
     canvas.height = height
   }
 
-  camera = Camera(F64(width), F64(height), focus, margins: margins * ratio)
-  scale = camera.scale
+  camera = Camera(F64(width) / ratio, F64(height) / ratio, focus, margins: margins)
+  scale = camera.scale * ratio
   pen.set_transform(scale, 0, 0, scale, -camera.left * scale, -camera.top * scale)
   pen.line_cap = :round
   pen.line_join = :round

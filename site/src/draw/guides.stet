@@ -43,7 +43,9 @@ pub fn draw(pen: Pen, backdrop: Backdrop, round: Round, part: F64) {
   }
 
   draw_stamina(pen, round, orbit.of_place(leader, :lead))
-  if round.attempt is :ready | :running(_) { draw_lane(pen, swan, round.lake_length) }
+  if round.attempt is :ready | :running(_) {
+    draw_lane(pen, backdrop.camera, swan, round.lake_length)
+  }
 
   // The start line and the ring pass behind the gaps, so that they never hide a figure or a mark.
   pen.save()
@@ -183,7 +185,7 @@ fn draw_stamina(pen: Pen, round: Round, leader: Pose) {
 }
 
 // The run is dotted as far as the buoy, and solid where the swan can lift off.
-fn draw_lane(pen: Pen, swan: Swan, lake_length: Int) {
+fn draw_lane(pen: Pen, camera: Camera, swan: Swan, lake_length: Int) {
   y = waterline + 12.0
   buoy = Point { x: scene.x_of(swan.run_needed()), y }
   stroke(pen, [Point { x: scene.start_x + 40.0, y }, buoy], "#ffffff90", 2.5, gap: 12.0)
@@ -199,7 +201,9 @@ fn draw_lane(pen: Pen, swan: Swan, lake_length: Int) {
   pen.fill()
   oval(pen, buoy.x, buoy.y, 8.0, 4.5)
   pen.fill()
-  label(pen, "{swan.run_needed() / 100} m", buoy + Point { x: 0.0, y: 20.0 }, white, size: 16.0)
+  size = camera.distance_size()
+  below = Point { x: buoy.x, y: scene.distance_top + size / 2.0 }
+  label(pen, "{swan.run_needed() / 100} m", below, white, size: size)
 }
 
 // Where a gap has to be now, for a run that starts now to end right in it. There's a point for each

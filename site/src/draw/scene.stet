@@ -16,7 +16,7 @@ pub fn units(centimeters: Int) -> F64 { F64(centimeters) / 10.0 }
 pub fn x_of(position: Int) -> F64 { start_x + units(position) }
 pub fn y_of(height_above_water: Int) -> F64 { waterline - units(height_above_water) }
 
-// `scale` is in screen pixels to a unit.
+// `scale` is in the page's pixels to a unit, however many of the screen's each of those has.
 pub data Camera { scale: F64, left: F64, top: F64, width: F64, height: F64 }
 
 // A tall window shows this much of the lake at a time, since all of it would make the swans specks.
@@ -30,6 +30,11 @@ const narrow_height = 1240.0
 const flock_top = 60.0
 const guides_top = 195.0
 const guides_bottom = waterline + 45.0
+
+// The buoy's distance hangs from this height. Its type never shrinks below this many pixels, so in
+// a small picture it reaches down past `guides_bottom`.
+pub const distance_top = waterline + 24.0
+const least_type = 11.0
 
 // How many pixels the words and buttons take up, at the top and the bottom of the window.
 pub data Margins { top: F64 = 0.0, bottom: F64 = 0.0 }
@@ -52,9 +57,13 @@ pub fn Camera.new(
 
   // A window that's far under README.md's limit may have no room between its margins.
   floor = max(window_height - margins.bottom, margins.top + window_height / 4.0)
+  type_floor = floor - min(least_type + 2.0, window_height / 8.0)
   scale = min(
     min(window_width / least_width, window_height / least_height),
-    min(floor / (guides_bottom - flock_top), (floor - margins.top) / (guides_bottom - guides_top)),
+    min(
+      scale_to_fit(guides_bottom, floor, margins),
+      scale_to_fit(distance_top, type_floor, margins),
+    ),
   )
   (shown_width, shown_height) = (window_width / scale, window_height / scale)
   left = if shown_width >= width {
@@ -64,9 +73,19 @@ pub fn Camera.new(
   }
 
   resting_top = (height - shown_height) * (if is_wide { 0.55 } else { 0.2 })
-  top = max(guides_bottom - floor / scale, min(resting_top, guides_top - margins.top / scale))
+  least_top = max(guides_bottom - floor / scale, distance_top - type_floor / scale)
+  top = max(least_top, min(resting_top, guides_top - margins.top / scale))
   Camera { scale, left, top, width: shown_width, height: shown_height }
 }
+
+// The largest scale at which a height of the picture can be above a pixel of the window, with the
+// flock still in the window and the start line below the top bar.
+fn scale_to_fit(y: F64, pixel: F64, margins: Margins) -> F64 {
+  min(pixel / (y - flock_top), (pixel - margins.top) / (y - guides_top))
+}
+
+// The size of the buoy's distance, in units.
+pub fn Camera.distance_size(self) -> F64 { max(16.0, least_type / @scale) }
 
 pub fn Camera.right(self) -> F64 { @left + @width }
 pub fn Camera.bottom(self) -> F64 { @top + @height }

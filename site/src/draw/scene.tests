@@ -29,6 +29,10 @@ test "the start line and the lane stay between any margins, and the flock stays 
   camera = Camera(window_width, window_height, start_x, margins: margins)
   expect (200.0 - camera.top) * camera.scale > margins.top and camera.top < 61.0
   expect (camera.bottom() - 787.0) * camera.scale > margins.bottom
+
+  // The buoy's distance is big enough to read, and is above the margin too.
+  expect camera.distance_size() * camera.scale >= 10.0
+  expect (camera.bottom() - distance_top - camera.distance_size()) * camera.scale > margins.bottom
 }
 
 test "a roomy window's picture isn't moved by its margins, and a tiny one still has a picture" {
