@@ -3,8 +3,10 @@ import random
 import test_tabs { BoundingBox, BrowserTab, css, wait }
 import ./commentary
 import ./draw/journey { leader_x }
+import ./draw/orbit
 import ./draw/scene { Camera, Margins, Point, distance_top, start_x, waterline }
 import ./player { leave, open_menu, remark, send_swan, send_swans, start_lake, swan_button }
+import ./rules/circuit
 import ./rules/formation { Formation }
 import ./rules/lakes { Lake }
 import ./rules/place { Place, Spot }
@@ -339,4 +341,27 @@ test "a swan's button has room to say both that it's next and that it has no gap
     _ = frame_at(tab, size).expect_usable_roster()
     expect tab.texts(swan_button(5)) == ["5 Thor 13 kg next no gap"]
   }
+}
+
+test "on an upright phone, the leader or the arrow is painted all through a lap" {
+  set_time_limit(3m)
+  tab = start_lake(:aurora)
+  tab.resize(390, 844)
+  wait(2s)
+  frame = frame_at(tab, (390, 844))
+  var arrows = 0
+  for step in 21..105 {
+    // Twelve ticks pass in each frame.
+    leader = orbit.of_place(F64(circuit.leader_position(12 * step)), :lead).at
+    if leader.x > frame.camera.right() {
+      expect frame.is_bright_near(frame.camera.right() - 22.0, max(leader.y, 220.0))
+      arrows += 1
+    } else {
+      expect frame.is_bright_near(leader.x - 4.0, leader.y)
+    }
+
+    wait(100ms)
+  }
+
+  expect 30 < arrows < 54
 }

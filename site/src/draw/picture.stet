@@ -1,6 +1,7 @@
 // Puts the drawings together into one frame.
 import browser
 import ./arrival { Arrival }
+import ./arrow
 import ./flock
 import ./guides
 import ./journey
@@ -21,6 +22,7 @@ pub fn draw_round(pen: Pen, backdrop: Backdrop, round: Round, part: F64, last_ar
   leader = runner.leader_position(round, part)
   landscape.draw(pen, backdrop)
   shore.draw(pen, backdrop)
+  arrow.draw(pen, backdrop.camera, round.formation, leader)
   guides.draw(pen, backdrop, round, part)
   runner.draw_line(pen, round, backdrop.seconds)
   flock.draw(pen, round.formation, backdrop.seconds, place => orbit.of_place(leader, place))

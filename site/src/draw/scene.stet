@@ -28,7 +28,7 @@ const narrow_height = 1240.0
 // The flock is never drawn above the first of these heights. All that the player aims by is between
 // the other two, from the start line's name down to the buoy's distance.
 const flock_top = 60.0
-const guides_top = 195.0
+pub const guides_top = 195.0
 const guides_bottom = waterline + 45.0
 
 // The buoy's distance hangs from this height. Its type never shrinks below this many pixels, so in
