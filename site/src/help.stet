@@ -45,6 +45,14 @@ pub view Help() {
         "A bird saves energy only with another just ahead: 40% behind one bird, and up to 70% behind a line of four. Heavy birds count for more."
       </li>
       <li>
+        <strong>"Call any swan. "</strong>
+        "Press its button or its number key. If another swan is on the move, the one that you called goes next."
+      </li>
+      <li>
+        <strong>"Mind the marks. "</strong>
+        "The front swan can't get a gap that's crossed out. A warning triangle means that taking that gap would leave another swan without one. A star that's struck out can't be won in this round."
+      </li>
+      <li>
         <strong>"Don't keep the leader waiting. "</strong>
         "Each lap takes 10 km off the migration, and after the last the flock leaves. It leaves at once if no swan on the lake can reach a gap."
       </li>

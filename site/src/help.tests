@@ -87,7 +87,9 @@ test "a round can be given up for the menu, which saves no record" {
 test "the rules can be read before playing" {
   tab = open_menu()
   tab.click("How to play")
-  expect tab.count(css("dialog li")) == 5
+  expect tab.count(css("dialog li")) == 7
+  expect tab.has_text(css("dialog"), "Call any swan.")
+    and tab.has_text(css("dialog"), "crossed out")
   tab.press("escape")
   tab.click("Play Dawn Mere")
   expect figures(tab) == ["7", "100%", "1,000 km"]
