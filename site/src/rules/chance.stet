@@ -20,6 +20,33 @@ pub spec fn is_reached(
   across * across + up * up <= swan.reach() * swan.reach()
 }
 
+// Whether some run that fits in the lake leads to this spot, if it ends at the right moment.
+pub spec fn is_aim(swan: Swan, lake_length: Size, aim: Spot) -> Bool {
+  any held: Size {
+    any moment in 0..lap_ticks { leads_to(swan, lake_length, held, moment, aim) }
+  }
+}
+
+pub spec fn leads_to(swan: Swan, lake_length: Size, held: Size, moment: Int, aim: Spot) -> Bool {
+  run = run_after(held)
+  run <= lake_length
+    and swan.climb_after(run) == aim.height
+    and circuit.behind_leader(moment, run) == aim.behind
+}
+
+pub proof fn an_aim_is_a_chance(swan: Swan, place: Place, lake_length: Size, aim: Spot) {
+  require is_aim(swan, lake_length, aim)
+  claim if place.is_within(swan.reach(), aim) { has_chance(swan, place, lake_length) }
+
+  prove every held: Size {
+    every moment in 0..lap_ticks {
+      if leads_to(swan, lake_length, held, moment, aim) and place.is_within(swan.reach(), aim) {
+        is_reached(swan, place, lake_length, held, moment)
+      }
+    }
+  }
+}
+
 // Any run counts, at any moment of a lap, however narrow the chance is.
 pub spec fn has_chance(swan: Swan, place: Place, lake_length: Size) -> Bool {
   any held: Size {
@@ -53,7 +80,7 @@ pub fn can_reach(swan: Swan, place: Place, lake_length: Size) -> Bool {
   best_aim(swan, place, lake_length) is some(aim) and place.is_within(swan.reach(), aim)
 }
 
-proof fn no_run_beats_the_best(
+pub proof fn no_run_beats_the_best(
   swan: Swan,
   place: Place,
   lake_length: Size,

@@ -6,9 +6,11 @@ import ./place { Place }
 pub const lone_kilometers = 1000
 
 // How many birds fly in an unbroken line ahead of a place.
-fn line_ahead(formation: Formation, place: Place) -> Int {
+pub fn line_ahead(formation: Formation, place: Place) -> Int {
   claim 0 <= result <= place.rank
   claim (result > 0) == (place.ahead() is some(ahead) and formation.is_taken(ahead))
+
+  decreases place.rank
 
   ahead = place.ahead() else return 0
   if formation.is_taken(ahead) { 1 + line_ahead(formation, ahead) } else { 0 }
@@ -44,6 +46,7 @@ pub fn saving(formation: Formation, place: Place) -> Int {
   saving_behind(line_ahead(formation, place))
 }
 
+// The saving behind an unbroken line of this many birds.
 pub fn saving_behind(birds: Int) -> Int {
   if birds == 0 { 0 } else { 30 + 10 * birds }
 }
@@ -61,11 +64,11 @@ fn totals(formation: Formation) -> (Int, Int) {
 }
 
 // The shared effort is the birds' average effort, weighted by their kilograms: `work / weight`.
-spec fn work(formation: Formation) -> Int {
+pub spec fn work(formation: Formation) -> Int {
   formation.members.sum(member => member.swan.kilograms * (100 - saving(formation, member.place)))
 }
 
-spec fn weight(formation: Formation) -> Int {
+pub spec fn weight(formation: Formation) -> Int {
   formation.members.sum(member => member.swan.kilograms)
 }
 

@@ -3,7 +3,9 @@
 import ./chance
 import ./circuit
 import ./formation { Member }
+import ./outlook
 import ./place { Spot }
+import ./prospect { is_in_prospect }
 import ./round { Round, climb_ticks, glide_ticks, paddle_ticks }
 import ./swan { Swan, run_after }
 
@@ -130,4 +132,40 @@ pub proof fn nobody_is_given_up_on(round: Round, swan: Swan, held: Size, moment:
 
   place = round.formation.place_for(swan, aim) else return
   prove chance.is_reached(swan, place, round.lake_length, held, moment % circuit.lap_ticks)
+}
+
+// A star that's struck out stays struck out, and is never won, whatever happens afterward. This
+// returns the best range and the range that the flock ends up with.
+pub fn play_on_without(star: u32, start: Round, inputs: [Input]) -> (Int, Int) {
+  require star > outlook.best_range(start)
+  claim star > result.0 and star > result.1
+
+  needed = Int(star) + 10 * start.laps_flown()
+  var round = start
+  for input in inputs {
+    invariant round.ticks >= start.ticks and not is_in_prospect(round, needed)
+
+    apply_without(needed, edit round, input)
+  }
+
+  (outlook.best_range(round), round.range())
+}
+
+fn apply_without(kilometers: Size, edit round: Round, input: Input) {
+  proved require not is_in_prospect(round, kilometers)
+  claim not is_in_prospect(round, kilometers) and round.ticks >= old round.ticks
+
+  spec before = round
+  if input != :tick {
+    apply(edit round, input)
+    proof prospect.order_opens_nothing(before, round, kilometers)
+  } else if round.tick() is some(:joined(place)) {
+    proof if before.attempt is :climbing(liftoff, _) {
+      chance.an_aim_is_a_chance(before.line[0], place, before.lake_length, liftoff.aim)
+    }
+
+    proof prospect.a_newcomer_opens_nothing(before, round, place, kilometers)
+  } else {
+    proof prospect.order_opens_nothing(before, round, kilometers)
+  }
 }

@@ -49,3 +49,10 @@ test "a swan gets its place whoever is called during its climb" {
   expect round.formation.members.last() == Member { swan: swans[0], place: :high_1 }
   expect names(round) == ["Otto", "Alba"]
 }
+
+test "a star that's out of reach stays so, as a swan joins and the laps go by" {
+  inputs = [Input.release] + fidget([:call(Lake.dawn.swans()[2])], 2000)
+
+  // At best the work is 1000 + 7 × 60 + 8 × 50 + 9 × 40 = 2180, of 3400. Two laps come off that.
+  expect play_on_without(1600, pip_running(387), inputs) == (1539, 1177)
+}

@@ -53,11 +53,12 @@ pub type Round {
   claim if @next is some(swan) { @line.has(swan) and @attempt is not :ready }
   // No swan is in the air without a run that was long enough for its weight, and fit in the lake.
   claim match @attempt {
-    :running(ticks) => run_after(ticks) <= @lake_length
+    :running(ticks) => ticks >= 0 and run_after(ticks) <= @lake_length
     :climbing(liftoff, _) => @line[0].run_needed() <= liftoff.run <= @lake_length
     else => true
   }
   claim if @attempt is :climbing(_, ticks) { 0 <= ticks < climb_ticks }
+  claim if @attempt is :climbing(liftoff, _) { chance.is_aim(@line[0], @lake_length, liftoff.aim) }
   // The flock is never sent off while a swan is on its way to it, and never gives up on it.
   claim not (@has_left_early and @attempt is :running(_) | :climbing(_, _))
   claim if @attempt is :running(_) | :climbing(_, _) { @is_worth_circling() }
@@ -218,12 +219,26 @@ pub fn Round.release(edit self) -> Event? {
 
   if @is_over() or @attempt is not :running(_) { return none }
   if @liftoff() is some(liftoff) {
+    proof a_liftoff_is_an_aim(self)
     @attempt = :climbing(liftoff, 0)
     return :lifted_off
   }
 
   @call_off()
   :let_go_too_soon
+}
+
+pub proof fn a_liftoff_is_an_aim(round: Round) {
+  claim if round.liftoff() is some(liftoff) {
+    chance.is_aim(round.line[0], round.lake_length, liftoff.aim)
+  }
+
+  :running(held) = round.attempt else return
+  liftoff = round.liftoff() else return
+  moment = round.ticks % lap_ticks
+  prove circuit.behind_leader(moment, liftoff.run)
+    == circuit.behind_leader(round.ticks, liftoff.run)
+  prove chance.leads_to(round.line[0], round.lake_length, held, moment, liftoff.aim)
 }
 
 // Ends a run without lifting off.
@@ -373,7 +388,7 @@ spec fn Round.arrival(self) -> Spot? {
 }
 
 fn Round.run_on(edit self, ticks: Int) -> Event? {
-  proved require @attempt is :running(_)
+  proved require @attempt is :running(_) and ticks >= 0
 
   if run_after(ticks) > @lake_length {
     @call_off()
