@@ -37,14 +37,6 @@ pub spec fn leads_to(swan: Swan, lake_length: Size, held: Size, moment: Int, aim
 pub proof fn an_aim_is_a_chance(swan: Swan, place: Place, lake_length: Size, aim: Spot) {
   require is_aim(swan, lake_length, aim)
   claim if place.is_within(swan.reach(), aim) { has_chance(swan, place, lake_length) }
-
-  prove every held: Size {
-    every moment in 0..lap_ticks {
-      if leads_to(swan, lake_length, held, moment, aim) and place.is_within(swan.reach(), aim) {
-        is_reached(swan, place, lake_length, held, moment)
-      }
-    }
-  }
 }
 
 // Any run counts, at any moment of a lap, however narrow the chance is.
@@ -96,9 +88,6 @@ pub proof fn no_run_beats_the_best(
   gap = place.spot()
   (run, best_run) = (run_after(held), run_after(best))
   prove held >= 50
-  prove run == 25 * (held - 25)
-  prove best_run == 25 * (best - 25)
-  prove swan.run_needed() <= best_run <= lake_length
   height = swan.climb_after(run) else return
   best_height = swan.climb_after(best_run) else return
   across = gap.behind - circuit.behind_leader(moment, run)

@@ -3,7 +3,7 @@ import ./chance
 import ./circuit { lap_ticks }
 import ./formation { Formation }
 import ./place { Place, Spot }
-import ./round { Liftoff, Round }
+import ./round { Round }
 import ./swan { Swan, run_after }
 
 pub type Mark = plain | crossed_out | warning
@@ -93,8 +93,9 @@ proof fn the_best_run_lights_it_too(
   best_height = swan.climb_after(best_run) else return
   aim = Spot { behind: circuit.behind_leader(moment, run), height }
   best_aim = Spot { behind: circuit.behind_leader(best_moment, best_run), height: best_height }
-  prove run == 25 * (held - 25)
   prove best_run == 25 * (best - 25)
+
+  // The best run ends right under the place, and at least as near to its height.
   prove -13 <= place.spot().behind - best_aim.behind <= 13
   prove min(height, place.spot().height) <= best_height <= place.spot().height
   reach_is_short(place.spot().height - height, place.spot().behind - aim.behind, swan.reach())
@@ -129,9 +130,6 @@ proof fn no_rival_is_nearer(
 proof fn reach_is_short(across: Int, up: Int, reach: Int) {
   require 0 <= reach <= 680 and across * across + up * up <= reach * reach
   claim -680 <= across <= 680
-
-  prove reach * reach <= 680 * 680
-  prove across * across <= 680 * 680
 }
 
 proof fn what_is_lit_has_a_run(now: Round, place: Place) {
@@ -141,15 +139,6 @@ proof fn what_is_lit_has_a_run(now: Round, place: Place) {
 
   if now.destination() != place { return }
   round.a_liftoff_is_an_aim(now)
-  flight: Liftoff? = if now.attempt is :climbing(current, _) { current } else { now.liftoff() }
-  liftoff = flight else return
-  prove every held: Size {
-    every moment in 0..lap_ticks {
-      if chance.leads_to(now.line[0], now.lake_length, held, moment, liftoff.aim) {
-        is_lit(now.formation, now.line[0], place, now.lake_length, held, moment)
-      }
-    }
-  }
 }
 
 // Whether the front swan's taking a place would leave room for fewer of the others than it could.

@@ -109,7 +109,6 @@ fn settle(formation: Formation, place: Place, lake_length: Size, plans: Plans) -
   prove every i in 0..8 { takers[i] == is_open_to(setting, place, i) }
   var longer = Map<Plan, Work>()
   for plan, work in plans {
-    invariant are_steps(setting, place, plans, longer)
     invariant every done, its_work in plans {
       _rest.has(done) or covers_steps(setting, place, sketch(done, its_work), longer)
     }
@@ -140,28 +139,11 @@ fn extend(edit longer: Plans, plan: Plan, work: Work, place: Place, held: Int, t
       }
   }
 
-  spec before = longer
   keep(edit longer, plan, work, place, held)
   for i in 0..8 {
-    invariant is_no_worse(longer, before) and covers(longer, with_load(from, place, held))
-    invariant every j in 0..i {
-      if takers[j] and plan.waiting[j] > 0 { covers(longer, with_newcomer(from, place, j)) }
-    }
-
-    invariant every next, its_work in longer {
-      before.get(next) == its_work
-        or sketch(next, its_work) == with_load(from, place, held)
-        or any j in 0..8 {
-          takers[j]
-            and plan.waiting[j] > 0
-            and sketch(next, its_work) == with_newcomer(from, place, j)
-        }
-    }
-
     if takers[i] and plan.waiting[i] > 0 {
       var fewer = copy plan
       fewer.waiting[i] -= 1
-      prove with_load(sketch(fewer, work), place, lightest + i) == with_newcomer(from, place, i)
       keep(edit longer, fewer, work, place, lightest + i)
     }
   }
@@ -194,11 +176,9 @@ pub fn best_range(round: Round) -> Int {
 
   waiting = tally(round.line)
   best = best_fresh_range(round.formation, waiting, round.lake_length)
-  prove waiting[..] == prospect.counts(round.line)
   spec own = effort.fresh_range(round.formation)
   proof prospect.its_own_range_is_in_prospect(prospect.setting_of(round), waiting, own)
   prove 0 <= own <= 100_000
-  prove own <= best
   round.less_laps(best)
 }
 
@@ -294,6 +274,8 @@ proof fn some_step_flies_as_far(
     with_load(from, place, load(setting.formation.members, place)),
     kilometers,
   )
+
+  // The same goes for each newcomer that could take the place.
   prove every i in 0..from.waiting.size {
     if is_open_to(setting, place, i)
         and from.waiting[i] > 0
@@ -333,8 +315,4 @@ proof fn finished_plans_fly_their_range(
   require every plan, work in plans { range(plan, work) <= best }
   require any plan, work in plans { range(plan, work) == best }
   claim any_can_fly(setting, 8, plans, kilometers) == (kilometers <= best)
-
-  prove every plan, work in plans {
-    can_fly(setting, 8, sketch(plan, work), kilometers) == (kilometers <= range(plan, work))
-  }
 }

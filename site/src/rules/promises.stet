@@ -110,7 +110,6 @@ pub fn paddle_back(start: Round, run: Size, inputs: [Input]) -> Round {
         and length == run
         and ticks == ticks_in(inputs[..at])
         and ticks < paddle_ticks(run)
-    invariant round.attempt is not :ready and round.line == start.line
     invariant if has_no_calls(start, inputs) { round.next is none }
 
     apply(edit round, input)
@@ -166,6 +165,7 @@ fn apply_without(kilometers: Size, edit round: Round, input: Input) {
 
     proof prospect.a_newcomer_opens_nothing(before, round, place, kilometers)
   } else {
+    // If nobody has joined, only the order of the line can have changed.
     proof prospect.order_opens_nothing(before, round, kilometers)
   }
 }

@@ -301,7 +301,6 @@ pub proof fn its_own_range_is_in_prospect(setting: Setting, waiting: [Int], kilo
   claim can_fly(setting, 0, first_sketch(setting.formation, waiting), kilometers)
 
   the_sums_agree(setting.formation, waiting)
-  prove can_fly(setting, 8, as_it_is(setting.formation, waiting, 8), kilometers)
   leaving_places_is_a_choice(setting, waiting, 8, kilometers)
 }
 
@@ -360,10 +359,7 @@ proof fn sums_so_far(formation: Formation, waiting: [Int], at: Int) {
     and sketch.work == work_up_to(formation, formation.members, at)
   claim at == 8 or sketch.line_ahead == effort.line_ahead(formation, order[at])
 
-  if at == 0 {
-    one_more_place(formation, formation.members, :lead)
-    return
-  }
+  if at == 0 { return }
 
   sums_so_far(formation, waiting, at - 1)
   one_more_place(formation, formation.members, order[at - 1])

@@ -233,12 +233,10 @@ pub proof fn a_liftoff_is_an_aim(round: Round) {
     chance.is_aim(round.line[0], round.lake_length, liftoff.aim)
   }
 
-  :running(held) = round.attempt else return
   liftoff = round.liftoff() else return
   moment = round.ticks % lap_ticks
   prove circuit.behind_leader(moment, liftoff.run)
     == circuit.behind_leader(round.ticks, liftoff.run)
-  prove chance.leads_to(round.line[0], round.lake_length, held, moment, liftoff.aim)
 }
 
 // Ends a run without lifting off.
