@@ -1,6 +1,6 @@
 # Room in the Flock
 
-A one-button game on a 2D canvas. A flock of swans circles a lake, and you time each swan's long run
+A game of timing and planning on a 2D canvas. A flock of swans circles a lake, and you time each swan's long run
 over the water so that it lifts off into a gap in the V. Then the flock sets off, and you see how far
 it gets. There are six lakes, with three stars to win on each.
 
@@ -59,7 +59,7 @@ The brief's rules are in bold, and the rest are this page's own choices.
   the opening order, and keep their numbers and positions all round. The front swan's is marked, and
   one that has joined is disabled. One that can reach no open place says "no gap", but can be called.
 - If the front swan is resting at the start, the called one takes the front, and can run at once. The
-  others keep their order.
+  others keep their order. The swans change places in the picture at once, too.
 - A swan that's running, climbing or on its way back carries on. The called one is marked as next, and
   comes to the front when that attempt ends, even past a swan that would have kept its turn.
 - Only the latest call counts. Calling the swan that's on the move gives it another go, unless it joins.
@@ -120,7 +120,18 @@ as one would on numbers far larger than any lake's.
   between. On the six lakes, no place in reach is ever held back for lack of time.
 - A swan that flies with no place picked lands at the back of the line, with the others in their order.
   One that never left the water gets back to the start, and keeps its turn. Each takes a set time, and
-  only the flock's leaving can cut it short.
+  only the flock's leaving can cut it short. That's the order if nobody is called.
+- A call changes only the order of the line, and who's next. It loses or doubles no swan, and doesn't
+  start or end a run or the round, or change the place that's lit. A swan that's called while the front
+  one rests takes the front at once. Otherwise the latest one to be called takes it as the attempt ends,
+  unless it has just joined. Either way, the others keep their order.
+- A gap is crossed out for the front swan just if no run that fits in the lake, ending at any moment of
+  a lap, would pick it, time aside. One that's crossed out is never lit, in a run or in a climb.
+- A swan is found to have no gap just if no run at any moment would bring an open place within its reach.
+- The best range is the furthest that the flock could fly with each open place left empty or given to a
+  different waiting swan that can reach it, less the laps flown. It's never under the flock's range.
+  Once a distance is more than the best range, it stays more than that and more than the flock's range,
+  whatever happens in the round.
 - Pressing, letting go and calling off a run do nothing to a swan that's climbing or on its way back.
 - A bird saves nothing unless the place just ahead is taken. Then it saves 40%, and 10% more for each
   further bird in the unbroken line. A newcomer saves just what its gap offered, and never lowers
@@ -136,22 +147,25 @@ as one would on numbers far larger than any lake's.
 - Adding a distance to the records never lowers one, or changes another lake's.
 
 Those stop at the rules' own functions. That the page calls the right one for each key, and shows its
-answer, is only tested.
+answer, is only tested. So is the top bar's use of the best range, which it keeps from one swan's
+arrival to the next.
 
 **The picture,** by claims in draw/guides.stet and draw/journey.stet:
 
 - While a swan is left, a gap is drawn for each open place and for no other. The gap that's lit is the
   one that the rules pick.
-- Each sheltered gap is given one figure, which is the rules' saving for that place. So is the figure
-  beside a swan's name on the migration.
+- Each sheltered gap that isn't crossed out is given one figure, and no other gap has any. It's the
+  rules' saving for that place, and so is the figure beside a swan's name on the migration.
+- A gap is given a cross or a warning just if the rules give it that mark.
 
-Those stop at the words that are handed to `shapes.label`, and at whether a gap's fill is asked for as
-lit. They also take Stet's model of a page on trust.
+Those stop at the words that are handed to `shapes.label`, and at whether a mark, or a lit fill, is
+asked for. They also take Stet's model of a page on trust.
 
 ## What's only tested
 
 - The measuring that those claims rest on: where the places are, which are taken, the distance to them,
   a swan's reach, how fast it runs, and how long a climb and the way back take.
+- Which gaps have a warning. The count behind it is compared with trying every arrangement.
 - Which reason the page gives for the flock's leaving.
 - Each lake's laps and first formation, the stars that a distance earns, and looking up a record.
 - That a run which starts as a gap crosses the start line from the left gets that gap, for every swan.
@@ -159,12 +173,16 @@ lit. They also take Stet's model of a page on trust.
 - That all three stars can be won on every lake, even by starting each run ten ticks early or late.
   That's about a tenth of a second.
 - That the picture agrees with the rules: the start line, the buoy, the ring, where the gaps are and
-  their colors, a swan's path and the landmarks. One test sees that a gap's figure gets painted.
+  their colors, a swan's path, the line's moving up and the landmarks. A few tests see that figures and
+  marks get painted, and that the start line and the ring pass behind them.
+- The arrow, the size of the buoy's distance, and that the stamina bar is above any wing.
+- The swans' buttons and number keys, calls during a pause or with a second finger, the striking out of
+  stars, and the words that a screen reader is given. No real screen reader has been tried.
 - The page: keys, mouse and touch, keys that are held or pressed over a tooltip, interrupted holds,
   presses and pauses during a climb, when "Set off now" can be used, the figures, other frame rates,
   and saving from one tab or two.
-- The layout of the menu, a round with the longest advice, the migration and the results, each in
-  over a hundred windows. The tests use only the fonts of the machine that they run on.
+- The layout of the menu, a round with the longest advice, eight swans' buttons, the migration and the
+  results, each in over a hundred windows. The tests use only the fonts of the machine that they run on.
 
 No test checks how the sounds come out or that muting silences them, how the scenery looks, or the
 other lettering on the canvas. The pause on leaving is tested for a hidden tab, but not for a window
@@ -175,12 +193,14 @@ that only loses the focus, which a page test can't bring about.
 Everything is in site/src.
 
 - **rules/** is the game, in whole centimeters and ticks, with no vars or views. Start at round.stet.
-  promises.stet is there only for its claims, which follow a swan through a whole attempt, and see that
-  the flock never gives up on one.
+  marks.stet and outlook.stet work out the gaps' marks and the best range. promises.stet is there only
+  for its claims, which follow a swan through a whole attempt, and see that the flock never gives up on
+  one and that a lost star stays lost. So is prospect.stet, which defines the best range.
 - **draw/** paints the canvas. Start at picture.stet.
 - **game.stet** holds the state, and **app.stet** puts the views together.
 
 The page uses Stet's look, icons, dialog, tooltips and shortcuts. Space is handled by hand, since a
 shortcut doesn't report being let go, and so is Esc, since a tooltip takes it before a shortcut can.
 It leaves out toasts, because advice has to stay up in one place until the next run, and
-extra/data_table, because the results are a few short phrases and not a table.
+extra/data_table, because the results are a few short phrases and not a table. The swans' buttons
+are plain ones and not tabs, since they show no panel, and the one that's pressed may only be next.
