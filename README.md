@@ -53,6 +53,18 @@ The brief's rules are in bold, and the rest are this page's own choices.
   climbing or on its way back. The migration then opens with "No swan on the lake can reach a gap.",
   even if the laps ran out at the same moment.
 
+### Clean joins
+
+- A join is clean if the top of the swan's climb, which is the dot in the middle of its ring, is no more
+  than 1.5 m from the middle of the place that it takes. That's in a straight line, for every swan and lake.
+- Each clean join adds exactly 10 km to the range as the swan joins, once, and only in its own round,
+  even if the swan saves nothing there. The migration, the stars and the best distance all count it, and
+  so do the kilometers that float up from the swan.
+- A miss adds nothing, and nor do the birds that are up when the round opens. A round with no clean join
+  flies just what its shared effort and its laps give.
+- The swan's welcome ends with "A clean join, worth 10 km.", and the sum in the results with, say,
+  ", plus 30 km for 3 clean joins." With none, neither mentions it.
+
 ### Calling a swan
 
 - Each of the lake's swans has a button with its number, name and weight. They're numbered from 1 in
@@ -80,16 +92,18 @@ left plays no part.
 ### Lost stars
 
 Take the best range that the flock could have if all, some or none of the waiting swans took open
-places within their reach, one each. Take off the laps flown so far, and none to come. A star's distance
-in the top bar is struck through when it's more than that. It then stays struck out, and can't be won in
-that round, but the round goes on.
+places within their reach, one each. It counts the clean joins so far, and one more for each of those
+swans that some run would bring within 1.5 m of its place. Take off the laps flown so far, and none to
+come. A star's distance in the top bar is struck through when it's more than that. It then stays struck
+out, and can't be won in that round, but the round goes on.
 
 ## The window
 
 The page works in any window whose shorter side is at least 320 and whose longer side is at least 560.
 There the words, figures and buttons stay inside the window, clear of each other, and clear of the
 lane, the swans on the water, the buoy and its distance. The advice is never cut short. The swans'
-buttons are at least 32 pixels each way, and the buoy's distance is in type of at least 10 pixels.
+buttons are at least 32 pixels each way, and the buoy's distance is in type of at least 10 pixels. A
+gap's figure is in type of at least 9 pixels, and drops its % sign where it has to be enlarged for that.
 
 The picture slides up to make room for them, and shrinks if that isn't enough. A tall window shows
 part of the lake at a time and follows the swan, so the far end of the lane can be off its edge. While
