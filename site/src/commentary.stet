@@ -30,7 +30,7 @@ pub fn remark(round: Round, event: Event) -> Text? {
     :lifted_off => "{round.line[0].name} is off the water…"
     :let_go_too_soon => "Too short a run. {round.line[0].name} needs {round.line[0].run_needed() / 100} m of lake to fly."
     :ran_out_of_lake => "{round.line[0].name} ran out of lake. Let go before the reeds."
-    :joined(place) => welcome(round, place)
+    :joined(place, _) => welcome(round, place)
     :found_no_place(spot) => "{round.line[0].name} returns to the lake. {advice(round, spot)}"
     :splashed_down => none
   }

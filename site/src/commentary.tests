@@ -7,7 +7,7 @@ import ./rules/swan { Kilograms, Swan, run_after }
 fn on_joining(lake: Lake, place: Place) -> Text? {
   var round = lake.new_round()
   pilot.send(edit round, place)
-  remark(round, :joined(place))
+  remark(round, :joined(place, false))
 }
 
 test "a welcome says what the swan saves, and whom it shelters" {

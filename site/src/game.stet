@@ -102,7 +102,7 @@ fn play(elapsed: F64) {
 fn tick() {
   before = @round.formation
   event = @round.tick()
-  if event is some(:joined(place)) { @last_arrival = Arrival(before, @round, place) }
+  if event is some(:joined(place, _)) { @last_arrival = Arrival(before, @round, place) }
   announce(event)
 }
 

@@ -156,7 +156,7 @@ test "no remark is longer than the one that the layout is tried with" {
         _ = flock.admit(swan, place.spot())
         round = Round(lake.length, lake.laps, flock, [swan])
         miss = Event.found_no_place(Spot { ..behind.spot(), height: 1500 })
-        for event in [miss, :joined(place), :started, :let_go_too_soon, :ran_out_of_lake] {
+        for event in [miss, :joined(place, false), :started, :let_go_too_soon, :ran_out_of_lake] {
           expect (commentary.remark(round, event) else "").size <= longest_remark.size
         }
       }

@@ -39,7 +39,7 @@ pub fn play(event: Event) {
       honk(330.0, 0.0)
       honk(262.0, 0.22)
     }
-    :joined(_) => {
+    :joined(_, _) => {
       note = scale[game.round.formation.members.size - 2]
       chime(note, 0.2, 1.4)
       chime(note * 1.5, 0.12, 1.4, delay: 0.12)

@@ -41,7 +41,13 @@ pub fn send(edit round: Round, place: Place, late: Int = 0) {
 
 // The same, with a run of `held` ticks.
 pub fn send_after(edit round: Round, held: Int, place: Place, late: Int = 0) {
-  for _ in 0..ticks_to_wait(round.ticks, held, place) + late { _ = round.tick() }
+  run_at(edit round, round.ticks + ticks_to_wait(round.ticks, held, place) + late, held)
+}
+
+// Starts a run of `held` ticks at this tick of the round, and waits for the attempt to end.
+pub fn run_at(edit round: Round, start: Int, held: Int) {
+  pause = start - round.ticks
+  for _ in 0..pause { _ = round.tick() }
   _ = round.hold()
   for _ in 0..held { _ = round.tick() }
   _ = round.release()

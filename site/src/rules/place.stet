@@ -10,6 +10,9 @@ pub const leader_height = 3300
 const rank_gap = 950
 const wing_spread = 360
 
+// A swan joins cleanly if its climb ends no further than this from the place that it takes.
+pub const clean_radius = 150
+
 pub table Place | rank: Int | side: Int | label: Str {
   lead          | 0         | 0         | "the lead"
   high_1        | 1         | 1         | "first on the high wing"

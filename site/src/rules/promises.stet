@@ -158,7 +158,7 @@ fn apply_without(kilometers: Size, edit round: Round, input: Input) {
   if input != :tick {
     apply(edit round, input)
     proof prospect.order_opens_nothing(before, round, kilometers)
-  } else if round.tick() is some(:joined(place)) {
+  } else if round.tick() is some(:joined(place, _)) {
     proof if before.attempt is :climbing(liftoff, _) {
       chance.an_aim_is_a_chance(before.line[0], place, before.lake_length, liftoff.aim)
     }

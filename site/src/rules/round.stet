@@ -4,7 +4,7 @@ import ./chance
 import ./circuit { lap_ticks }
 import ./effort
 import ./formation { Formation }
-import ./place { Place, Spot }
+import ./place { Place, Spot, clean_radius }
 import ./swan { Swan, run_after }
 
 pub const climb_ticks = 100
@@ -30,7 +30,7 @@ pub type Event =
   | lifted_off
   | let_go_too_soon
   | ran_out_of_lake
-  | joined(Place)
+  | joined(place: Place, is_clean: Bool)
   | found_no_place(Spot)
   | splashed_down
 
@@ -44,6 +44,7 @@ pub type Round {
   // The swan that comes to the front when this attempt ends.
   pub readonly next: Swan? = none,
   pub readonly ticks: Int = 0,
+  pub readonly clean_joins: Int = 0,
   has_left_early: Bool = false,
 }
   // The leader circles only so long.
@@ -78,6 +79,7 @@ pub fn Round.new(lake_length: Size, laps: u8, formation: Formation, line: List<S
     attempt: :ready,
     next: none,
     ticks: 0,
+    clean_joins: 0,
     has_left_early: false,
   })
 
@@ -298,7 +300,7 @@ pub fn Round.tick(edit self) -> Event? {
   // nearest. Otherwise the formation stays as it is, and no swan leaves the line.
   claim match old @arrival() {
     some(aim) if (any place: Place { old @formation.can_take(old @line[0], aim, place) }) => result
-        is some(:joined(place))
+        is some(:joined(place, _))
       and old @formation.is_best(old @line[0], aim, place)
       and @formation.members
         == old @formation.members + [formation.Member { swan: old @line[0], place }]
@@ -306,10 +308,18 @@ pub fn Round.tick(edit self) -> Event? {
     else => identical(@formation, old @formation) and is_permutation(@line, old @line)
   }
 
+  // The join is clean just if the climb ends within 1.5 m of that place. It's then counted once,
+  // and nothing else is ever counted.
+  claim if result is some(:joined(place, is_clean)) {
+    old @arrival() is some(aim) and is_clean == (place.squared_distance(aim) <= 150 * 150)
+  }
+
+  claim @clean_joins == old @clean_joins + if result is some(:joined(_, true)) { 1 } else { 0 }
+
   // That place doesn't change on the way up, and is the one that the swan gets.
   claim if old @attempt is :climbing(_, _) {
     match result {
-      some(:joined(place)) => old @destination() == place
+      some(:joined(place, _)) => old @destination() == place
       some(_) => old @destination() is none
       none => @destination() == old @destination()
     }
@@ -327,7 +337,7 @@ pub fn Round.tick(edit self) -> Event? {
       :climbing(liftoff, ticks) => if ticks + 1 < climb_ticks {
         @attempt == :climbing(liftoff, ticks + 1) and result is none
       } else if old @destination() is some(place) {
-        @attempt is :ready and result == :joined(place)
+        @attempt is :ready and result is some(:joined(taken, _)) and taken == place
       } else {
         @attempt == :gliding_back(liftoff, 0) and result == :found_no_place(liftoff.aim)
       }
@@ -348,7 +358,7 @@ pub fn Round.tick(edit self) -> Event? {
   // A swan that missed lands at the back of the line. As any attempt ends, the swan that was called
   // comes to the front, and the others always keep their order.
   spec uncalled = match result {
-    some(:joined(_)) => old @line[1..]
+    some(:joined(_, _)) => old @line[1..]
     some(:splashed_down) => old @line[1..] + old @line[..1]
     else => old @line[..]
   }
@@ -409,7 +419,9 @@ fn Round.climb_on(edit self, liftoff: Liftoff, ticks: Int) -> Event? {
     @attempt = :ready
     _ = @line.remove(0)
     calls.answer(@next.take(), edit @line)
-    return :joined(place)
+    is_clean = place.is_within(clean_radius, liftoff.aim)
+    if is_clean { @clean_joins += 1 }
+    return :joined(place, is_clean)
   }
 
   @attempt = :gliding_back(liftoff, 0)

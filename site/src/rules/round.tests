@@ -30,14 +30,14 @@ test "a well-timed run joins the flock after a second's climb" {
   expect round.run(388, 229) == :lifted_off
   expect round.attempt
     == :climbing(Liftoff { run: 5100, aim: Spot { behind: 959, height: 3660 } }, 0)
-  expect round.wait(99) == [] and round.wait(1) == [:joined(:high_1)]
+  expect round.wait(99) == [] and round.wait(1) == [:joined(:high_1, true)]
   expect round.line == [bruno] and round.attempt == :ready
 }
 
 test "a later start goes further back, and a shorter run goes lower" {
   var round = two_swans()
   _ = round.run(426, 175)
-  expect round.wait(100) == [:joined(:low_2)]
+  expect round.wait(100) == [:joined(:low_2, true)]
 }
 
 test "a swan that finds no place lands at the back of the line" {
@@ -102,7 +102,7 @@ test "that gap is shown and taken if the climb ends on the last tick, or another
   var round = long_run(u8(laps), after)
   expect round.destination() == :high_4
   _ = round.release()
-  expect round.wait(100) == [:joined(:high_4)]
+  expect round.wait(100) == [:joined(:high_4, false)]
 }
 
 type Step = hold | release | call_off | call(is_pip: Bool) | wait(u8) | wait_for_flock
