@@ -1,6 +1,6 @@
 // Whether a lake gives a swan any chance of a place.
 import ./circuit { lap_ticks }
-import ./place { Place, Spot }
+import ./place { Place, Spot, clean_radius }
 import ./swan { Swan, run_after }
 
 // Whether a run of `held` ticks fits in the lake, and brings a place within the swan's reach if it
@@ -70,6 +70,19 @@ pub fn can_reach(swan: Swan, place: Place, lake_length: Size) -> Bool {
   }
 
   best_aim(swan, place, lake_length) is some(aim) and place.is_within(swan.reach(), aim)
+}
+
+// Whether any run, at any moment of a lap, would end within 1.5 m of a place.
+pub spec fn has_clean_chance(swan: Swan, place: Place, lake_length: Size) -> Bool {
+  any aim: Spot {
+    is_aim(swan, lake_length, aim) and place.squared_distance(aim) <= 150 * 150
+  }
+}
+
+pub fn can_join_cleanly(swan: Swan, place: Place, lake_length: Size) -> Bool {
+  claim result == has_clean_chance(swan, place, lake_length)
+
+  best_aim(swan, place, lake_length) is some(aim) and place.is_within(clean_radius, aim)
 }
 
 pub proof fn no_run_beats_the_best(

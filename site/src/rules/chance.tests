@@ -10,3 +10,12 @@ test "the narrowest chance counts, but not one that falls between two ticks" {
 test "a swan that the lake is too short to fly from can reach nothing" {
   expect not can_reach(Swan { name: "Bruno", kilograms: 13 }, :low_4, each(0, 5199))
 }
+
+test "a place can be in reach with no chance of a clean join" {
+  bruno = Swan { name: "Bruno", kilograms: 13 }
+  expect can_reach(bruno, :low_1, 6600) and not can_join_cleanly(bruno, :low_1, 6600)
+  expect can_join_cleanly(bruno, :low_2, 6600)
+
+  // A run of 6825 cm ends 1.4 m under the place, and the next shorter one 1.6 m under it.
+  expect can_join_cleanly(bruno, :low_1, 6825) and not can_join_cleanly(bruno, :low_1, 6824)
+}
