@@ -2,7 +2,7 @@
 import ./rules/effort
 import ./rules/lakes { Lake }
 import ./rules/place { Place, Spot }
-import ./rules/round { Event, Round }
+import ./rules/round { Event, Round, kilometers_a_lap }
 
 // The low wing also crosses the line on its way back, so the direction matters.
 pub const start_cue = "crosses the start line from the left"
@@ -101,9 +101,17 @@ pub fn verdict(lake: Lake, kilometers: Int) -> Text {
 // How the distance comes about.
 pub fn sums(round: Round) -> Text {
   fresh = effort.fresh_range(round.formation)
-  flying = "A shared effort of {effort.shared_effort(round.formation)}% is good for {fresh.with_commas()} km"
-  if round.laps_flown() == 0 { return "{flying}." }
-  "{flying}, less {fresh - round.range()} km for {round.laps_flown().with_noun("lap", "laps")} of circling."
+  var words = "A shared effort of {effort.shared_effort(round.formation)}% is good for {fresh.with_commas()} km"
+  (laps, joins) = (round.laps_flown(), round.clean_joins)
+  if laps > 0 {
+    words += ", less {kilometers_a_lap * laps} km for {laps.with_noun("lap", "laps")} of circling"
+  }
+
+  if joins > 0 {
+    words += ", plus {round.bonus()} km for {joins.with_noun("clean join", "clean joins")}"
+  }
+
+  "{words}."
 }
 
 // The picture in words, for someone who can't see it.

@@ -121,3 +121,21 @@ test "the verdict names the last landmark reached, and the next" {
     == "The flock passed Tern Sands, and came down 90 km short of Seal Bay."
   expect verdict(:dawn, 1490) == "The flock flew all the way to Seal Bay."
 }
+
+// The sum on Dawn Mere after these runs, each with the tick that it starts at and how many it
+// lasts.
+fn sums_after(runs: [(Int, Int)]) -> Text {
+  var round = Lake.dawn.new_round()
+  for (start, held) in runs { pilot.run_at(edit round, start, held) }
+  sums(round)
+}
+
+test "the sum ends with the clean joins, if there are any" {
+  expect sums_after([(380, 245)]) == "A shared effort of 84% is good for 1,197 km."
+  expect sums_after([(392, 245)])
+    == "A shared effort of 84% is good for 1,197 km, plus 10 km for 1 clean join."
+  expect sums_after([(396, 245), (1429, 279), (2461, 313)])
+    == "A shared effort of 64% is good for 1,559 km, less 20 km for 2 laps of circling."
+  expect sums_after([(386, 245), (1419, 279), (2451, 313)])
+    == "A shared effort of 64% is good for 1,559 km, less 20 km for 2 laps of circling, plus 30 km for 3 clean joins."
+}

@@ -14,12 +14,12 @@ test "a well-timed run joins the flock, and the figures follow" {
   wait(1200ms)
   expect remark(tab) == pip_joined
 
-  // The work is 1000 + 7 × 60 = 1420, of 1700.
-  expect figures(tab) == ["7", "84%", "1,197 km"]
+  // The work is 1000 + 7 × 60 = 1420, of 1700. That's 1197 km, and the join was clean.
+  expect figures(tab) == ["7", "84%", "1,207 km"]
   expect tab.name_of(css("canvas"))
     == "Greta leads. Pip is first on the high wing. 2 swans have no place."
   wait(3s)
-  expect figures(tab) == ["6", "84%", "1,187 km"]
+  expect figures(tab) == ["6", "84%", "1,197 km"]
 }
 
 test "the button says what to do at each stage" {

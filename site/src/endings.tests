@@ -30,10 +30,12 @@ test "the flock sets off as Dot joins, since Edda can reach no gap" with test_ta
   send_swans(tab, :tarn, [:low_1, :low_2, :low_3, :high_1])
   expect remark(tab) == no_reach
   tab.click("Skip")
-  expect tab.texts(css(".distance")) == ["1,545 km"] and tab.count(css(".results .won")) == 1
+
+  // That's 1,545 km, and three clean joins. Magnus was let go 1.8 m too low.
+  expect tab.texts(css(".distance")) == ["1,575 km"] and tab.count(css(".results .won")) == 2
   expect tab.texts(css(".savings .left")) == ["Edda stayed behind"]
   tab.reload()
-  expect tab.texts(css(".lake-tarn small")) == ["Best 1,545 km"]
+  expect tab.texts(css(".lake-tarn small")) == ["Best 1,575 km"]
 }
 
 test "the flock circles on for a swan that's behind one with no chance" {
@@ -44,7 +46,8 @@ test "the flock circles on for a swan that's behind one with no chance" {
   expect round.is_over() and farewell(round) == no_reach and waiting(round) == ["Bruno"]
 }
 
-// Northern Light with only Freya left, once Aino has taken this place.
+// Northern Light with only Freya left, once Aino has taken this place. Every join is clean but
+// Thor's, and any that's made from well below: Aino's in the highest place, and Freya's.
 fn all_but_freya(ainos_place: Place) -> Round {
   places = [Place.low_1, :low_2, :low_3, :low_4, :high_1, :high_2, ainos_place]
   after_sending(Lake.aurora.new_round(), places)
@@ -53,20 +56,22 @@ fn all_but_freya(ainos_place: Place) -> Round {
 test "the flock sets off as Aino joins, if she leaves Freya only the highest place" {
   round = all_but_freya(:high_3)
   expect round.is_over() and farewell(round) == no_reach
-  expect waiting(round) == ["Freya"] and round.range() == 1730
+  expect waiting(round) == ["Freya"] and round.range() == 1730 + 60
 }
 
 test "the flock circles on for a narrow chance, which Freya takes" {
   var round = all_but_freya(:high_4)
   expect not round.is_over() and run_after(317) == 7300
   pilot.send_after(edit round, 317, :high_3)
-  expect round.is_over() and farewell(round) == "Every swan has a place." and round.range() == 1822
+  expect round.is_over()
+    and farewell(round) == "Every swan has a place."
+    and round.range() == 1822 + 50
 }
 
 test "the flock circles to the last for a chance that's never taken" {
   var round = all_but_freya(:high_4)
   while not round.is_over() { _ = round.tick() }
-  expect round.ticks == 10 * lap_ticks and round.range() == 1490
+  expect round.ticks == 10 * lap_ticks and round.range() == 1490 + 50
   expect farewell(round) == "Saga can circle no longer."
 }
 

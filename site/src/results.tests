@@ -14,13 +14,15 @@ test "a finished flock sets off by itself, and the count rises to its range" {
   wait(10_100ms)
 
   // The work is 1000 + 7 × 60 + 8 × 50 + 9 × 40 = 2180, of 3400. That's 1559 km, less two laps.
-  expect tab.texts(css(".distance")) == ["1,539 km"]
+  // Pip and Alba join cleanly, but Otto is a little late and low.
+  expect tab.texts(css(".distance")) == ["1,559 km"]
   expect tab.attribute(css(".results .stars"), "aria-label") == "3 of 3 stars"
   expect remark(tab) == "The flock flew all the way to Seal Bay."
   expect tab.texts(css(".savings li"))
     == ["Greta led", "Pip saved 40%", "Alba saved 50%", "Otto saved 60%"]
-  expect tab.texts(css(".sums"))
-    == ["A shared effort of 64% is good for 1,559 km, less 20 km for 2 laps of circling."]
+  expect tab.texts(css(".sums")) == [
+    "A shared effort of 64% is good for 1,559 km, less 20 km for 2 laps of circling, plus 20 km for 2 clean joins.",
+  ]
 
   tab.press("enter")
   expect tab.texts(css("h1")) == ["Willow Water"] and tab.is_focused(css(".run"))
@@ -55,7 +57,9 @@ test "a swan behind a gap saves nothing, and the rest stay behind" {
   hold_space(tab, 2900ms)
   wait(1200ms)
   leave(tab)
-  expect tab.texts(css(".distance")) == ["1,000 km"] and tab.count(css(".results .won")) == 0
+
+  // The join is clean, which is all that it adds.
+  expect tab.texts(css(".distance")) == ["1,010 km"] and tab.count(css(".results .won")) == 0
   expect tab.texts(css(".savings li"))
     == ["Greta led", "Pip had no shelter", "Alba stayed behind", "Otto stayed behind"]
 
@@ -74,10 +78,12 @@ test "a record outlasts a reload and a worse flight" {
   leave(tab)
   expect tab.texts(css(".record")) == ["A new best! You had flown 1,000 km."]
 
+  // That won a star, so the menu comes back at the next lake.
   tab.reload()
+  tab.click(css(".lake-dawn"))
   tab.click("Play Dawn Mere")
   leave(tab)
-  expect tab.texts(css(".record")) == ["Your best here is 1,197 km."]
+  expect tab.texts(css(".record")) == ["Your best here is 1,207 km."]
 }
 
 test "a record is kept if the page is left during the flight, and equaling it isn't a new best" {
@@ -134,8 +140,9 @@ test "the stars in the top bar light up as the range passes each" {
   expect tab.count(css(".goals .met")) == 0
   send_swans(tab, :willow, [:high_1, :low_4])
 
-  // The work is 1000 + 8 × 60 + 9 × 50 + 1000 + 11 × 60 = 3590, of 4800, after one lap.
-  expect figures(tab) == ["6", "75%", "1,327 km"]
+  // The work is 1000 + 8 × 60 + 9 × 50 + 1000 + 11 × 60 = 3590, of 4800. That's 1337 km, less one
+  // lap, plus two clean joins.
+  expect figures(tab) == ["6", "75%", "1,347 km"]
   expect tab.texts(css(".goals .met")) == ["1,300 km"]
 }
 

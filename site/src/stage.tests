@@ -141,10 +141,10 @@ test "a landmark's star is lit only if the flock reached it" {
   leave(tab)
   wait(100ms)
 
-  // The work is 1000 + 7 × 60 + 8 × 50 = 1820, of 2500. That's 1373 km, less one lap, which is 163
-  // km past the first landmark and 37 short of the second.
-  expect tab.texts(css(".distance")) == ["1,363 km"]
-  expect is_gold(tab, 349.0, 542.0) and not is_gold(tab, 893.0, 542.0)
+  // The work is 1000 + 7 × 60 + 8 × 50 = 1820, of 2500. That's 1373 km, less one lap, plus two
+  // clean joins, which is 183 km past the first landmark and 17 short of the second.
+  expect tab.texts(css(".distance")) == ["1,383 km"]
+  expect is_gold(tab, 294.0, 542.0) and not is_gold(tab, 838.0, 542.0)
 }
 
 // Whether any of the start line or the ring shows in the middle of a gap, where its figure or its

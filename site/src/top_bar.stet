@@ -49,7 +49,8 @@ view Goals() {
   live formation = game.round.formation
   live waiting = outlook.tally(game.round.line)
   live lake_length = game.round.lake_length
-  live best_fresh_range = outlook.best_fresh_range(@formation, @waiting, @lake_length)
+  live clean_joins = game.round.clean_joins
+  live best_fresh_range = outlook.best_fresh_range(@formation, @waiting, @lake_length, @clean_joins)
   live best_range = game.round.less_laps(@best_fresh_range)
 
   <ul class="goals" aria-label="The range needed for each star">

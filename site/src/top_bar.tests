@@ -25,7 +25,9 @@ test "a well-planned flock wins three stars on Little Tarn, and none is ever str
   }
 
   tab.click("Skip")
-  expect tab.texts(css(".distance")) == ["1,797 km"] and tab.count(css(".results .won")) == 3
+
+  // That's 1,797 km, and five clean joins.
+  expect tab.texts(css(".distance")) == ["1,847 km"] and tab.count(css(".results .won")) == 3
 }
 
 test "two stars are struck out as Dot takes Bruno's last gap, and the round goes on" {
@@ -50,7 +52,9 @@ test "two stars are struck out as Dot takes Bruno's last gap, and the round goes
   wait(1200ms)
   expect remark(tab) == "No swan on the lake can reach a gap."
   tab.click("Skip")
-  expect tab.texts(css(".distance")) == ["1,490 km"]
+
+  // That's 1,490 km, and Tansy's and Dot's clean joins.
+  expect tab.texts(css(".distance")) == ["1,510 km"]
   expect tab.texts(css(".savings .left")) == ["Bruno stayed behind"]
 }
 
@@ -66,10 +70,14 @@ test "a star is struck out as Fern takes the last high place, and starting over 
 test "a star is struck out just as the lap that loses it is flown" {
   set_time_limit(3m)
   tab = open_small(:willow)
-  var now = 0
-  send_swan(tab, :willow, edit now, 1, :high_3)
-  wait(10ms * (3990 - now))
-  expect figures(tab)[0] == "4" and struck_out(tab) == []
+
+  // Wren starts ten ticks late, so the best is 1,729 km, and the other three swans' clean joins.
+  tab.press("3")
   wait(100ms)
-  expect figures(tab)[0] == "3" and struck_out(tab) == ["1,700 km"]
+  var now = 0
+  send_swan(tab, :willow, edit now, 3, :high_3)
+  wait(10ms * (5980 - now))
+  expect figures(tab)[0] == "2" and struck_out(tab) == []
+  wait(100ms)
+  expect figures(tab)[0] == "1" and struck_out(tab) == ["1,700 km"]
 }

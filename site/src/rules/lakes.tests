@@ -10,7 +10,9 @@ test "three stars can be won on every lake, with laps to spare and some slack in
   }
 
   expect round.line.is_empty() and round.laps_left() > 2
-  expect lake.stars_for(round.range()) == 3
+
+  // No star depends on clean joins.
+  expect lake.stars_for(round.range() - round.bonus()) == 3
 }
 
 test "no star is won without sending up a swan" {

@@ -78,7 +78,7 @@ test "Dot is warned off the only gap that Edda can reach, and can still take it"
   for place in [Place.low_1, :low_2, :low_3] { pilot.send(edit round, place) }
   expect marked(round, :warning) == [:high_1] and marked(round, :plain) == [:high_2, :high_4]
   pilot.send(edit round, :high_1)
-  expect round.is_over() and round.range() == 1545
+  expect round.is_over() and round.range() == 1545 + 40 and round.clean_joins == 4
 }
 
 // The slow way to count: the first swan tries each place in turn, and staying on the lake.

@@ -7,9 +7,10 @@ import ./effort
 import ./formation { Formation }
 import ./place { Place }
 import ./prospect {
-  Setting, Sketch, can_fly, is_as_good, is_open_to, is_step, load, with_load, with_newcomer,
+  Setting, Sketch, can_fly, is_as_good, is_clean_for, is_open_to, is_step, load, with_load,
+  with_newcomer, with_swan,
 }
-import ./round { Round }
+import ./round { Round, kilometers_a_clean_join }
 import ./swan { Swan }
 
 // Down one wing and then the other, so that each bird's saving is known when its place is settled.
@@ -34,25 +35,32 @@ pub fn tally(line: [Swan]) -> Tally {
 }
 
 // The places that are settled so far. They leave these swans waiting, they have this many birds in
-// an unbroken line ahead of the next place, and their birds weigh this much.
-data Plan { waiting: Tally, line_ahead: Int, weight: Size }
+// an unbroken line ahead of the next place, and their birds weigh this much. `clean_joins` counts
+// those that are made already, and those that the newcomers could make.
+data Plan { waiting: Tally, line_ahead: Int, weight: Size, clean_joins: Size }
 
 // Each plan comes with the least work that its birds can do.
 type Plans = Map<Plan, Work>
 type Work = Int where it > 0
 
 // The best range of a fresh flock, if all, some or none of the waiting swans took open places
-// within their reach, one each.
-pub fn best_fresh_range(formation: Formation, waiting: Tally, lake_length: Size) -> Int {
+// within their reach, one each, and did so cleanly wherever they can. `clean_joins` are those so
+// far.
+pub fn best_fresh_range(
+  formation: Formation,
+  waiting: Tally,
+  lake_length: Size,
+  clean_joins: Size,
+) -> Int {
   spec setting = Setting { formation, lake_length }
-  spec first = prospect.first_sketch(formation, waiting)
+  spec first = prospect.first_sketch(formation, waiting, clean_joins)
   claim every kilometers: Size {
     can_fly(setting, 0, first, kilometers) == (kilometers <= result)
   }
 
   leader = kilograms_in(formation, :lead)
   var plans = Map<Plan, Work>()
-  plans[Plan { waiting, line_ahead: 1, weight: leader }] = 100 * leader
+  plans[Plan { waiting, line_ahead: 1, weight: leader, clean_joins }] = 100 * leader
   for at, place in order {
     invariant every kilometers: Size {
       any_can_fly(setting, at, plans, kilometers) == can_fly(setting, 0, first, kilometers)
@@ -85,13 +93,18 @@ fn kilograms_in(formation: Formation, place: Place) -> Int {
   formation.members.sum(member => if member.place == place { member.swan.kilograms } else { 0 })
 }
 
-spec fn range(plan: Plan, work: Work) -> Int { 100_000 * plan.weight / work }
+spec fn range(plan: Plan, work: Work) -> Int {
+  100_000 * plan.weight / work + 10 * plan.clean_joins
+}
 
 fn longest_range(plans: Plans) -> Int {
   claim every plan, work in plans { range(plan, work) <= result }
   claim any plan, work in plans { range(plan, work) == result }
 
-  ranges = plans.map((plan, work) => effort.lone_kilometers * 100 * plan.weight / work)
+  ranges = plans.map((plan, work) => {
+    effort.lone_kilometers * 100 * plan.weight / work + kilometers_a_clean_join * plan.clean_joins
+  })
+
   ranges.max() else panic("leaving every swan on the lake is always a plan")
 }
 
@@ -101,32 +114,40 @@ fn settle(formation: Formation, place: Place, lake_length: Size, plans: Plans) -
   claim every plan, work in plans { covers_steps(setting, place, sketch(plan, work), result) }
 
   held = kilograms_in(formation, place)
-  takers = List.filled_by(
-    8,
-    i => held == 0
-      and chance.can_reach(Swan { name: "", kilograms: lightest + i }, place, lake_length),
-  )
+  swans = List.filled_by(8, i => Swan { name: "", kilograms: lightest + i })
+  takers = swans.map(swan => held == 0 and chance.can_reach(swan, place, lake_length))
+  clean = swans.map(swan => chance.can_join_cleanly(swan, place, lake_length))
   prove every i in 0..8 { takers[i] == is_open_to(setting, place, i) }
+  prove every i in 0..8 { clean[i] == is_clean_for(setting, place, i) }
   var longer = Map<Plan, Work>()
   for plan, work in plans {
     invariant every done, its_work in plans {
       _rest.has(done) or covers_steps(setting, place, sketch(done, its_work), longer)
     }
 
-    extend(edit longer, plan, work, place, held, takers)
+    extend(edit longer, plan, work, place, held, takers, clean)
   }
 
   longer
 }
 
-// Adds each way that a plan can go on: with the place as it is, or with a newcomer in it.
-fn extend(edit longer: Plans, plan: Plan, work: Work, place: Place, held: Int, takers: [Bool]) {
-  require takers.size == 8
+// Adds each way that a plan can go on: with the place as it is, or with a newcomer in it. For each
+// weight, `takers` says whether it can take the place, and `clean` whether it can do so cleanly.
+fn extend(
+  edit longer: Plans,
+  plan: Plan,
+  work: Work,
+  place: Place,
+  held: Int,
+  takers: [Bool],
+  clean: [Bool],
+) {
+  require takers.size == 8 and clean.size == 8
 
   spec from = sketch(plan, work)
   claim is_no_worse(longer, old longer) and covers(longer, with_load(from, place, held))
   claim every i in 0..8 {
-    if takers[i] and plan.waiting[i] > 0 { covers(longer, with_newcomer(from, place, i)) }
+    if takers[i] and plan.waiting[i] > 0 { covers(longer, with_swan(from, place, i, clean[i])) }
   }
 
   claim every next, its_work in longer {
@@ -135,7 +156,7 @@ fn extend(edit longer: Plans, plan: Plan, work: Work, place: Place, held: Int, t
       or any i in 0..8 {
         takers[i]
           and plan.waiting[i] > 0
-          and sketch(next, its_work) == with_newcomer(from, place, i)
+          and sketch(next, its_work) == with_swan(from, place, i, clean[i])
       }
   }
 
@@ -144,6 +165,7 @@ fn extend(edit longer: Plans, plan: Plan, work: Work, place: Place, held: Int, t
     if takers[i] and plan.waiting[i] > 0 {
       var fewer = copy plan
       fewer.waiting[i] -= 1
+      if clean[i] { fewer.clean_joins += 1 }
       keep(edit longer, fewer, work, place, lightest + i)
     }
   }
@@ -175,9 +197,14 @@ pub fn best_range(round: Round) -> Int {
   claim result >= round.range()
 
   waiting = tally(round.line)
-  best = best_fresh_range(round.formation, waiting, round.lake_length)
-  spec own = effort.fresh_range(round.formation)
-  proof prospect.its_own_range_is_in_prospect(prospect.setting_of(round), waiting, own)
+  best = best_fresh_range(round.formation, waiting, round.lake_length, round.clean_joins)
+  spec own = effort.fresh_range(round.formation) + 10 * round.clean_joins
+  proof prospect.its_own_range_is_in_prospect(
+    prospect.setting_of(round),
+    waiting,
+    round.clean_joins,
+    own,
+  )
   prove 0 <= own <= 100_000
   round.less_laps(best)
 }
@@ -185,7 +212,13 @@ pub fn best_range(round: Round) -> Int {
 // The rest of this file says why keeping only the best of like plans loses nothing.
 
 spec fn sketch(plan: Plan, work: Work) -> Sketch {
-  Sketch { waiting: plan.waiting[..], line_ahead: plan.line_ahead, weight: plan.weight, work }
+  Sketch {
+    waiting: plan.waiting[..],
+    line_ahead: plan.line_ahead,
+    weight: plan.weight,
+    work,
+    clean_joins: plan.clean_joins,
+  }
 }
 
 spec fn any_can_fly(setting: Setting, at: Int, plans: Plans, kilometers: Int) -> Bool {
@@ -207,7 +240,7 @@ spec fn covers_steps(setting: Setting, place: Place, from: Sketch, longer: Plans
   covers(longer, with_load(from, place, load(setting.formation.members, place)))
     and every i in 0..from.waiting.size {
       if is_open_to(setting, place, i) and from.waiting[i] > 0 {
-        covers(longer, with_newcomer(from, place, i))
+        covers(longer, with_newcomer(setting, from, place, i))
       }
     }
 }
@@ -279,11 +312,17 @@ proof fn some_step_flies_as_far(
   prove every i in 0..from.waiting.size {
     if is_open_to(setting, place, i)
         and from.waiting[i] > 0
-        and can_fly(setting, at + 1, with_newcomer(from, place, i), kilometers) {
+        and can_fly(setting, at + 1, with_newcomer(setting, from, place, i), kilometers) {
       any_can_fly(setting, at + 1, longer, kilometers)
     }
   } by {
-    a_cover_flies_as_far(setting, at + 1, longer, with_newcomer(from, place, i), kilometers)
+    a_cover_flies_as_far(
+      setting,
+      at + 1,
+      longer,
+      with_newcomer(setting, from, place, i),
+      kilometers,
+    )
   }
 }
 

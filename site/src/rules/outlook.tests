@@ -12,14 +12,35 @@ fn after_sending(lake: Lake, moves: [(Str, Place)]) -> Round {
   round
 }
 
-test "the best range is 1,500 km once Dot has taken Bruno's last gap" {
+test "the best range is 1,530 km once Dot has taken Bruno's last gap" {
   round = after_sending(:tarn, [("Magnus", :low_1), ("Tansy", :low_2), ("Dot", :low_3)])
-  expect best_range(round) == 1500
+
+  // Those three joins were clean. Edda can reach the first high place, but not cleanly.
+  expect best_range(round) == 1500 + 30
 }
 
 test "the best range depends on the place that Fern takes" {
-  expect best_range(after_sending(:willow, [("Fern", :high_4)])) == 1612
-  expect best_range(after_sending(:willow, [("Fern", :high_3)])) == 1739
+  expect best_range(after_sending(:willow, [("Fern", :high_4)])) == 1612 + 40
+  expect best_range(after_sending(:willow, [("Fern", :high_3)])) == 1739 + 40
+}
+
+test "a join that could have been clean, but isn't, takes 10 km off the best range" {
+  (late, best) = each((0, 1589), (10, 1579))
+  var round = Lake.dawn.new_round()
+  expect best_range(round) == 1589
+  pilot.send(edit round, :high_1, late: late)
+  expect best_range(round) == best
+}
+
+test "a star that needs the clean joins still to come isn't lost, and is won by them" {
+  var round = after_sending(:willow, [("Fern", :high_3)])
+  while round.laps_flown() < 4 { _ = round.tick() }
+  for place in [Place.low_2, :high_1, :low_1] {
+    expect Lake.willow.stars_for(best_range(round)) == 3
+    pilot.send(edit round, place)
+  }
+
+  expect round.range() == 1739 - 60 + 40 and Lake.willow.stars_for(round.range()) == 3
 }
 
 // The slow way: the first swan tries each place in turn, and staying on the lake.
@@ -30,7 +51,8 @@ fn best_by_trial(flock: Formation, swans: [Swan], lake_length: Size) -> Int {
     if not flock.is_taken(place) and chance.can_reach(swan, place, lake_length) {
       var larger = copy flock
       _ = larger.admit(swan, place.spot())
-      best = max(best, best_by_trial(larger, swans[1..], lake_length))
+      bonus = if chance.can_join_cleanly(swan, place, lake_length) { 10 } else { 0 }
+      best = max(best, bonus + best_by_trial(larger, swans[1..], lake_length))
     }
   }
 
@@ -64,16 +86,18 @@ test "the best range is the best of every arrangement, for any flock and line" (
   expect best_range(Round(length, 1, flock, line)) == best_by_trial(flock, line, length)
 }
 
+type Lateness = Int where -10 <= it <= 10
+
 test "the best range never rises, and is never under the range, whoever is sent where" (
   lake: Lake,
-  moves: List<(u8, Place)>,
+  moves: List<(u8, Place, Lateness)>,
 ) {
   var round = lake.new_round()
   var best = best_range(round)
-  for (pick, place) in moves {
+  for (pick, place, late) in moves {
     if round.is_over() { break }
     round.call(round.line[Int(pick) % round.line.size])
-    pilot.send(edit round, place)
+    pilot.send(edit round, place, late: late)
     expect round.range() <= best_range(round) <= best
     best = best_range(round)
   }

@@ -54,5 +54,6 @@ test "a star that's out of reach stays so, as a swan joins and the laps go by" {
   inputs = [Input.release] + fidget([:call(Lake.dawn.swans()[2])], 2000)
 
   // At best the work is 1000 + 7 × 60 + 8 × 50 + 9 × 40 = 2180, of 3400. Two laps come off that.
-  expect play_on_without(1600, pip_running(387), inputs) == (1539, 1177)
+  // Pip's join is clean, and the other two could be.
+  expect play_on_without(1600, pip_running(387), inputs) == (1569, 1187)
 }

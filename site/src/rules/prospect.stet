@@ -15,18 +15,24 @@ pub spec fn load(members: [Member], place: Place) -> Int {
 
 // A flock whose first few places are settled. They leave this many swans of each weight waiting,
 // and this many birds in an unbroken line ahead of the next place.
-pub spec data Sketch { waiting: List<Int>, line_ahead: Int, weight: Int, work: Int }
+pub spec data Sketch {
+  waiting: List<Int>,
+  line_ahead: Int,
+  weight: Int,
+  work: Int,
+  clean_joins: Int,
+}
 
-pub spec fn first_sketch(formation: Formation, waiting: [Int]) -> Sketch {
+pub spec fn first_sketch(formation: Formation, waiting: [Int], clean_joins: Int) -> Sketch {
   leader = load(formation.members, :lead)
-  Sketch { waiting, line_ahead: 1, weight: leader, work: 100 * leader }
+  Sketch { waiting, line_ahead: 1, weight: leader, work: 100 * leader, clean_joins }
 }
 
 // The sketch once this many kilograms fly in its next place.
 pub spec fn with_load(sketch: Sketch, place: Place, kilograms: Int) -> Sketch {
   saving = if sketch.line_ahead == 0 { 0 } else { 30 + 10 * sketch.line_ahead }
   Sketch {
-    waiting: sketch.waiting,
+    ..sketch,
     line_ahead: if place.rank == 4 { 1 } else if kilograms > 0 { sketch.line_ahead + 1 } else { 0 },
     weight: sketch.weight + kilograms,
     work: sketch.work + kilograms * (100 - saving),
@@ -34,10 +40,25 @@ pub spec fn with_load(sketch: Sketch, place: Place, kilograms: Int) -> Sketch {
 }
 
 // The same, for a waiting swan of the `i`th weight.
-pub spec fn with_newcomer(sketch: Sketch, place: Place, i: Int) -> Sketch {
+pub spec fn with_swan(sketch: Sketch, place: Place, i: Int, is_clean: Bool) -> Sketch {
   var waiting = sketch.waiting
   waiting[i] -= 1
-  with_load(Sketch { ..sketch, waiting }, place, lightest + i)
+  clean_joins = sketch.clean_joins + if is_clean { 1 } else { 0 }
+  with_load(Sketch { ..sketch, waiting, clean_joins }, place, lightest + i)
+}
+
+// A newcomer is taken to join cleanly if it has any chance to.
+pub spec fn with_newcomer(setting: Setting, sketch: Sketch, place: Place, i: Int) -> Sketch {
+  with_swan(sketch, place, i, is_clean_for(setting, place, i))
+}
+
+pub spec fn is_clean_for(setting: Setting, place: Place, i: Int) -> Bool {
+  0 <= i < 8
+    and chance.has_clean_chance(
+      Swan { name: "", kilograms: lightest + i },
+      place,
+      setting.lake_length,
+    )
 }
 
 // What stays the same while the places are settled.
@@ -50,12 +71,18 @@ pub spec fn is_open_to(setting: Setting, place: Place, i: Int) -> Bool {
     and chance.has_chance(Swan { name: "", kilograms: lightest + i }, place, setting.lake_length)
 }
 
+// Whether a finished flock's shared effort is good for the distance that its clean joins leave.
+spec fn flies(sketch: Sketch, kilometers: Int) -> Bool {
+  rest = kilometers - 10 * sketch.clean_joins
+  rest <= 0 or rest * sketch.work <= 100_000 * sketch.weight
+}
+
 // Whether the flock could fly this far, if each place from `at` on were either left as it is or
 // taken by a waiting swan that can reach it.
 pub spec fn can_fly(setting: Setting, at: Int, sketch: Sketch, kilometers: Int) -> Bool {
   decreases 8 - at
 
-  if not (0 <= at < 8) { return kilometers * sketch.work <= 100_000 * sketch.weight }
+  if not (0 <= at < 8) { return flies(sketch, kilometers) }
   place = order[at]
   can_fly(
     setting,
@@ -66,7 +93,7 @@ pub spec fn can_fly(setting: Setting, at: Int, sketch: Sketch, kilometers: Int) 
     or any i in 0..sketch.waiting.size {
       is_open_to(setting, place, i)
         and sketch.waiting[i] > 0
-        and can_fly(setting, at + 1, with_newcomer(sketch, place, i), kilometers)
+        and can_fly(setting, at + 1, with_newcomer(setting, sketch, place, i), kilometers)
     }
 }
 
@@ -74,7 +101,9 @@ pub spec fn can_fly(setting: Setting, at: Int, sketch: Sketch, kilometers: Int) 
 pub spec fn is_step(setting: Setting, place: Place, from: Sketch, to: Sketch) -> Bool {
   to == with_load(from, place, load(setting.formation.members, place))
     or any i in 0..from.waiting.size {
-      is_open_to(setting, place, i) and from.waiting[i] > 0 and to == with_newcomer(from, place, i)
+      is_open_to(setting, place, i)
+        and from.waiting[i] > 0
+        and to == with_newcomer(setting, from, place, i)
     }
 }
 
@@ -103,14 +132,17 @@ pub proof fn some_choice_flies(setting: Setting, at: Int, from: Sketch, kilomete
     or any i in 0..from.waiting.size {
       is_open_to(setting, place, i)
         and from.waiting[i] > 0
-        and can_fly(setting, at + 1, with_newcomer(from, place, i), kilometers)
+        and can_fly(setting, at + 1, with_newcomer(setting, from, place, i), kilometers)
     }
 }
 
-// Whether one sketch has all of another's swans waiting, and does no more work for the same weight.
+// Whether one sketch has all of another's swans waiting, does no more work for the same weight, and
+// has at least as many clean joins.
 pub spec fn is_as_good(sketch: Sketch, other: Sketch) -> Bool {
   sketch.line_ahead == other.line_ahead
     and sketch.weight == other.weight
+    and sketch.weight >= 0
+    and sketch.clean_joins >= other.clean_joins
     and sketch.work <= other.work
     and sketch.waiting.size == 8
     and other.waiting.size == 8
@@ -145,15 +177,15 @@ pub proof fn as_good_flies_as_far(
   }
 
   prove every i in 0..8 {
-    if can_fly(setting, at + 1, with_newcomer(worse, place, i), kilometers) {
-      can_fly(setting, at + 1, with_newcomer(better, place, i), kilometers)
+    if can_fly(setting, at + 1, with_newcomer(setting, worse, place, i), kilometers) {
+      can_fly(setting, at + 1, with_newcomer(setting, better, place, i), kilometers)
     }
   } by {
     as_good_flies_as_far(
       setting,
       at + 1,
-      with_newcomer(better, place, i),
-      with_newcomer(worse, place, i),
+      with_newcomer(setting, better, place, i),
+      with_newcomer(setting, worse, place, i),
       kilometers,
     )
   }
@@ -182,9 +214,15 @@ pub proof fn joining_opens_nothing(
       }
   }
 
-  require is_as_good(early, late) and kilometers >= 0 and late.waiting[joiner] >= 0
+  // Until the swan's place is settled, `early` may be behind by the clean join that it can make
+  // there.
+  spec owed = if at <= taken and is_clean_for(before, order[taken], joiner) { 1 } else { 0 }
+
+  require is_as_good(Sketch { ..early, clean_joins: early.clean_joins + owed }, late)
+  require kilometers >= 0 and late.waiting[joiner] >= 0
   require at > taken or early.waiting[joiner] > late.waiting[joiner]
   require can_fly(after, at, late, kilometers)
+
   claim can_fly(before, at, early, kilometers)
 
   decreases 8 - at
@@ -194,7 +232,7 @@ pub proof fn joining_opens_nothing(
   held = load(after.formation.members, place)
   if can_fly(after, at + 1, with_load(late, place, held), kilometers) {
     next = if at == taken {
-      with_newcomer(early, place, joiner)
+      with_newcomer(before, early, place, joiner)
     } else {
       with_load(early, place, held)
     }
@@ -216,8 +254,8 @@ pub proof fn joining_opens_nothing(
   prove every i in 0..8 {
     if at != taken
         and late.waiting[i] > 0
-        and can_fly(after, at + 1, with_newcomer(late, place, i), kilometers) {
-      can_fly(before, at + 1, with_newcomer(early, place, i), kilometers)
+        and can_fly(after, at + 1, with_newcomer(after, late, place, i), kilometers) {
+      can_fly(before, at + 1, with_newcomer(before, early, place, i), kilometers)
     }
   } by {
     joining_opens_nothing(
@@ -226,8 +264,8 @@ pub proof fn joining_opens_nothing(
       taken,
       joiner,
       at + 1,
-      with_newcomer(early, place, i),
-      with_newcomer(late, place, i),
+      with_newcomer(before, early, place, i),
+      with_newcomer(after, late, place, i),
       kilometers,
     )
   }
@@ -244,12 +282,17 @@ pub spec fn setting_of(round: Round) -> Setting {
 
 // Whether a round's flock could fly this far, before any laps are taken off.
 pub spec fn is_in_prospect(round: Round, kilometers: Int) -> Bool {
-  can_fly(setting_of(round), 0, first_sketch(round.formation, counts(round.line)), kilometers)
+  can_fly(
+    setting_of(round),
+    0,
+    first_sketch(round.formation, counts(round.line), round.clean_joins),
+    kilometers,
+  )
 }
 
 pub proof fn order_opens_nothing(before: Round, after: Round, kilometers: Int) {
   require identical(after.formation, before.formation) and is_permutation(after.line, before.line)
-  require after.lake_length == before.lake_length
+  require after.lake_length == before.lake_length and after.clean_joins == before.clean_joins
   claim is_in_prospect(after, kilometers) == is_in_prospect(before, kilometers)
 
   prove counts(after.line) == counts(before.line)
@@ -262,13 +305,16 @@ pub proof fn a_newcomer_opens_nothing(before: Round, after: Round, place: Place,
   require after.lake_length == before.lake_length and kilometers >= 0
   require not before.formation.is_taken(place)
     and chance.has_chance(before.line[0], place, before.lake_length)
+  require after.clean_joins == before.clean_joins
+    or after.clean_joins == before.clean_joins + 1
+      and chance.has_clean_chance(before.line[0], place, before.lake_length)
   claim if is_in_prospect(after, kilometers) { is_in_prospect(before, kilometers) }
 
   if not is_in_prospect(after, kilometers) { return }
   joiner = before.line[0].kilograms - lightest
   only_a_taken_place_has_a_load(before.formation.members, place)
-  early = first_sketch(before.formation, counts(before.line))
-  late = first_sketch(after.formation, counts(after.line))
+  early = first_sketch(before.formation, counts(before.line), before.clean_joins)
+  late = first_sketch(after.formation, counts(after.line), after.clean_joins)
   prove every i in 0..8 {
     early.waiting[i] == late.waiting[i] + if i == joiner { 1 } else { 0 }
   }
@@ -286,31 +332,37 @@ pub proof fn a_newcomer_opens_nothing(before: Round, after: Round, place: Place,
 }
 
 // The sketch in which the first `at` places are left as they are.
-spec fn as_it_is(formation: Formation, waiting: [Int], at: Int) -> Sketch {
-  if not (0 < at <= 8) { return first_sketch(formation, waiting) }
+spec fn as_it_is(formation: Formation, first: Sketch, at: Int) -> Sketch {
+  if not (0 < at <= 8) { return first }
   with_load(
-    as_it_is(formation, waiting, at - 1),
+    as_it_is(formation, first, at - 1),
     order[at - 1],
     load(formation.members, order[at - 1]),
   )
 }
 
 // A flock can always fly as it is.
-pub proof fn its_own_range_is_in_prospect(setting: Setting, waiting: [Int], kilometers: Int) {
-  require 0 <= kilometers <= effort.fresh_range(setting.formation)
-  claim can_fly(setting, 0, first_sketch(setting.formation, waiting), kilometers)
+pub proof fn its_own_range_is_in_prospect(
+  setting: Setting,
+  waiting: [Int],
+  clean_joins: Int,
+  kilometers: Int,
+) {
+  require 0 <= kilometers <= effort.fresh_range(setting.formation) + 10 * clean_joins
 
-  the_sums_agree(setting.formation, waiting)
-  leaving_places_is_a_choice(setting, waiting, 8, kilometers)
+  spec first = first_sketch(setting.formation, waiting, clean_joins)
+  claim can_fly(setting, 0, first, kilometers)
+
+  the_sums_agree(setting.formation, waiting, clean_joins)
+  leaving_places_is_a_choice(setting, first, 8, kilometers)
 }
 
-proof fn leaving_places_is_a_choice(setting: Setting, waiting: [Int], at: Int, kilometers: Int) {
-  require 0 <= at <= 8
-    and can_fly(setting, at, as_it_is(setting.formation, waiting, at), kilometers)
-  claim can_fly(setting, 0, first_sketch(setting.formation, waiting), kilometers)
+proof fn leaving_places_is_a_choice(setting: Setting, first: Sketch, at: Int, kilometers: Int) {
+  require 0 <= at <= 8 and can_fly(setting, at, as_it_is(setting.formation, first, at), kilometers)
+  claim can_fly(setting, 0, first, kilometers)
 
   if at > 0 {
-    leaving_places_is_a_choice(setting, waiting, at - 1, kilometers)
+    leaving_places_is_a_choice(setting, first, at - 1, kilometers)
   }
 }
 
@@ -351,24 +403,26 @@ pub proof fn only_a_taken_place_has_a_load(members: [Member], place: Place) {
   claim (load(members, place) > 0) == members.any(member => member.place == place)
 }
 
-proof fn sums_so_far(formation: Formation, waiting: [Int], at: Int) {
+proof fn sums_so_far(formation: Formation, waiting: [Int], clean_joins: Int, at: Int) {
   require 0 <= at <= 8
 
-  spec sketch = as_it_is(formation, waiting, at)
+  spec sketch = as_it_is(formation, first_sketch(formation, waiting, clean_joins), at)
   claim sketch.weight == weight_up_to(formation.members, at)
     and sketch.work == work_up_to(formation, formation.members, at)
+    and sketch.clean_joins == clean_joins
   claim at == 8 or sketch.line_ahead == effort.line_ahead(formation, order[at])
 
   if at == 0 { return }
 
-  sums_so_far(formation, waiting, at - 1)
+  sums_so_far(formation, waiting, clean_joins, at - 1)
   one_more_place(formation, formation.members, order[at - 1])
   only_a_taken_place_has_a_load(formation.members, order[at - 1])
 }
 
-proof fn the_sums_agree(formation: Formation, waiting: [Int]) {
-  spec sketch = as_it_is(formation, waiting, 8)
+proof fn the_sums_agree(formation: Formation, waiting: [Int], clean_joins: Int) {
+  spec sketch = as_it_is(formation, first_sketch(formation, waiting, clean_joins), 8)
   claim sketch.weight == effort.weight(formation) and sketch.work == effort.work(formation)
+  claim sketch.clean_joins == clean_joins
 
-  sums_so_far(formation, waiting, 8)
+  sums_so_far(formation, waiting, clean_joins, 8)
 }

@@ -13,6 +13,9 @@ pub const glide_ticks = 280
 // Each lap that the leader has circled takes this much off the migration.
 pub const kilometers_a_lap = 10
 
+// Each clean join adds this much to it.
+pub const kilometers_a_clean_join = 10
+
 // Where a swan left the water, and the spot that it's climbing to.
 pub data Liftoff { run: Int, aim: Spot }
 
@@ -44,7 +47,7 @@ pub type Round {
   // The swan that comes to the front when this attempt ends.
   pub readonly next: Swan? = none,
   pub readonly ticks: Int = 0,
-  pub readonly clean_joins: Int = 0,
+  pub readonly clean_joins: Size = 0,
   has_left_early: Bool = false,
 }
   // The leader circles only so long.
@@ -132,12 +135,16 @@ pub fn Round.is_over(self) -> Bool {
 
 // How many kilometers the flock would migrate if it set off now.
 pub fn Round.range(self) -> Int {
-  // Each whole lap takes off 10 km, and never more laps than the leader has.
-  claim result == effort.fresh_range(@formation) - 10 * (@ticks / lap_ticks)
+  // Each whole lap takes off 10 km, and never more laps than the leader has. Each clean join
+  // adds 10.
+  claim result == effort.fresh_range(@formation) - 10 * (@ticks / lap_ticks) + 10 * @clean_joins
   claim result >= 1000 - 10 * @laps
 
-  @less_laps(effort.fresh_range(@formation))
+  @less_laps(effort.fresh_range(@formation) + @bonus())
 }
+
+// How many kilometers the clean joins have added.
+pub fn Round.bonus(self) -> Int { kilometers_a_clean_join * @clean_joins }
 
 // What's left of a fresh flock's range after the laps flown so far.
 pub fn Round.less_laps(self, kilometers: Int) -> Int {
