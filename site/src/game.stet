@@ -102,7 +102,10 @@ fn play(elapsed: F64) {
 fn tick() {
   before = @round.formation
   event = @round.tick()
-  if event is some(:joined(place, _)) { @last_arrival = Arrival(before, @round, place) }
+  if event is some(:joined(place, is_clean)) {
+    @last_arrival = Arrival(before, @round, place, is_clean)
+  }
+
   announce(event)
 }
 

@@ -8,7 +8,7 @@ import ./shapes { Pen }
 import ../rules/effort
 import ../rules/formation { Formation }
 import ../rules/place { Place }
-import ../rules/round { Round }
+import ../rules/round { Round, kilometers_a_clean_join }
 
 const flourish_ticks = 170.0
 
@@ -16,8 +16,9 @@ const flourish_ticks = 170.0
 pub data Arrival { place: Place, tick: Int, gain: Int }
 
 // `round` is as the swan's arrival has left it.
-pub fn Arrival.new(before: Formation, round: Round, place: Place) -> Arrival {
-  gain = effort.fresh_range(round.formation) - effort.fresh_range(before)
+pub fn Arrival.new(before: Formation, round: Round, place: Place, is_clean: Bool) -> Arrival {
+  bonus = if is_clean { kilometers_a_clean_join } else { 0 }
+  gain = effort.fresh_range(round.formation) - effort.fresh_range(before) + bonus
   Arrival { place, tick: round.ticks, gain }
 }
 

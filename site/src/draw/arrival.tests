@@ -6,13 +6,15 @@ test "the flourish gives the change in range with its sign" {
     == ["+197 km", "+0 km", "−64 km"]
 }
 
-test "a sheltered swan adds to the range, and one behind a gap takes from it" {
+test "a sheltered swan adds to the range, and one behind a gap takes from it, clean or not" {
+  (late, bonus) = each((10, 0), (0, 10))
   var round = Lake.dawn.new_round()
 
   // The work goes from 1000 of 1000, to 1420 of 1700, to 2220 of 2500.
   for (place, gain) in [(Place.high_1, 197), (Place.low_3, -71)] {
-    before = copy round.formation
-    pilot.send(edit round, place)
-    expect Arrival(before, round, place).gain == gain
+    before = copy round
+    pilot.send(edit round, place, late: late)
+    is_clean = round.clean_joins > before.clean_joins
+    expect Arrival(before.formation, round, place, is_clean).gain == gain + bonus
   }
 }
