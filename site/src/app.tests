@@ -54,7 +54,7 @@ test "on a phone, everything fits and a finger can play" {
   wait(2700ms)
   tab.finger_up()
   wait(1200ms)
-  expect remark(tab) == "Pip is first on the high wing, and saves 40%."
+  expect remark(tab) == "Pip is first on the high wing, and saves 40%. A clean join, worth 10 km."
 }
 
 test "random use breaks nothing" {

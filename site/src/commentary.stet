@@ -2,7 +2,7 @@
 import ./rules/effort
 import ./rules/lakes { Lake }
 import ./rules/place { Place, Spot }
-import ./rules/round { Event, Round, kilometers_a_lap }
+import ./rules/round { Event, Round, kilometers_a_clean_join, kilometers_a_lap }
 
 // The low wing also crosses the line on its way back, so the direction matters.
 pub const start_cue = "crosses the start line from the left"
@@ -30,7 +30,9 @@ pub fn remark(round: Round, event: Event) -> Text? {
     :lifted_off => "{round.line[0].name} is off the water…"
     :let_go_too_soon => "Too short a run. {round.line[0].name} needs {round.line[0].run_needed() / 100} m of lake to fly."
     :ran_out_of_lake => "{round.line[0].name} ran out of lake. Let go before the reeds."
-    :joined(place, _) => welcome(round, place)
+    :joined(place, false) => welcome(round, place)
+    :joined(place, true) =>
+      "{welcome(round, place)} A clean join, worth {kilometers_a_clean_join} km."
     :found_no_place(spot) => "{round.line[0].name} returns to the lake. {advice(round, spot)}"
     :splashed_down => none
   }

@@ -4,10 +4,10 @@ import ./rules/pilot
 import ./rules/round { climb_ticks }
 import ./rules/swan { Kilograms, Swan, run_after }
 
-fn on_joining(lake: Lake, place: Place) -> Text? {
+fn on_joining(lake: Lake, place: Place, is_clean: Bool = false) -> Text? {
   var round = lake.new_round()
   pilot.send(edit round, place)
-  remark(round, :joined(place, false))
+  remark(round, :joined(place, is_clean))
 }
 
 test "a welcome says what the swan saves, and whom it shelters" {
@@ -16,6 +16,13 @@ test "a welcome says what the swan saves, and whom it shelters" {
     == "Pip is second on the low wing, but saves nothing behind a gap."
   expect on_joining(:willow, :high_1)
     == "Fern is first on the high wing, and saves 40%. Hazel is sheltered now."
+}
+
+test "a welcome ends with the clean join, after all the rest" {
+  expect on_joining(:dawn, :high_3, is_clean: true)
+    == "Pip is third on the high wing, but saves nothing behind a gap. A clean join, worth 10 km."
+  expect on_joining(:willow, :high_1, is_clean: true)
+    == "Fern is first on the high wing, and saves 40%. Hazel is sheltered now. A clean join, worth 10 km."
 }
 
 test "advice after a miss points toward the nearest gap" {

@@ -47,11 +47,19 @@
   .figures dd { font-size: 1.4rem; }
 }
 
+@media (max-width: 900px) {
+  .dashboard { grid-template-rows: auto minmax(3.75rem, auto) auto; }
+}
+
 @media (max-width: 900px) and (orientation: portrait), (max-width: 760px) and (min-height: 561px) {
   .dashboard { grid-template: "roster" "advice" minmax(3.75rem, auto) "figures" "run" / minmax(0, 1fr); gap: 0.6rem; padding: 0 1rem 1rem; }
   [role="status"] { align-self: end; }
   .figures { gap: 0; }
   .run { width: 100%; }
+}
+
+@media (max-width: 359px) {
+  [role="status"] { font-size: 0.875rem; }
 }
 
 @media (max-height: 640px) and (orientation: portrait) {
@@ -72,4 +80,8 @@
 @media (max-height: 560px) and (orientation: landscape) and (max-width: 700px) {
   .dashboard { grid-template: "roster roster" "advice run" minmax(2rem, auto) "figures run" / minmax(0, 1fr) auto; }
   .figures div { display: flex; align-items: baseline; gap: 0.3rem; }
+}
+
+@media (max-height: 560px) and (orientation: landscape) and (max-width: 639px) {
+  .dashboard { grid-template-rows: auto minmax(2.9rem, auto) auto; }
 }

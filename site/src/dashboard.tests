@@ -4,7 +4,7 @@ import ./player { figures, hold_space, remark, start_climbing, start_playing }
 with test_tabs
 
 // Pip reaches the first place on the high wing by starting after 4.3 seconds, and running for 2.7.
-const pip_joined = "Pip is first on the high wing, and saves 40%."
+const pip_joined = "Pip is first on the high wing, and saves 40%. A clean join, worth 10 km."
 
 test "a well-timed run joins the flock, and the figures follow" {
   tab = start_playing()

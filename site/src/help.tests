@@ -14,7 +14,7 @@ test "a pause stops the flock, and the round goes on from the same moment" {
   wait(300ms)
   hold_space(tab, 2700ms)
   wait(1200ms)
-  expect remark(tab) == "Pip is first on the high wing, and saves 40%."
+  expect remark(tab) == "Pip is first on the high wing, and saves 40%. A clean join, worth 10 km."
 }
 
 test "leaving the tab during a run pauses the game and calls off the run" {
@@ -54,7 +54,7 @@ test "a pause during a climb holds the swan in the air, and it then gets its gap
   tab.click("Resume")
   expect remark(tab) == "Pip is off the water…"
   wait(900ms)
-  expect remark(tab) == "Pip is first on the high wing, and saves 40%."
+  expect remark(tab) == "Pip is first on the high wing, and saves 40%. A clean join, worth 10 km."
 }
 
 test "after a click on Pause and on Resume, Space runs a swan and doesn't pause again" {

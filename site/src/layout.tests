@@ -135,13 +135,13 @@ fn windows() -> List<(Int, Int)> {
   var sizes = widths.flat_map(
     width => [320, 400, 441, 560, 561, 640, 641, 701, 1102].map(height => (width, height))
   )
+  sizes.extend([(359, 640), (639, 360), (640, 360)])
   var rng = random.new(1)
   for _ in 0..40 { sizes.push((320 + rng.below(1000), 320 + rng.below(600))) }
   sizes.filter(((width, height)) => max(width, height) >= 560)
 }
 
-const longest_remark =
-  "Barnaby is second on the high wing, but saves nothing behind a gap. Sedge is sheltered now."
+const longest_remark = "Barnaby is second on the high wing, but saves nothing behind a gap. Sedge is sheltered now. A clean join, worth 10 km."
 
 test "no remark is longer than the one that the layout is tried with" {
   lake = Lake.all[each(0..Lake.all.size)]
@@ -156,7 +156,7 @@ test "no remark is longer than the one that the layout is tried with" {
         _ = flock.admit(swan, place.spot())
         round = Round(lake.length, lake.laps, flock, [swan])
         miss = Event.found_no_place(Spot { ..behind.spot(), height: 1500 })
-        for event in [miss, :joined(place, false), :started, :let_go_too_soon, :ran_out_of_lake] {
+        for event in [miss, :joined(place, true), :started, :let_go_too_soon, :ran_out_of_lake] {
           expect (commentary.remark(round, event) else "").size <= longest_remark.size
         }
       }
@@ -214,7 +214,7 @@ fn expect_clear_results(tab: BrowserTab) {
   expect_apart(tab.bounding_box(css(".results")), parts)
 }
 
-// Nine swans, two landmarks, a new best and three buttons make the fullest results.
+// Nine swans, two landmarks, clean joins, a new best and three buttons make the fullest results.
 fn fullest_migration() -> BrowserTab {
   tab = start_lake(:gale)
   tab.resize(568, 320)
@@ -230,6 +230,7 @@ test "all of the results show on a phone that's on its side" {
   tab = fullest_migration()
   tab.click("Skip")
   expect remark(tab).starts_with("The flock passed Gannet Rock, and came down")
+  expect tab.has_text(css(".sums"), "laps of circling, plus 20 km for 2 clean joins.")
   expect_clear_results(tab)
 }
 

@@ -46,7 +46,7 @@ p { margin: 0; }
 .savings .left { color: #ffb9ad; }
 
 @media (max-height: 440px), (max-height: 700px) and (max-width: 440px) {
-  .results { gap: 0.3rem; padding: 0.6rem; font-size: 0.8rem; }
+  .results { gap: 0.3rem; padding: 0.6rem; font-size: 0.8rem; line-height: 1.25; }
   .verdict { font-size: 0.95rem; }
   .savings { gap: 0.2rem; }
   .savings li { padding-inline: 0.45rem; }

@@ -62,7 +62,7 @@ test "the latest swan that's called during a run is next, and Pip's button is di
   wait(1700ms)
   tab.key_up("space")
   wait(1200ms)
-  expect remark(tab) == "Pip is first on the high wing, and saves 40%."
+  expect remark(tab) == "Pip is first on the high wing, and saves 40%. A clean join, worth 10 km."
   joined: List<Text> = ["1 Pip, 7 kg, joined", "2 Alba, 8 kg", "3 Otto, 9 kg, in front"]
   expect roster(tab) == joined and tab.is_disabled(swan_button(1))
 
