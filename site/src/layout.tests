@@ -114,6 +114,32 @@ test "the buoy's distance is painted in type of at least 10 pixels, on a screen 
   expect lit_rows >= 7
 }
 
+// The heights at which a figure is painted in a gap, to a third of a pixel. This stops short of the
+// gap's rim, which is the same color.
+fn Frame.figure_rows(self, tick: Int, place: Place) -> List<F64> {
+  at = orbit.of_place(F64(circuit.leader_position(tick)), place).at
+  middle = @pixel(at.x, at.y)
+  List.filled_by(29, down => middle.y + F64(down - 14) / 3.0).filter(y => {
+    List
+      .filled_by(9, across => middle.x + F64(across - 4))
+      .any(x => @tab.color_at(css("canvas"), x, y).g > 200)
+  })
+}
+
+test "the first gaps' figures are painted in type of 9 pixels as they cross the start line" {
+  set_time_limit(2m)
+  size = each((568, 320), (320, 568))
+  tab = start_lake(:aurora)
+  tab.resize(size.0, size.1)
+  wait(3100ms)
+  frame = frame_at(tab, size, pixel_ratio: 3.0)
+  (high, low) = (frame.figure_rows(384, :high_1), frame.figure_rows(384, :low_1))
+
+  // Figures in type of 9 pixels are from 6 to 7 high.
+  expect 18 <= high.size <= 21 and 18 <= low.size <= 21
+  expect low[0] - high[high.size - 1] > 9.0
+}
+
 test "all the advice for Bruno can be read, and none of it lies over the lane or a swan" {
   set_time_limit(3m)
   tab = start_lake(:tarn)

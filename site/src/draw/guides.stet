@@ -17,10 +17,14 @@ import ../rules/swan { Swan, run_after }
 
 const gap_radius = 27.0
 
+// A gap's figure is this many units high, but never fewer than this many pixels.
+const usual_figure = 18.0
+const least_figure = 9.0
+
 pub fn draw(pen: Pen, backdrop: Backdrop, round: Round, part: F64) {
   // A gap is only drawn for an open place of this round, and in that place's own pose. Where the
   // leader is, which the pose depends on, is only tested.
-  claim before draw_gap(_, shown, place, pose) {
+  claim before draw_gap(_, shown, place, pose, _) {
     identical(shown, round)
       and not round.formation.is_taken(place)
       and last orbit.of_place(_, located) returned found
@@ -61,7 +65,7 @@ pub fn draw(pen: Pen, backdrop: Backdrop, round: Round, part: F64) {
   pen.restore()
   for place in Place.all {
     if not round.formation.is_taken(place) {
-      draw_gap(pen, round, place, orbit.of_place(leader, place))
+      draw_gap(pen, round, place, orbit.of_place(leader, place), backdrop.camera)
     }
   }
 
@@ -88,13 +92,14 @@ fn draw_link(pen: Pen, from: Pose, to: Pose) {
 
 // An open place shows what a bird would save there, and lights up if the swan would take it. One
 // that the swan can't get is crossed out instead.
-fn draw_gap(pen: Pen, round: Round, place: Place, pose: Pose) {
+fn draw_gap(pen: Pen, round: Round, place: Place, pose: Pose, camera: Camera) {
   require not round.line.is_empty()
 
   // The player chooses by the figure, so it's the rules' own, and every sheltered gap has one
   // unless it's crossed out.
+  spec figure = effort.saving(round.formation, place)
   claim before label(_, words, at) {
-    words == "{effort.saving(round.formation, place)}%" and identical(at, pose.at)
+    (words == "{figure}%" or words == "{figure}") and identical(at, pose.at)
   }
 
   spec is_crossed_out = marks.of(round, place) == :crossed_out
@@ -113,6 +118,8 @@ fn draw_gap(pen: Pen, round: Round, place: Place, pose: Pose) {
   saving = effort.saving(round.formation, place)
   is_green = saving > 0 and mark != :crossed_out
   is_destination = round.destination() == place
+  size = figure_size(camera, pose)
+  growth = size - usual_figure * pose.scale
   oval(pen, pose.at.x, pose.at.y, gap_radius * pose.scale, gap_radius * pose.scale)
   pen.fill_style = gap_fill(is_destination, is_green)
   pen.fill()
@@ -121,16 +128,16 @@ fn draw_gap(pen: Pen, round: Round, place: Place, pose: Pose) {
   pen.set_line_dash([5.0 * pose.scale, if is_green { 0.0 } else { 7.1 * pose.scale }])
   pen.stroke()
   if mark == :crossed_out { draw_cross(pen, pose) }
-  if mark == :warning { draw_warning(pen, pose) }
+  if mark == :warning { draw_warning(pen, pose, growth) }
   if is_green {
-    label(
-      pen,
-      "{saving}%",
-      pose.at,
-      if is_destination { white } else { mint },
-      size: 18.0 * pose.scale,
-    )
+    // An enlarged figure has no room for its sign.
+    words = if growth > 0.0 { "{saving}" } else { "{saving}%" }
+    label(pen, words, pose.at, if is_destination { white } else { mint }, size: size)
   }
+}
+
+fn figure_size(camera: Camera, pose: Pose) -> F64 {
+  max(usual_figure * pose.scale, least_figure / camera.scale)
 }
 
 // Like a figure, the cross has a dark edge so that it shows against any sky.
@@ -143,10 +150,12 @@ fn draw_cross(pen: Pen, pose: Pose) {
   }
 }
 
-// A triangle with an exclamation mark, on the gap's rim where it's clear of the figure.
-fn draw_warning(pen: Pen, pose: Pose) {
+// A triangle with an exclamation mark, on the gap's rim where it's clear of the figure. It moves
+// out to make way for one that's been enlarged by `growth`.
+fn draw_warning(pen: Pen, pose: Pose, growth: F64) {
+  at = pose.at + Point { x: 29.0, y: -24.0 } * pose.scale + Point { x: 0.5, y: -0.5 } * growth
   pen.save()
-  pen.translate(pose.at.x + 29.0 * pose.scale, pose.at.y - 24.0 * pose.scale)
+  pen.translate(at.x, at.y)
   pen.scale(pose.scale, pose.scale)
   corners = [Point { x: 0.0, y: -18.0 }, Point { x: 18.0, y: 13.0 }, Point { x: -18.0, y: 13.0 }]
   stroke(pen, [corners[2], corners[0], corners[1], corners[2]], "#101634a0", 4.0)

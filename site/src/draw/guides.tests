@@ -74,3 +74,19 @@ test "every swan has one cue a lap for each gap that its line spans, and no cue 
     }
   }
 }
+
+type Side = Int where 320 <= it <= 4000
+type LapTick = Int where 0 <= it < lap_ticks
+
+test "a gap's figure is never under 9 pixels, and keeps its usual size if that's enough" (
+  window_size: (Side, Side),
+  tick: LapTick,
+  place: Place,
+) {
+  margins = scene.Margins { top: 50.0, bottom: 107.0 }
+  camera = Camera(F64(window_size.0), F64(window_size.1), scene.start_x, margins: margins)
+  pose = orbit.of_place(F64(circuit.leader_position(tick)), place)
+  size = figure_size(camera, pose)
+  expect size >= 9.0 / camera.scale
+  if 18.0 * pose.scale * camera.scale > 9.0 { expect size == 18.0 * pose.scale }
+}
