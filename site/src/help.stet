@@ -41,6 +41,10 @@ pub view Help() {
         "The swan takes the nearest open place whose middle is inside its ring. If there's none, it returns to the lake."
       </li>
       <li>
+        <strong>"Join cleanly. "</strong>
+        "If the dot in the middle of the ring is within 1.5 m of the middle of the gap that the swan takes, the join is clean. Each clean join adds 10 km to the migration."
+      </li>
+      <li>
         <strong>"Leave no gaps. "</strong>
         "A bird saves energy only with another just ahead: 40% behind one bird, and up to 70% behind a line of four. Heavy birds count for more."
       </li>

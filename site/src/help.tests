@@ -87,7 +87,8 @@ test "a round can be given up for the menu, which saves no record" {
 test "the rules can be read before playing" {
   tab = open_menu()
   tab.click("How to play")
-  expect tab.count(css("dialog li")) == 7
+  expect tab.count(css("dialog li")) == 8
+  expect tab.has_text(css("dialog"), "Each clean join adds 10 km")
   expect tab.has_text(css("dialog"), "Call any swan.")
     and tab.has_text(css("dialog"), "crossed out")
   tab.press("escape")
