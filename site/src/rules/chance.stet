@@ -3,9 +3,10 @@ import ./circuit { lap_ticks }
 import ./place { Place, Spot, clean_radius }
 import ./swan { Swan, run_after }
 
-// Whether a run of `held` ticks fits in the lake, and brings a place within the swan's reach if it
-// ends at this moment.
-pub spec fn is_reached(
+// Whether a run of `held` ticks fits in the lake, and brings the swan within `radius` of a place if
+// it ends at this moment.
+pub spec fn ends_within(
+  radius: Int,
   swan: Swan,
   place: Place,
   lake_length: Size,
@@ -17,7 +18,7 @@ pub spec fn is_reached(
   height = swan.climb_after(run) else return false
   across = place.spot().behind - circuit.behind_leader(moment, run)
   up = place.spot().height - height
-  across * across + up * up <= swan.reach() * swan.reach()
+  across * across + up * up <= radius * radius
 }
 
 // Whether some run that fits in the lake leads to this spot, if it ends at the right moment.
@@ -37,12 +38,15 @@ pub spec fn leads_to(swan: Swan, lake_length: Size, held: Size, moment: Int, aim
 pub proof fn an_aim_is_a_chance(swan: Swan, place: Place, lake_length: Size, aim: Spot) {
   require is_aim(swan, lake_length, aim)
   claim if place.is_within(swan.reach(), aim) { has_chance(swan, place, lake_length) }
+  claim if place.is_within(150, aim) { has_clean_chance(swan, place, lake_length) }
 }
 
 // Any run counts, at any moment of a lap, however narrow the chance is.
 pub spec fn has_chance(swan: Swan, place: Place, lake_length: Size) -> Bool {
   any held: Size {
-    any moment in 0..lap_ticks { is_reached(swan, place, lake_length, held, moment) }
+    any moment in 0..lap_ticks {
+      ends_within(swan.reach(), swan, place, lake_length, held, moment)
+    }
   }
 }
 
@@ -61,12 +65,12 @@ pub fn can_reach(swan: Swan, place: Place, lake_length: Size) -> Bool {
   spec best_moment = circuit.best_moment(run_after(best), place.spot().behind)
   prove every held: Size {
     every moment in 0..lap_ticks {
-      if is_reached(swan, place, lake_length, held, moment) {
-        is_reached(swan, place, lake_length, best, best_moment)
+      if ends_within(swan.reach(), swan, place, lake_length, held, moment) {
+        ends_within(swan.reach(), swan, place, lake_length, best, best_moment)
       }
     }
   } by {
-    no_run_beats_the_best(swan, place, lake_length, held, moment)
+    no_run_beats_the_best(swan.reach(), swan, place, lake_length, held, moment)
   }
 
   best_aim(swan, place, lake_length) is some(aim) and place.is_within(swan.reach(), aim)
@@ -74,29 +78,43 @@ pub fn can_reach(swan: Swan, place: Place, lake_length: Size) -> Bool {
 
 // Whether any run, at any moment of a lap, would end within 1.5 m of a place.
 pub spec fn has_clean_chance(swan: Swan, place: Place, lake_length: Size) -> Bool {
-  any aim: Spot {
-    is_aim(swan, lake_length, aim) and place.squared_distance(aim) <= 150 * 150
+  any held: Size {
+    any moment in 0..lap_ticks { ends_within(150, swan, place, lake_length, held, moment) }
   }
 }
 
 pub fn can_join_cleanly(swan: Swan, place: Place, lake_length: Size) -> Bool {
   claim result == has_clean_chance(swan, place, lake_length)
 
+  spec best = swan.ticks_to_climb(place.spot().height, lake_length)
+  spec best_moment = circuit.best_moment(run_after(best), place.spot().behind)
+  prove every held: Size {
+    every moment in 0..lap_ticks {
+      if ends_within(150, swan, place, lake_length, held, moment) {
+        ends_within(150, swan, place, lake_length, best, best_moment)
+      }
+    }
+  } by {
+    no_run_beats_the_best(150, swan, place, lake_length, held, moment)
+  }
+
   best_aim(swan, place, lake_length) is some(aim) and place.is_within(clean_radius, aim)
 }
 
 pub proof fn no_run_beats_the_best(
+  radius: Int,
   swan: Swan,
   place: Place,
   lake_length: Size,
   held: Size,
   moment: Int,
 ) {
-  require 0 <= moment < lap_ticks and is_reached(swan, place, lake_length, held, moment)
+  require 13 <= radius <= swan.reach()
+  require 0 <= moment < lap_ticks and ends_within(radius, swan, place, lake_length, held, moment)
 
   spec best = swan.ticks_to_climb(place.spot().height, lake_length)
   spec best_moment = circuit.best_moment(run_after(best), place.spot().behind)
-  claim is_reached(swan, place, lake_length, best, best_moment)
+  claim ends_within(radius, swan, place, lake_length, best, best_moment)
 
   gap = place.spot()
   (run, best_run) = (run_after(held), run_after(best))
@@ -116,7 +134,7 @@ pub proof fn no_run_beats_the_best(
     prove best_up == 0 or 0 < best_up <= up - 20
   }
 
-  proof is_nearer(across, up, best_across, best_up, swan.reach())
+  proof is_nearer(across, up, best_across, best_up, radius)
 }
 
 proof fn is_nearer(across: Int, up: Int, best_across: Int, best_up: Int, reach: Int) {

@@ -87,7 +87,7 @@ proof fn the_best_run_lights_it_too(
   spec best_moment = circuit.best_moment(run_after(best), place.spot().behind)
   claim is_lit(formation, swan, place, lake_length, best, best_moment)
 
-  chance.no_run_beats_the_best(swan, place, lake_length, held, moment)
+  chance.no_run_beats_the_best(swan.reach(), swan, place, lake_length, held, moment)
   (run, best_run) = (run_after(held), run_after(best))
   height = swan.climb_after(run) else return
   best_height = swan.climb_after(best_run) else return

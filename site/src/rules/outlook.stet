@@ -205,7 +205,8 @@ pub fn best_range(round: Round) -> Int {
     round.clean_joins,
     own,
   )
-  prove 0 <= own <= 100_000
+  prove effort.fresh_range(round.formation) <= 100_000
+  prove 0 <= own <= 100_000 + 10 * round.ticks
   round.less_laps(best)
 }
 

@@ -2,7 +2,8 @@
 // here is part of the page: these functions are only here for their claims.
 import ./chance
 import ./circuit
-import ./formation { Member }
+import ./effort
+import ./formation { Formation, Member }
 import ./outlook
 import ./place { Spot }
 import ./prospect { is_in_prospect }
@@ -30,6 +31,11 @@ spec fn has_no_calls(start: Round, inputs: [Input]) -> Bool {
   start.next is none and every input in inputs { input is not :call(_) }
 }
 
+spec fn is_close(dot: Spot, middle: Spot) -> Bool {
+  (across, up) = (middle.behind - dot.behind, middle.height - dot.height)
+  across * across + up * up <= 150 * 150
+}
+
 // A swan that's let go while a place is shown has that place after a second, whoever is called.
 pub fn let_go_for_a_place(start: Round, inputs: [Input]) -> Round {
   require start.attempt is :running(_) and start.destination() is not none
@@ -40,13 +46,21 @@ pub fn let_go_for_a_place(start: Round, inputs: [Input]) -> Round {
   claim is_permutation(result.line, start.line[1..]) and result.ticks == start.ticks + climb_ticks
   claim if has_no_calls(start, inputs) { result.line == start.line[1..] }
 
+  // The join counts as clean just if the dot in the ring was within 1.5 m of the place at that
+  // moment.
+  claim start.liftoff() is some(liftoff)
+    and start.destination() is some(place)
+    and result.clean_joins
+      == start.clean_joins + if is_close(liftoff.aim, place.spot()) { 1 } else { 0 }
+
   var round = start
   _ = round.release()
   for at, input in inputs {
     invariant round.attempt is :climbing(_, ticks)
       and ticks == ticks_in(inputs[..at])
       and round.ticks == start.ticks + ticks
-    invariant round.destination() == start.destination()
+    invariant round.attempt is :climbing(liftoff, _) and start.liftoff() == liftoff
+    invariant round.destination() == start.destination() and round.clean_joins == start.clean_joins
     invariant identical(round.formation, start.formation) and round.line == start.line
     invariant if has_no_calls(start, inputs) { round.next is none }
 
@@ -62,7 +76,7 @@ pub fn let_go_for_a_place(start: Round, inputs: [Input]) -> Round {
 pub fn let_go_for_no_place(start: Round, inputs: [Input]) -> Round {
   require start.liftoff() is not none and start.destination() is none
   require ticks_in(inputs) >= climb_ticks + glide_ticks
-  claim identical(result.formation, start.formation)
+  claim identical(result.formation, start.formation) and result.clean_joins == start.clean_joins
   claim if result.attempt is :ready {
     is_permutation(result.line, start.line)
       and result.ticks == start.ticks + climb_ticks + glide_ticks
@@ -119,6 +133,37 @@ pub fn paddle_back(start: Round, run: Size, inputs: [Input]) -> Round {
   round
 }
 
+// Plays a round from its opening, and returns it with how many joins were announced as clean.
+pub fn play_from_opening(
+  lake_length: Size,
+  laps: u8,
+  flock: Formation,
+  line: List<Swan>,
+  inputs: [Input],
+) -> (Round, Int) {
+  spec end = result.0
+
+  // Each of them is worth exactly 10 km, so with none, only the shared effort and the laps count.
+  claim end.range() == effort.fresh_range(end.formation) - 10 * end.laps_flown() + 10 * result.1
+
+  // No swan is rewarded twice, and nor is one that missed or was already up.
+  claim 0 <= result.1 <= end.formation.members.size - flock.members.size
+
+  var round = Round(lake_length, laps, flock, line), announced = 0
+  for input in inputs {
+    invariant round.clean_joins == announced
+    invariant announced <= round.formation.members.size - flock.members.size
+
+    if input != :tick {
+      apply(edit round, input)
+    } else if round.tick() is some(:joined(_, true)) {
+      announced += 1
+    }
+  }
+
+  (round, announced)
+}
+
 // The flock never gives up on a swan that could still join it, by any run and on any lap.
 pub proof fn nobody_is_given_up_on(round: Round, swan: Swan, held: Size, moment: u32, aim: Spot) {
   spec run = run_after(held)
@@ -130,7 +175,14 @@ pub proof fn nobody_is_given_up_on(round: Round, swan: Swan, held: Size, moment:
   claim round.can_anyone_join()
 
   place = round.formation.place_for(swan, aim) else return
-  prove chance.is_reached(swan, place, round.lake_length, held, moment % circuit.lap_ticks)
+  prove chance.ends_within(
+    swan.reach(),
+    swan,
+    place,
+    round.lake_length,
+    held,
+    moment % circuit.lap_ticks,
+  )
 }
 
 // A star that's struck out stays struck out, and is never won, whatever happens afterward. This

@@ -57,3 +57,10 @@ test "a star that's out of reach stays so, as a swan joins and the laps go by" {
   // Pip's join is clean, and the other two could be.
   expect play_on_without(1600, pip_running(387), inputs) == (1569, 1187)
 }
+
+test "a clean join is announced once, however long the round goes on" {
+  inputs = fidget([], 386) + [Input.hold] + fidget([], 245) + fidget([:release], 2000)
+  opening = Lake.dawn.new_round()
+  (round, announced) = play_from_opening(8800, 7, opening.formation, opening.line, inputs)
+  expect announced == 1 and round.range() == 1197 - 20 + 10
+}

@@ -53,6 +53,8 @@ pub spec fn with_newcomer(setting: Setting, sketch: Sketch, place: Place, i: Int
 }
 
 pub spec fn is_clean_for(setting: Setting, place: Place, i: Int) -> Bool {
+  opaque
+
   0 <= i < 8
     and chance.has_clean_chance(
       Swan { name: "", kilograms: lightest + i },
@@ -134,6 +136,10 @@ pub proof fn some_choice_flies(setting: Setting, at: Int, from: Sketch, kilomete
         and from.waiting[i] > 0
         and can_fly(setting, at + 1, with_newcomer(setting, from, place, i), kilometers)
     }
+
+  prove can_fly(setting, at, from, kilometers) by {
+    unfold can_fly(setting, at, from, kilometers) 1
+  }
 }
 
 // Whether one sketch has all of another's swans waiting, does no more work for the same weight, and

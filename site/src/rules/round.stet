@@ -53,6 +53,8 @@ pub type Round {
   // The leader circles only so long.
   claim 0 <= @ticks <= @laps * lap_ticks and @laps <= u8.max_value()
   claim @attempt is :ready or not @line.is_empty()
+  // At most one swan joins in a tick.
+  claim @clean_joins <= @ticks
   // Only a waiting swan is ever next, and only while an attempt keeps it from the front.
   claim if @next is some(swan) { @line.has(swan) and @attempt is not :ready }
   // No swan is in the air without a run that was long enough for its weight, and fit in the lake.
@@ -416,6 +418,7 @@ fn Round.run_on(edit self, ticks: Int) -> Event? {
 
 fn Round.climb_on(edit self, liftoff: Liftoff, ticks: Int) -> Event? {
   proved require @attempt is :climbing(current, _) and current == liftoff and ticks >= 0
+  proved require @clean_joins < @ticks
 
   if ticks < climb_ticks {
     @attempt = :climbing(liftoff, ticks)
