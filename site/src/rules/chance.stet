@@ -128,6 +128,7 @@ pub proof fn no_run_beats_the_best(
   // The flock moves 27 cm in a tick, so the best moment is at most half of that out.
   prove -13 <= best_across <= 13
   if run == best_run {
+    // The same run climbs just as high, so only the moment can differ.
     prove best_across.abs() <= across.abs()
   } else {
     // Each tick of a run climbs 20 cm higher, which outweighs those 13 cm.

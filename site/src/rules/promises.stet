@@ -152,6 +152,8 @@ pub fn play_from_opening(
   var round = Round(lake_length, laps, flock, line), announced = 0
   for input in inputs {
     invariant round.clean_joins == announced
+
+    // Each announcement comes with a new member of the flock.
     invariant announced <= round.formation.members.size - flock.members.size
 
     if input != :tick {

@@ -422,7 +422,6 @@ proof fn sums_so_far(formation: Formation, waiting: [Int], clean_joins: Int, at:
 
   sums_so_far(formation, waiting, clean_joins, at - 1)
   one_more_place(formation, formation.members, order[at - 1])
-  only_a_taken_place_has_a_load(formation.members, order[at - 1])
 }
 
 proof fn the_sums_agree(formation: Formation, waiting: [Int], clean_joins: Int) {
