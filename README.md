@@ -16,7 +16,8 @@ It's written in Stet, whose web pages are experimental. It has been tried only i
 1. **Hold** Space, the button or the picture as a gap crosses the start line from the left. When you
    start decides how far back in the V the swan arrives.
 2. **Keep holding** past the buoy. How long you run decides how high it climbs.
-3. **Let go** when the gap lights up.
+3. **Let go** when the gap lights up. With the ring right on the gap's middle, it's a **clean join**,
+   which is worth 10 km.
 
 After a miss, the page names the larger mistake, for the nearest gap that the swan can climb to.
 
@@ -143,7 +144,8 @@ as one would on numbers far larger than any lake's.
   a lap, would pick it, time aside. One that's crossed out is never lit, in a run or in a climb.
 - A swan is found to have no gap just if no run at any moment would bring an open place within its reach.
 - The best range is the furthest that the flock could fly with each open place left empty or given to a
-  different waiting swan that can reach it, less the laps flown. It's never under the flock's range.
+  different waiting swan that can reach it, less the laps flown. That includes 10 km for each clean join
+  so far, and for each of those swans that could end within 1.5 m. It's never under the flock's range.
   Once a distance is more than the best range, it stays more than that and more than the flock's range,
   whatever happens in the round.
 - Pressing, letting go and calling off a run do nothing to a swan that's climbing or on its way back.
@@ -151,8 +153,11 @@ as one would on numbers far larger than any lake's.
   further bird in the unbroken line. A newcomer saves just what its gap offered, and never lowers
   another bird's saving.
 - The shared effort is the average by weight, to the nearest percent. The range is 1,000 km divided by
-  the exact average, rounded down, less 10 km for each whole lap. Before the laps are taken off, no
-  flock's range is under 1,000 km, and one with no shelter has exactly that.
+  the exact average, rounded down, less 10 km for each whole lap, plus 10 km for each clean join. Laps
+  and clean joins aside, no flock's range is under 1,000 km, and one with no shelter has exactly that.
+- A join is clean just if the climb ends within 1.5 m of the place taken, which is settled as the swan
+  is let go. A round opens with no clean joins, whoever is up. Each is counted once, as the swan joins,
+  and nothing else ever is, so there are never more of them than swans that have joined.
 - A round is over just when the laps have run out, every swan has a place, no waiting swan can reach an
   open place by any run at any moment, or the flock has been sent off. It can be sent off at any time
   but during a run or a climb, and only the last lap can end a round then. The leader never circles
@@ -162,14 +167,15 @@ as one would on numbers far larger than any lake's.
 
 Those stop at the rules' own functions. That the page calls the right one for each key, and shows its
 answer, is only tested. So is the top bar's use of the best range, which it keeps from one swan's
-arrival to the next.
+arrival to the next, and that starting over opens a new round.
 
 **The picture,** by claims in draw/guides.stet and draw/journey.stet:
 
 - While a swan is left, a gap is drawn for each open place and for no other. The gap that's lit is the
   one that the rules pick.
 - Each sheltered gap that isn't crossed out is given one figure, and no other gap has any. It's the
-  rules' saving for that place, and so is the figure beside a swan's name on the migration.
+  rules' saving for that place, and so is the figure beside a swan's name on the migration. Its size in
+  a gap is only tested.
 - A gap is given a cross or a warning just if the rules give it that mark.
 
 Those stop at the words that are handed to `shapes.label`, and at whether a mark, or a lit fill, is
@@ -180,16 +186,18 @@ asked for. They also take Stet's model of a page on trust.
 - The measuring that those claims rest on: where the places are, which are taken, the distance to them,
   a swan's reach, how fast it runs, and how long a climb and the way back take.
 - Which gaps have a warning. The count behind it is compared with trying every arrangement.
-- Which reason the page gives for the flock's leaving.
+- Which reason the page gives for the flock's leaving, the welcome, the sum in the results, and the
+  kilometers that float up from a swan.
 - Each lake's laps and first formation, the stars that a distance earns, and looking up a record.
 - That a run which starts as a gap crosses the start line from the left gets that gap, for every swan.
 - That the advice after a miss is something the swan can do, toward a gap that it can get.
 - That all three stars can be won on every lake, even by starting each run ten ticks early or late.
-  That's about a tenth of a second.
+  That's about a tenth of a second. It takes no clean joins.
 - That the picture agrees with the rules: the start line, the buoy, the ring, where the gaps are and
   their colors, a swan's path, the line's moving up and the landmarks. A few tests see that figures and
   marks get painted, and that the start line and the ring pass behind them.
-- The arrow, the size of the buoy's distance, and that the stamina bar is above any wing.
+- The arrow, the size of the buoy's distance and of a gap's figure, and that the stamina bar is above
+  any wing.
 - The swans' buttons and number keys, calls during a pause or with a second finger, the striking out of
   stars, and the words that a screen reader is given. No real screen reader has been tried.
 - The page: keys, mouse and touch, keys that are held or pressed over a tooltip, interrupted holds,
@@ -198,9 +206,10 @@ asked for. They also take Stet's model of a page on trust.
 - The layout of the menu, a round with the longest advice, eight swans' buttons, the migration and the
   results, each in over a hundred windows. The tests use only the fonts of the machine that they run on.
 
-No test checks how the sounds come out or that muting silences them, how the scenery looks, or the
-other lettering on the canvas. The pause on leaving is tested for a hidden tab, but not for a window
-that only loses the focus, which a page test can't bring about.
+No test checks how the sounds come out or that muting silences them, how the scenery looks, when a
+figure drops its % sign, that a warning clears an enlarged figure, or the other lettering on the canvas.
+The pause on leaving is tested for a hidden tab, but not for a window that only loses the focus, which a
+page test can't bring about.
 
 ## The code
 
@@ -209,7 +218,8 @@ Everything is in site/src.
 - **rules/** is the game, in whole centimeters and ticks, with no vars or views. Start at round.stet.
   marks.stet and outlook.stet work out the gaps' marks and the best range. promises.stet is there only
   for its claims, which follow a swan through a whole attempt, and see that the flock never gives up on
-  one and that a lost star stays lost. So is prospect.stet, which defines the best range.
+  one, that a clean join counts once and that a lost star stays lost. So is prospect.stet, which defines
+  the best range.
 - **draw/** paints the canvas. Start at picture.stet.
 - **game.stet** holds the state, and **app.stet** puts the views together.
 
