@@ -117,79 +117,87 @@ wing.
 
 ## What's proved
 
-These hold for every input, and whatever the player does within a round. Starting over or going back
-to the menu drops the round, even in the middle of a climb. They say nothing about a call that panics,
-as one would on numbers far larger than any lake's.
+The claims are in site/src/rules, draw/guides.stet and draw/journey.stet. They hold whatever the player
+does within a round, and they all share these limits:
 
-**The rules,** by claims in site/src/rules:
+- They take the game's measurements as given: where the places are, the distance to them, a swan's reach
+  and speed, and how long a lap, a climb and the way back take. Those are only tested.
+- They're about the rules' own functions, apart from "The picture" below. That each key calls the right
+  one, and that the page shows and saves its answer, is only tested.
+- They don't cover starting over or going back to the menu, which drops the round even during a climb.
+- They say nothing about a call that panics, as one would on numbers far larger than any lake's.
 
-- No two swans share a place, and nobody is moved or pushed out to make room.
-- A swan that finishes its climb joins if any open place is in its reach, and takes the nearest such
-  place. A tie goes forward, and then to the high wing. Otherwise the formation is unchanged. No swan
-  is lost or doubled on the way.
-- No swan climbs without a run that was long enough for its weight and fit in the lake, and one that's
-  let go after such a run lifts off, unless the round is over. It needs 4 m for each kilogram, and each
-  further 5 m climbs 4 m higher.
-- The place that the rules pick while a swan is running, at the moment it's let go, is the place that
-  it has when its climb ends. That's so on any lap, on a lake of any length, and whatever is pressed in
-  between. On the six lakes, no place in reach is ever held back for lack of time.
-- A swan that flies with no place picked lands at the back of the line, with the others in their order.
-  One that never left the water gets back to the start, and keeps its turn. Each takes a set time, and
-  only the flock's leaving can cut it short. That's the order if nobody is called.
-- A call changes only the order of the line, and who's next. It loses or doubles no swan, and doesn't
-  start or end a run or the round, or change the place that's lit. A swan that's called while the front
-  one rests takes the front at once. Otherwise the latest one to be called takes it as the attempt ends,
-  unless it has just joined. Either way, the others keep their order.
-- A gap is crossed out for the front swan just if no run that fits in the lake, ending at any moment of
-  a lap, would pick it, time aside. One that's crossed out is never lit, in a run or in a climb.
-- A swan is found to have no gap just if no run at any moment would bring an open place within its reach.
-- The best range is the furthest that the flock could fly with each open place left empty or given to a
-  different waiting swan that can reach it, less the laps flown. That includes 10 km for each clean join
-  so far, and for each of those swans that could end within 1.5 m. It's never under the flock's range.
-  Once a distance is more than the best range, it stays more than that and more than the flock's range,
-  whatever happens in the round.
+**Running and joining**
+
+- No two swans share a place, and nobody is moved or pushed out to make room. No swan is lost or doubled.
+- A swan that's let go lifts off only if its run fit in the lake, and was at least 4 m for each kilogram.
+  After such a run it always does, unless the round is over. Each further 5 m climbs 4 m higher.
+- A swan that finishes its climb takes the nearest open place in its reach. A tie goes forward, and then
+  to the high wing. If there's none, the formation is unchanged.
+- The place that's lit as a swan is let go is the place that it gets, whatever is pressed in between. On
+  the six lakes, there's always time to finish the climb to a place in reach, even on the last lap.
+- A swan that flies with no place lit lands at the back of the line. One that never left the water keeps
+  its turn. Only a call changes that order, and only the flock's leaving cuts the way back short.
 - Pressing, letting go and calling off a run do nothing to a swan that's climbing or on its way back.
+
+**Calling a swan**
+
+- A call changes only the order of the line, and who's next. It never starts or ends a run or the round,
+  or changes the place that's lit.
+- If the front swan is resting, the called one takes the front at once. Otherwise the latest one to be
+  called takes it as the attempt ends, unless it has just joined. The others keep their order.
+
+**Savings and distance**
+
 - A bird saves nothing unless the place just ahead is taken. Then it saves 40%, and 10% more for each
-  further bird in the unbroken line. A newcomer saves just what its gap offered, and never lowers
-  another bird's saving.
+  further bird in the unbroken line. A newcomer saves what its gap offered, and never lowers another
+  bird's saving.
 - The shared effort is the average by weight, to the nearest percent. The range is 1,000 km divided by
-  the exact average, rounded down, less 10 km for each whole lap, plus 10 km for each clean join. Laps
-  and clean joins aside, no flock's range is under 1,000 km, and one with no shelter has exactly that.
-- A join is clean just if the climb ends within 1.5 m of the place taken, which is settled as the swan
-  is let go. A round opens with no clean joins, whoever is up. Each is counted once, as the swan joins,
-  and nothing else ever is, so there are never more of them than swans that have joined.
-- A round is over just when the laps have run out, every swan has a place, no waiting swan can reach an
-  open place by any run at any moment, or the flock has been sent off. It can be sent off at any time
-  but during a run or a climb, and only the last lap can end a round then. The leader never circles
-  past its last lap, and once a round is over, time changes nothing in it, so no more laps come off
-  the range.
-- Adding a distance to the records never lowers one, or changes another lake's.
+  the exact average, rounded down, less 10 km for each whole lap, plus 10 km for each clean join.
+- Before laps and clean joins are counted, every flock's range is at least 1,000 km, and one with no
+  shelter has exactly that.
+- A join is clean if the climb ends within 1.5 m of the place taken, and not otherwise. That's settled as
+  the swan is let go. Each clean join counts once, as the swan joins. A miss never counts, and nor does a
+  bird that's up when the round opens.
+- Adding a distance to the records keeps the longer of it and that lake's best, and changes no other
+  lake's.
 
-Those stop at the rules' own functions. That the page calls the right one for each key, and shows its
-answer, is only tested. So is the top bar's use of the best range, which it keeps from one swan's
-arrival to the next, and that starting over opens a new round.
+**Crossed-out gaps and lost stars**
 
-**The picture,** by claims in draw/guides.stet and draw/journey.stet:
+- A crossed-out gap never lights up. Some run by the front swan would light any other, given the time.
+- A swan has "no gap" when no run at any moment would bring an open place within its reach, and only then.
+- The best range is the one that "Lost stars" describes, and is never under the flock's range.
+- Once a star's distance is more than the best range, it stays so, and the flock can't fly that far in
+  that round. That the top bar strikes out those stars is only tested.
+- A star that isn't struck out may still be impossible to win, since the best range allows nothing for
+  the laps that the waiting swans would need.
 
-- While a swan is left, a gap is drawn for each open place and for no other. The gap that's lit is the
-  one that the rules pick.
-- Each sheltered gap that isn't crossed out is given one figure, and no other gap has any. It's the
-  rules' saving for that place, and so is the figure beside a swan's name on the migration. Its size in
-  a gap is only tested.
-- A gap is given a cross or a warning just if the rules give it that mark.
+**The end of a round**
 
-Those stop at the words that are handed to `shapes.label`, and at whether a mark, or a lit fill, is
-asked for. They also take Stet's model of a page on trust.
+- A round ends in four ways and no other: the laps run out, every swan has a place, no waiting swan can
+  reach an open place, or the flock is sent off.
+- The flock can be sent off at any time but during a run or a climb. Only the end of the last lap can
+  end a round during one of those.
+- The leader never circles past its last lap, and no more laps come off the range once a round is over.
+
+**The picture**
+
+- While a swan is left, a gap is drawn for each open place and for no other. It's lit, crossed out or
+  given a warning when the rules say so, and only then. Which gaps deserve a warning is only tested.
+- Each sheltered gap that isn't crossed out has one figure, and no other gap has any. The figure is what
+  a bird would save there. The one beside a swan's name on the migration is what that swan saves.
+
+Those two say what the canvas is asked to draw, and take Stet's model of a page on trust. They don't say
+that it's large enough to read, or that nothing covers it. REVIEWS.md has two cases where something does.
 
 ## What's only tested
 
-- The measuring that those claims rest on: where the places are, which are taken, the distance to them,
-  a swan's reach, how fast it runs, and how long a climb and the way back take.
+- The measurements that the claims take as given, and looking up which places are taken.
 - Which gaps have a warning. The count behind it is compared with trying every arrangement.
 - Which reason the page gives for the flock's leaving, the welcome, the sum in the results, and the
   kilometers that float up from a swan.
 - Each lake's laps and first formation, the stars that a distance earns, and looking up a record.
-- That a run which starts as a gap crosses the start line from the left gets that gap, for every swan.
+- That a run which starts as a gap crosses the start line from the left can get that gap, for every swan.
 - That the advice after a miss is something the swan can do, toward a gap that it can get.
 - That all three stars can be won on every lake, even by starting each run ten ticks early or late.
   That's about a tenth of a second. It takes no clean joins.
@@ -204,7 +212,8 @@ asked for. They also take Stet's model of a page on trust.
   presses and pauses during a climb, when "Set off now" can be used, the figures, other frame rates,
   and saving from one tab or two.
 - The layout of the menu, a round with the longest advice, eight swans' buttons, the migration and the
-  results, each in over a hundred windows. The tests use only the fonts of the machine that they run on.
+  results, each in over a hundred windows. That leaves out the flock in flight and its names. The tests
+  use only the fonts of the machine that they run on.
 
 No test checks how the sounds come out or that muting silences them, how the scenery looks, when a
 figure drops its % sign, that a warning clears an enlarged figure, or the other lettering on the canvas.
