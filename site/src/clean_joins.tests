@@ -1,31 +1,8 @@
 // Clean joins on the page, with runs that are timed to the tick.
 import test_tabs { BrowserTab, css, wait }
-import ./player { figures, leave, remark, start_playing }
+import ./player { figures, leave, remark, run_at, start_playing, wait_for }
 
 with test_tabs
-
-// Waits for a tick of a round on Dawn Mere. `now` counts hundredths of a second, in each of which
-// 0.9 of a tick passes. To save time, only the last few frames are that short.
-fn wait_for(tab: BrowserTab, edit now: Int, tick: Int) {
-  then = tick * 10 / 9 + 1
-  if then - now > 30 {
-    wait(10ms * (-now).floor_mod(10))
-    tab.set_frame_rate(10)
-    wait(100ms * (then / 10 - 1 - now.ceil_div(10)))
-    now = 10 * (then / 10 - 1)
-  }
-
-  tab.set_frame_rate(100)
-  wait(10ms * (then - now))
-  now = then
-}
-
-fn run_at(tab: BrowserTab, edit now: Int, start: Int, held: Int) {
-  wait_for(tab, edit now, start)
-  tab.key_down("space")
-  wait_for(tab, edit now, start + held)
-  tab.key_up("space")
-}
 
 fn open_small() -> BrowserTab {
   tab = start_playing()
@@ -37,16 +14,16 @@ test "a clean join counts as the swan joins, and three count in the results and 
   set_time_limit(3m)
   tab = open_small()
   var now = 0
-  run_at(tab, edit now, 386, 245)
-  wait_for(tab, edit now, 730)
+  run_at(tab, :dawn, edit now, 386, 245)
+  wait_for(tab, :dawn, edit now, 730)
   expect figures(tab)[2] == "1,000 km"
-  wait_for(tab, edit now, 731)
+  wait_for(tab, :dawn, edit now, 731)
   expect figures(tab)[2] == "1,207 km" and tab.texts(css(".goals .met")) == ["1,200 km"]
   expect remark(tab) == "Pip is first on the high wing, and saves 40%. A clean join, worth 10 km."
 
-  run_at(tab, edit now, 1419, 279)
-  run_at(tab, edit now, 2451, 313)
-  wait_for(tab, edit now, 2864)
+  run_at(tab, :dawn, edit now, 1419, 279)
+  run_at(tab, :dawn, edit now, 2451, 313)
+  wait_for(tab, :dawn, edit now, 2864)
   tab.click("Skip")
   expect tab.texts(css(".distance")) == ["1,569 km"]
   expect tab.texts(css(".sums")) == [
@@ -61,7 +38,7 @@ test "a join that's only just clean wins a star, where one that isn't wins none"
   (start, distance, stars) = each((392, "1,207 km", 1), (393, "1,197 km", 0), (380, "1,197 km", 0))
   tab = open_small()
   var now = 0
-  run_at(tab, edit now, start, 245)
+  run_at(tab, :dawn, edit now, start, 245)
   wait(1200ms)
   leave(tab)
   expect tab.texts(css(".distance")) == [distance] and tab.count(css(".results .won")) == stars
@@ -70,7 +47,7 @@ test "a join that's only just clean wins a star, where one that isn't wins none"
 test "starting over forgets a clean join" {
   tab = open_small()
   var now = 0
-  run_at(tab, edit now, 454, 281)
+  run_at(tab, :dawn, edit now, 454, 281)
   wait(1200ms)
   expect figures(tab) == ["7", "100%", "1,010 km"]
   tab.press("r")

@@ -73,6 +73,30 @@ pub fn send_swan(tab: BrowserTab, lake: Lake, edit now: Int, number: Int, place:
   now += (pause + frames(lake, held) + 12) * lake.pace / 10
 }
 
+// Waits for a tick of a round. `now` counts steps of 5 ms, which are shorter than any lake's tick.
+// To save time, only the last few frames are that short.
+pub fn wait_for(tab: BrowserTab, lake: Lake, edit now: Int, tick: Int) {
+  then = tick * 200 / lake.pace + 1
+  if then - now > 40 {
+    wait(5ms * (-now).floor_mod(20))
+    tab.set_frame_rate(10)
+    wait(100ms * ((then - 1) / 20 - now.ceil_div(20)))
+    now = 20 * ((then - 1) / 20)
+  }
+
+  tab.set_frame_rate(200)
+  wait(5ms * (then - now))
+  now = then
+}
+
+// Starts a run at this tick, and lets go `held` ticks later.
+pub fn run_at(tab: BrowserTab, lake: Lake, edit now: Int, start: Int, held: Int) {
+  wait_for(tab, lake, edit now, start)
+  tab.key_down("space")
+  wait_for(tab, lake, edit now, start + held)
+  tab.key_up("space")
+}
+
 pub fn swan_button(number: Int) -> Text { css(".roster button:nth-child({number})") }
 
 // The nearest whole number of frames, at ten a second.

@@ -1,5 +1,5 @@
 import test_tabs { BrowserTab, css, wait }
-import ./player { figures, hold_space, remark, send_swan, start_lake }
+import ./player { figures, hold_space, remark, run_at, send_swan, start_lake, wait_for }
 import ./rules/lakes { Lake }
 import ./rules/place { Place }
 
@@ -80,4 +80,44 @@ test "a star is struck out just as the lap that loses it is flown" {
   expect figures(tab)[0] == "2" and struck_out(tab) == []
   wait(100ms)
   expect figures(tab)[0] == "1" and struck_out(tab) == ["1,700 km"]
+}
+
+test "a star whose distance is exactly the best range stands until the next lap is flown" {
+  set_time_limit(3m)
+  tab = open_small(:mist)
+  var now = 0
+  run_at(tab, :mist, edit now, 486, 315)
+  wait_for(tab, :mist, edit now, 901)
+  expect remark(tab)
+    == "Sedge is last on the high wing, but saves nothing behind a gap. A clean join, worth 10 km."
+  tab.press("3")
+  run_at(tab, :mist, edit now, 1496, 187)
+  wait_for(tab, :mist, edit now, 1783)
+  expect remark(tab)
+    == "Teal is last on the low wing, but saves nothing behind a gap. A clean join, worth 10 km."
+
+  wait_for(tab, :mist, edit now, 4999)
+  expect struck_out(tab) == ["1,500 km", "1,680 km"]
+  wait_for(tab, :mist, edit now, 5000)
+  expect struck_out(tab) == ["1,250 km", "1,500 km", "1,680 km"]
+}
+
+test "a star that needs three late clean joins is never struck out, and is won" {
+  set_time_limit(3m)
+  tab = open_small(:willow)
+  var now = 0
+  always(
+    () => tab.count(css(".goals s")) == 0,
+    () => {
+      for (start, held) in [(463, 297), (4420, 255), (5386, 245), (6386, 241)] {
+        run_at(tab, :willow, edit now, start, held)
+      }
+
+      wait_for(tab, :willow, edit now, 6727)
+    },
+  )
+
+  tab.click("Skip")
+  expect tab.texts(css(".distance")) == ["1,709 km"] and tab.count(css(".results .won")) == 3
+  expect tab.has_text(css(".sums"), "plus 30 km for 3 clean joins.")
 }
