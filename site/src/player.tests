@@ -1,11 +1,16 @@
 // Steps that the page tests share.
-import test_tabs { BrowserTab, css, open_tab, role, wait }
+import test_tabs { BrowserTab, css, open_blank_tab, role, wait }
 import ./rules/lakes { Lake }
 import ./rules/pilot
 import ./rules/place { Place }
 
-pub fn open_menu() -> BrowserTab {
-  tab = open_tab("/")
+// On a touch screen, Stet's look has larger buttons and type.
+pub type Pointer = mouse | touch
+
+pub fn open_menu(pointer: Pointer = :mouse) -> BrowserTab {
+  tab = open_blank_tab()
+  if pointer == :touch { tab.add_touch_screen() }
+  tab.visit("/")
   tab.set_frame_rate(10)
   tab
 }
@@ -102,8 +107,8 @@ pub fn swan_button(number: Int) -> Text { css(".roster button:nth-child({number}
 // The nearest whole number of frames, at ten a second.
 fn frames(lake: Lake, ticks: Int) -> Int { (10 * ticks + lake.pace / 2) / lake.pace }
 
-pub fn start_lake(lake: Lake) -> BrowserTab {
-  tab = open_menu()
+pub fn start_lake(lake: Lake, pointer: Pointer = :mouse) -> BrowserTab {
+  tab = open_menu(pointer: pointer)
   tab.click(css(".lake-{lake.name}"))
   wait(200ms)
   tab.click("Play {lake.title}")
