@@ -5,7 +5,9 @@ import ./commentary
 import ./draw/journey { leader_x }
 import ./draw/orbit
 import ./draw/scene { Camera, Margins, Point, distance_top, start_x, waterline }
-import ./player { leave, open_menu, remark, send_swan, send_swans, start_lake, swan_button }
+import ./player {
+  Pointer, leave, open_menu, remark, send_swan, send_swans, start_lake, swan_button,
+}
 import ./rules/circuit
 import ./rules/formation { Formation }
 import ./rules/lakes { Lake }
@@ -15,6 +17,8 @@ import ./rules/round { Event, Round }
 with test_tabs
 
 const small_windows = [(750, 600), (568, 320), (360, 560), (320, 568)]
+
+fn each_pointer() -> Pointer { each(Pointer.mouse, Pointer.touch) }
 
 // A window, and how the picture should be lying in it.
 data Frame { tab: BrowserTab, width: F64, camera: Camera }
@@ -192,7 +196,7 @@ test "no remark is longer than the one that the layout is tried with" {
 
 test "in any window, the longest remark leaves everything in view and the lane clear" {
   set_time_limit(8m)
-  tab = start_lake(:mist)
+  tab = start_lake(:mist, pointer: each_pointer())
   first_dashboards = windows().map(((width, height)) => {
     tab.resize(width, height)
     tab.bounding_box(css(".dashboard"))
@@ -215,13 +219,40 @@ test "in any window, the longest remark leaves everything in view and the lane c
 
 test "every lake opens with everything in view and the lane clear, in the tightest windows" {
   set_time_limit(3m)
-  tab = start_lake(Lake.all[each(0..Lake.all.size)])
+  tab = start_lake(Lake.all[each(0..Lake.all.size)], pointer: each_pointer())
   tab.resize(568, 320)
   wait(2s)
   for size in [(320, 560), (560, 320), (560, 560), (562, 561), (761, 561), (1101, 561)] {
     frame = frame_at(tab, size)
     expect frame.is_bright_near(start_x, waterline - 8.0)
     frame.expect_clear_lane()
+  }
+}
+
+// A browser gives a tap to a button that's merely close by, so it isn't enough that none overlaps.
+test "a press anywhere on a star's distance starts a run, and neither ends nor pauses the round" {
+  set_time_limit(5m)
+  pointer = each_pointer()
+  tab = start_lake(:aurora, pointer: pointer)
+  for (width, height) in [(320, 560), (360, 640), (430, 932), (560, 320), (560, 560), (1280, 720)] {
+    tab.resize(width, height)
+    for goal in tab.bounding_boxes(css(".goals li")) {
+      for (across, down) in [(0.02, 0.05), (0.5, 0.05), (0.98, 0.05), (0.98, 0.95)] {
+        (x, y) = (goal.x + across * goal.width, goal.y + down * goal.height)
+        if pointer == :touch {
+          tab.finger_down(css("main"), x, y)
+          tab.finger_up()
+        } else {
+          tab.point_at(css("main"), x, y)
+          tab.pointer_down()
+          tab.pointer_up()
+        }
+
+        expect remark(tab) == "Too short a run. Liv needs 32 m of lake to fly."
+        expect tab.count(css("dialog")) == 0
+        tab.press("r")
+      }
+    }
   }
 }
 
@@ -325,7 +356,7 @@ fn Frame.expect_usable_roster(self) -> List<BoundingBox> {
 
 test "in any window, all eight swans' buttons fit, and stay where they are as swans are called" {
   set_time_limit(8m)
-  tab = start_lake(:aurora)
+  tab = start_lake(:aurora, pointer: each_pointer())
   sizes = windows() + [(1280, 720), (568, 320), (320, 568), (390, 844), (559, 800)]
   openings = sizes.map(((width, height)) => {
     tab.resize(width, height)
@@ -344,7 +375,7 @@ test "in any window, all eight swans' buttons fit, and stay where they are as sw
 
 test "a swan's button has room to say both that it's next and that it has no gap" {
   set_time_limit(3m)
-  tab = start_lake(:aurora)
+  tab = start_lake(:aurora, pointer: each_pointer())
   tab.resize(568, 320)
 
   // Thor is too heavy for the two highest places, which are all that's left. He misses, and is
