@@ -16,7 +16,7 @@ body { margin: 0; background: #141b36; }
 
 .game { position: fixed; inset: 0; overflow: hidden; color: var(--ink); }
 .game canvas { position: absolute; inset: 0; width: 100%; height: 100%; }
-.game canvas, .run, .roster {
+.game canvas, .goals, .run, .roster {
   touch-action: none;
   -webkit-user-select: none;
   user-select: none;

@@ -53,7 +53,18 @@ view Goals() {
   live best_fresh_range = outlook.best_fresh_range(@formation, @waiting, @lake_length, @clean_joins)
   live best_range = game.round.less_laps(@best_fresh_range)
 
-  <ul class="goals" aria-label="The range needed for each star">
+  // A browser gives a tap to a button that's close by, unless what's under the finger hears the
+  // mouse. So the distances take presses themselves, and do as the picture does.
+  <ul
+    class="goals"
+    aria-label="The range needed for each star"
+    on.mousedown.prevent={}
+    on.pointerdown={if event.button == 0 { game.hold(:pointer(event.id)) }}
+    on.pointermove={}
+    on.pointerup={game.release(:pointer(event.id))}
+    on.pointercancel={game.lose_grip(:pointer(event.id))}
+    on.contextmenu.prevent={}
+  >
     for landmark in game.lake.landmarks() key landmark.name {
       distance = "{landmark.kilometers.with_commas()} km"
       is_lost = landmark.kilometers > @best_range
