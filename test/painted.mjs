@@ -1,0 +1,87 @@
+#!/usr/bin/env node
+// Nothing lies over what's painted on the canvas, in any frame.
+import assert from "node:assert/strict"
+import { test } from "node:test"
+import { play, startChromium } from "./support/chromium.mjs"
+
+const open = await startChromium()
+
+// This runs in the page. After it, `painted` has the box of each swan and each line of words in the
+// latest frame.
+function watchCanvas() {
+  const pen = document.querySelector("canvas").getContext("2d")
+  function note(name, left, top, right, bottom) {
+    const [from, to] = [{ x: left, y: top }, { x: right, y: bottom }].map(it => pen.getTransform().transformPoint(it))
+    painted.push({ name, box: new DOMRect(from.x, from.y, to.x - from.x, to.y - from.y) })
+  }
+
+  window.painted = []
+  window.overlap = (a, b) => a.left < b.right && b.left < a.right && a.top < b.bottom && b.top < a.bottom
+
+  // Each frame begins by setting the camera.
+  pen.setTransform = (...matrix) => {
+    pen.reset()
+    painted = []
+    CanvasRenderingContext2D.prototype.setTransform.apply(pen, matrix)
+  }
+
+  pen.fillText = words => {
+    const half = pen.measureText(words).width / 2
+    if (pen.globalAlpha > 0) note(words, -half, -9, half, 9)
+  }
+
+  // A swan is known by its beak, and a reflection by being faint. The box holds any beat of the wings.
+  pen.stroke = () => {
+    if (pen.strokeStyle === "#f08a3c" && pen.globalAlpha === 1) note("a swan", -58, -60, 58, 30)
+  }
+}
+
+// This runs in the page, from the frame in which the flock sets off until the results appear.
+async function watchFlight() {
+  const [seen, covered] = [new Set(), new Set()]
+  let fewestSwans = Infinity
+  for (let count = 0; !document.querySelector(".results"); count++) {
+    const parts = [...document.querySelectorAll("h1, p, button")].map(element => ({
+      name: element.ariaLabel ?? element.textContent.replace(/[\d,]+ km/, "the count"),
+      box: element.getBoundingClientRect(),
+    }))
+    const words = painted.filter(it => it.name !== "a swan")
+    fewestSwans = Math.min(fewestSwans, painted.length - words.length)
+    for (const it of painted) {
+      seen.add(it.name)
+      if (it.box.top < 0 || it.box.bottom > innerHeight) covered.add(`the window's edge covers ${it.name}`)
+      for (const other of words.includes(it) ? [...parts, ...words] : parts) {
+        if (other !== it && overlap(it.box, other.box)) covered.add(`${other.name} covers ${it.name}`)
+      }
+    }
+
+    await frame(count < 6 ? 17 : 100)
+  }
+
+  return { seen: [...seen], covered: [...covered], fewestSwans }
+}
+
+async function openWatched([width, height], device) {
+  const tab = await open(device)
+  await tab.resize(width, height)
+  await tab.run(watchCanvas)
+  return tab
+}
+
+for (const size of [[844, 390], [568, 320]]) {
+  test(`nothing covers Dawn Mere's high wing as it migrates, at ${size.join(" by ")}`, async () => {
+    const tab = await openWatched(size)
+    const runs = [[386, 245], [1419, 279], [2451, 313]]
+    await play(tab, "Dawn Mere", runs, 2864)
+    const { seen, covered, fewestSwans } = await tab.run(watchFlight)
+    assert.deepEqual(covered, [])
+    assert.equal(fewestSwans, 4)
+    for (const name of ["Greta", "Pip 40%", "Alba 50%", "Otto 60%"]) assert(seen.includes(name), name)
+
+    await tab.click("All lakes")
+    await play(tab, "Dawn Mere", runs, 2864)
+    await tab.click("Skip")
+    assert.deepEqual(await tab.texts(".results h2"), ["1,569 km"])
+    await tab.close()
+  })
+}
