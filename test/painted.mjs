@@ -7,7 +7,7 @@ import { play, startChromium } from "./support/chromium.mjs"
 const open = await startChromium()
 
 // This runs in the page. After it, `painted` has the box of each swan and each line of words in the
-// latest frame.
+// latest frame. To save time, nothing is really painted.
 function watchCanvas() {
   const pen = document.querySelector("canvas").getContext("2d")
   function note(name, left, top, right, bottom) {
@@ -20,11 +20,11 @@ function watchCanvas() {
 
   // Each frame begins by setting the camera.
   pen.setTransform = (...matrix) => {
-    pen.reset()
     painted = []
     CanvasRenderingContext2D.prototype.setTransform.apply(pen, matrix)
   }
 
+  for (const step of ["arc", "ellipse", "fill", "fillRect", "lineTo", "moveTo", "strokeText"]) pen[step] = () => {}
   pen.fillText = words => {
     const half = pen.measureText(words).width / 2
     if (pen.globalAlpha > 0) note(words, -half, -9, half, 9)
@@ -84,4 +84,44 @@ for (const size of [[844, 390], [568, 320]]) {
     assert.deepEqual(await tab.texts(".results h2"), ["1,569 km"])
     await tab.close()
   })
+}
+
+// Between them these put a swan in every place, and end a round in every way. Gale Loch opens with
+// the highest place taken, and Little Tarn with the lowest.
+const departures = [
+  ...[100, 200, 350, 500, 650, 750, 850, 950].map(tick => ({ lake: "Gale Loch", tick, isSentOff: true, swans: 9 })),
+  { lake: "Little Tarn", tick: 850, isSentOff: true, swans: 8 },
+
+  // Pip has missed, far above the flock.
+  { lake: "Dawn Mere", runs: [[0, 375]], tick: 476, isSentOff: true, swans: 4 },
+  { lake: "Dawn Mere", tick: 7000, swans: 4 },
+  { lake: "Little Tarn", runs: [[383, 284], [1425, 191], [2455, 269], [3387, 229]], tick: 3716, swans: 8 },
+  {
+    lake: "Northern Light",
+    runs: [[419, 279], [1456, 253], [2386, 245], [3451, 316], [4491, 251], [5390, 193], [6486, 316], [7420, 255]],
+    tick: 7775,
+    swans: 9,
+  },
+]
+
+const windows = [[560, 320], [844, 390], [320, 560], [1280, 720], [560, 561], [390, 844], [750, 600]]
+
+for (const [i, { lake, runs = [], tick, isSentOff, swans }] of departures.entries()) {
+  for (const hasTouch of [false, true]) {
+    const size = windows[(hasTouch ? i : i + 3) % windows.length]
+    test(`nothing covers a flock that leaves ${lake} at tick ${tick}, at ${size.join(" by ")}`, async () => {
+      const tab = await openWatched(size, { hasTouch })
+      await play(tab, lake, runs, tick)
+      if (isSentOff) {
+        await tab.click("Set off now")
+        await tab.wait(1)
+      }
+
+      assert.equal((await tab.texts(".odometer")).length, 1)
+      const { covered, fewestSwans } = await tab.run(watchFlight)
+      assert.deepEqual(covered, [])
+      assert.equal(fewestSwans, swans)
+      await tab.close()
+    })
+  }
 }
