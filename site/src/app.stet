@@ -5,7 +5,7 @@ import ./game
 import ./help { Help }
 import ./keys
 import ./menu { Menu }
-import ./results { Odometer, Results }
+import ./results { Results }
 import ./stage { Stage }
 import ./top_bar { TopBar }
 
@@ -15,8 +15,7 @@ view Page() {
     match game.phase {
       :choosing => <Menu/>
       :playing => <Dashboard/>
-      :migrating(flight) if flight.has_landed() => <Results kilometers={flight.kilometers}/>
-      :migrating(flight) => <Odometer flight={flight}/>
+      :migrating(flight) => if flight.has_landed() { <Results kilometers={flight.kilometers}/> }
     }
     <TopBar/>
     if game.is_paused { <Help/> }

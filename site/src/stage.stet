@@ -44,6 +44,9 @@ fn animate(canvas: HTMLCanvasElement) {
     last_frame = now
     game.advance(elapsed)
 
+    // The round may just have ended, so the words have to catch up before they're measured.
+    await next_draw()
+
     // The camera trails its subject a little, so that it never jumps.
     catch_up = min(1.0, 4.0 * elapsed)
     focus = scene.blend(focus, subject(), catch_up)
@@ -57,6 +60,13 @@ fn animate(canvas: HTMLCanvasElement) {
 fn round_margins() -> Margins? {
   (goals, dashboard) = (try page.rect(".goals"), try page.rect(".dashboard"))
   Margins { top: goals.y + goals.height, bottom: dashboard.height }
+}
+
+// The same during the flight. Its count is in the top bar, or else at the foot of the window.
+fn flight_margins() -> Margins? {
+  (bar, count) = (try page.rect(".top-bar"), try page.rect(".odometer"))
+  bottom = if count.overlaps(bar) { 0.0 } else { F64(Window.size().1) - count.y }
+  Margins { top: bar.height, bottom }
 }
 
 // The x that a narrow window should keep in view.
@@ -93,7 +103,11 @@ fn fit(canvas: HTMLCanvasElement, pen: Pen, focus: F64, margins: Margins) -> Cam
     canvas.height = height
   }
 
-  camera = Camera(F64(width) / ratio, F64(height) / ratio, focus, margins: margins)
+  var camera = Camera(F64(width) / ratio, F64(height) / ratio, focus, margins: margins)
+  if game.flight is some(flight) and flight_margins() is some(taken) {
+    camera = camera.framing(journey.highest_y(game.round, flight), journey.lowest_y, taken)
+  }
+
   scale = camera.scale * ratio
   pen.set_transform(scale, 0, 0, scale, -camera.left * scale, -camera.top * scale)
   pen.line_cap = :round

@@ -30,6 +30,10 @@ h1 { flex: 1; align-self: center; min-width: 0; margin: 0; font: clamp(1.15rem, 
   .goals { font-size: 0.8rem; }
 }
 
+@media (orientation: landscape) {
+  header:has(:global(.odometer)) :is(.heading, h1) { flex: none; align-self: start; }
+}
+
 /* The longest name would touch the buttons, in any font that's wider than Times. */
 @media (max-width: 350px) {
   h1 { font-size: 1rem; }

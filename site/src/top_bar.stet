@@ -1,12 +1,15 @@
-// The strip along the top, which names the lake and what's needed for each star.
+// The strip along the top, which names the lake and what's needed for each star, or counts
+// the migration's kilometers.
 import icons { Icon }
 import ./game
+import ./results { Odometer }
 import ./rules/outlook
 import ./sound
 
 pub view TopBar() {
-  <header>
+  <header class="top-bar">
     if game.phase != :choosing { <Heading/> }
+    if game.flight is some(flight) and not flight.has_landed() { <Odometer flight={flight}/> }
     if game.phase == :playing {
       <button class="glass" disabled={not game.round.can_leave()} on.click={game.leave_early()}>
         "Set off now"

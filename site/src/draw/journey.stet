@@ -24,6 +24,17 @@ const coasting_speed = 2000.0
 // The leader holds this x while the land slides by.
 pub const leader_x = 990.0
 
+// No swan or name is ever drawn below this, even as the low wing lands.
+pub const lowest_y = waterline + 135.0
+
+// Nor is any above this, at this moment of the flight.
+pub fn highest_y(round: Round, flight: Migration) -> F64 {
+  leader = runner.leader_position(round, 0.0)
+  var y = settling(round, flight).at.y
+  for member in round.formation.members { y = min(y, in_flight(leader, member.place, flight).at.y) }
+  y - bird.wing_height
+}
+
 // A landmark is level with the leader just as the flock has flown that far.
 fn landmark_x(landmark: Landmark, flight: Migration) -> F64 {
   leader_x + (F64(landmark.kilometers) - flight.flown()) * units_a_kilometer
@@ -77,11 +88,7 @@ pub fn draw_left_behind(pen: Pen, backdrop: Backdrop, round: Round, flight: Migr
   pen.save()
   pen.translate(-backdrop.scroll, 0)
   runner.draw_line(pen, round, backdrop.seconds)
-  last = runner.pose(round, 0.0)
-  now = last.toward(
-    Pose { ..last, at: Point { x: last.at.x, y: waterline }, pitch: 0.0 },
-    ease(flight.seconds),
-  )
+  now = settling(round, flight)
   if now.at.y < waterline - 4.0 {
     bird.draw_flying(pen, swan, now, Wingbeat { phase: backdrop.seconds * 5.0, depth: 0.45 })
   } else {
@@ -89,6 +96,15 @@ pub fn draw_left_behind(pen: Pen, backdrop: Backdrop, round: Round, flight: Migr
   }
 
   pen.restore()
+}
+
+// The front swan may have been in the air as the flock left.
+fn settling(round: Round, flight: Migration) -> Pose {
+  last = runner.pose(round, 0.0)
+  last.toward(
+    Pose { ..last, at: Point { x: last.at.x, y: waterline }, pitch: 0.0 },
+    ease(flight.seconds),
+  )
 }
 
 pub fn draw_flock(pen: Pen, backdrop: Backdrop, round: Round, flight: Migration) {
@@ -102,7 +118,9 @@ pub fn draw_flock(pen: Pen, backdrop: Backdrop, round: Round, flight: Migration)
 
   leader = runner.leader_position(round, 0.0)
   flock.draw(pen, round.formation, backdrop.seconds, place => in_flight(leader, place, flight))
-  pen.global_alpha = ease(flight.seconds - 2.0) * (1.0 - ease(flight.descended() * 5.0))
+
+  // The names are gone before the lowest comes down to the landmarks' names.
+  pen.global_alpha = ease(flight.seconds - 2.0) * (1.0 - ease(flight.descended() * 8.0))
   for member in round.formation.members {
     draw_name(pen, round, member, in_flight(leader, member.place, flight))
   }

@@ -84,6 +84,22 @@ fn scale_to_fit(y: F64, pixel: F64, margins: Margins) -> F64 {
   min(pixel / (y - flock_top), (pixel - margins.top) / (y - guides_top))
 }
 
+// Slides the picture as little as will keep all that's between two of its heights out of the
+// margins, and shrinks it if that isn't enough.
+pub fn Camera.framing(self, from_y: F64, to_y: F64, margins: Margins) -> Camera {
+  window_height = @height * @scale
+  room = max(window_height - margins.top - margins.bottom, window_height / 4.0)
+  scale = min(@scale, room / (to_y - from_y))
+  shown_width = @width * @scale / scale
+  Camera {
+    scale,
+    left: @left - (shown_width - @width) / 2.0,
+    top: min(max(@top, to_y - (margins.top + room) / scale), from_y - margins.top / scale),
+    width: shown_width,
+    height: window_height / scale,
+  }
+}
+
 // The size of the buoy's distance, in units.
 pub fn Camera.distance_size(self) -> F64 { max(16.0, least_type / @scale) }
 

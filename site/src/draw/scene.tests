@@ -40,3 +40,28 @@ test "a roomy window's picture isn't moved by its margins, and a tiny one still 
   expect Camera(1280.0, 720.0, start_x, margins: margins) == Camera(1280.0, 720.0, start_x)
   expect Camera(100.0, 50.0, start_x, margins: margins).scale > 0.0
 }
+
+// The fewest pixels between a band of the picture and the margins.
+fn clearance(camera: Camera, from_y: F64, to_y: F64, margins: Margins) -> F64 {
+  min(
+    (from_y - camera.top) * camera.scale - margins.top,
+    (camera.bottom() - to_y) * camera.scale - margins.bottom,
+  )
+}
+
+test "framing keeps a band of the picture between any margins, and leaves alone one that's there" (
+  size: (Side, Side),
+  shares: (Percent, Percent),
+  height_share: Percent,
+) {
+  (window_width, window_height) = (F64(size.0), F64(size.1))
+  margins = Margins { top: F64(shares.0), bottom: F64(shares.1) } * (window_height / 300.0)
+  (from_y, to_y) = (8.0 * F64(height_share) - 100.0, 880.0)
+  resting = Camera(window_width, window_height, start_x)
+  framed = resting.framing(from_y, to_y, margins)
+  expect clearance(framed, from_y, to_y, margins) > -0.001
+  expect (framed.width * framed.scale - window_width).abs() < 0.001
+  if clearance(resting, from_y, to_y, margins) > 0.001 {
+    expect framed.scale == resting.scale and framed.top == resting.top
+  }
+}
