@@ -6,7 +6,7 @@ import ./draw/journey { leader_x }
 import ./draw/orbit
 import ./draw/scene { Camera, Margins, Point, distance_top, start_x, waterline }
 import ./player {
-  Pointer, leave, open_menu, remark, send_swan, send_swans, start_lake, swan_button,
+  Pointer, leave, open_menu, remark, run_at, send_swan, send_swans, start_lake, swan_button,
 }
 import ./rules/circuit
 import ./rules/formation { Formation }
@@ -264,8 +264,10 @@ test "the menu's title is clear of the buttons in a squarish window" {
   expect_clear_menu(tab)
 }
 
-// The card scrolls if it has to, so what's on it has to be inside it too.
+// The card scrolls if it has to, so what's on it has to be inside it too. The focus may have
+// scrolled it to a button.
 fn expect_clear_results(tab: BrowserTab) {
+  tab.scroll_by(css(".results"), 0.0, -1000.0)
   expect_clear(tab, "h1, main > header button, .results")
   parts = tab.bounding_boxes(css(".results :is(h2, .stars, p, li, button)"))
   expect_apart(tab.bounding_box(css(".results")), parts)
@@ -338,6 +340,50 @@ test "the pause screen fits across the smallest windows, with its buttons in vie
     expect_clear(tab, "dialog")
     expect_apart(tab.bounding_box(css("dialog")), tab.bounding_boxes(css("dialog :is(h2, button)")))
   }
+}
+
+test "the pause screen's buttons are whole on the narrowest phone, and as big as a finger" {
+  tab = start_lake(:dawn, pointer: :touch)
+  tab.resize(320, 568)
+  tab.tap("Pause")
+  wait(500ms)
+  expect tab.texts(css("dialog button")) == ["Resume", "Start over", "All lakes"]
+  expect_clear(tab, "dialog")
+  expect_apart(tab.bounding_box(css("dialog")), tab.bounding_boxes(css("dialog button")))
+  expect_finger_sized(tab, "dialog button")
+}
+
+fn expect_finger_sized(tab: BrowserTab, buttons: Str) {
+  expect tab.bounding_boxes(css(buttons)).all(button => min(button.width, button.height) >= 44.0)
+}
+
+test "the menu's title is clear of the buttons on the smallest phones that are on their sides" {
+  tab = open_menu(pointer: :touch)
+  tab.resize(each(568, 560), 320)
+  expect_clear_menu(tab)
+  expect_finger_sized(tab, "button")
+}
+
+test "a new best on Gale Loch leaves the results' buttons whole on the smallest phone" {
+  set_time_limit(3m)
+  tab = open_menu(pointer: :touch)
+  tab.resize(568, 320)
+  tab.store(:local, "records", `{"kilometers": {"gale": 1100}}`)
+  tab.tap(css(".lake-gale"))
+  wait(200ms)
+  tab.tap("Play Gale Loch")
+  var now = 0
+  for (start, held) in [(387, 241), (1386, 245), (2457, 237)] {
+    run_at(tab, :gale, edit now, start, held)
+  }
+
+  wait(1s)
+  leave(tab)
+  expect tab.texts(css(".distance")) == ["1,510 km"]
+  expect tab.texts(css(".record")) == ["A new best! You had flown 1,100 km."]
+  expect tab.texts(css(".results button")) == ["Next lake", "Try again", "All lakes"]
+  expect_clear_results(tab)
+  expect_finger_sized(tab, ".results button")
 }
 
 // The buttons are big enough, all their words are inside them, and the lane is clear of them.
