@@ -165,7 +165,7 @@ fn windows() -> List<(Int, Int)> {
   var sizes = widths.flat_map(
     width => [320, 400, 441, 560, 561, 640, 641, 701, 1102].map(height => (width, height))
   )
-  sizes.extend([(359, 640), (639, 360), (640, 360)])
+  sizes.extend([(359, 640), (639, 360), (640, 360), (320, 844), (390, 701)])
   var rng = random.new(1)
   for _ in 0..40 { sizes.push((320 + rng.below(1000), 320 + rng.below(600))) }
   sizes.filter(((width, height)) => max(width, height) >= 560)
@@ -256,7 +256,10 @@ test "a press anywhere on a star's distance starts a run, and neither ends nor p
   }
 }
 
-fn expect_clear_menu(tab: BrowserTab) { expect_clear(tab, "h1, p, button") }
+fn expect_clear_menu(tab: BrowserTab) {
+  expect_clear(tab, "h1, p, button")
+  expect not tab.overflows_horizontally(css(".menu"))
+}
 
 test "the menu's title is clear of the buttons in a squarish window" {
   tab = open_menu()
@@ -275,7 +278,7 @@ fn expect_clear_results(tab: BrowserTab) {
 
 // Nine swans, two landmarks, clean joins, a new best and three buttons make the fullest results.
 fn fullest_migration() -> BrowserTab {
-  tab = start_lake(:gale)
+  tab = start_lake(:gale, pointer: each_pointer())
   tab.resize(568, 320)
   leave(tab)
   tab.click("Try again")
@@ -295,7 +298,7 @@ test "all of the results show on a phone that's on its side" {
 
 test "in any window, all of the menu shows, with a record on every lake and the longest advice" {
   set_time_limit(3m)
-  tab = open_menu()
+  tab = open_menu(pointer: each_pointer())
   records = Lake.all.map(lake => "\"{lake.name}\": 1888").join(", ")
   tab.store(:local, "records", "\{\"kilometers\": \{{records}}}")
   wordiest = Lake.all.max_by(lake => lakes.advice(lake).size) else panic("there are no lakes")
@@ -332,7 +335,7 @@ test "in any window, the migration's words are clear of the swans that land, and
 }
 
 test "the pause screen fits across the smallest windows, with its buttons in view" {
-  tab = start_lake(:dawn)
+  tab = start_lake(:dawn, pointer: each_pointer())
   tab.click("Pause")
   wait(500ms)
   for (width, height) in [(320, 560), (560, 320)] {
