@@ -10,6 +10,10 @@
   --mint: #9df5d8;
   --glass: rgb(13 18 42 / 0.88);
   --font-heading: "Iowan Old Style", "Palatino Linotype", Palatino, Georgia, serif;
+
+  /* The top bar's buttons are 2.75rem high for a finger. */
+  --above-buttons: clamp(0.5rem, 2vh, 1.1rem);
+  --below-buttons: calc(var(--above-buttons) + 2.9rem);
 }
 
 body { margin: 0; background: #141b36; }

@@ -16,7 +16,7 @@
 hgroup { display: block; text-shadow: 0 1px 12px rgb(8 12 30 / 0.55); }
 
 /* The title leaves room beside it for the top bar's buttons, unless it's below them. */
-h1 { width: fit-content; margin: 0 auto; font: clamp(2rem, min(9vh, 12.5vw - 2.8rem), 4.6rem)/1.1 var(--font-heading); }
+h1 { width: fit-content; margin: 0 auto; font: min(max(2rem, 9vh), 12.5vw - 2.8rem, 4.6rem)/max(1.1em, 2.2rem) var(--font-heading); }
 hgroup p { margin: 0.4rem 0 0; text-wrap: balance; color: var(--ink); font-size: clamp(0.9rem, 2.4vh, 1.2rem); }
 
 .start { display: grid; justify-items: center; gap: 0.6rem; }
@@ -57,9 +57,13 @@ hgroup p { margin: 0.4rem 0 0; text-wrap: balance; color: var(--ink); font-size:
 }
 
 @media (max-width: 700px) and (orientation: portrait) {
-  .menu { padding-top: 3.6rem; }
+  .menu { padding-top: var(--below-buttons); }
   h1 { font-size: clamp(2rem, min(9vh, 10vw), 4.6rem); }
   .lakes { grid-template-columns: repeat(3, 1fr); gap: 0.45rem; }
+}
+
+@media (max-width: 359px) {
+  .lake small { font-size: 0.8rem; }
 }
 
 @media (max-height: 560px) and (orientation: landscape) {

@@ -10,13 +10,14 @@ p { margin: 0; }
 }
 
 .results {
+  --top: max(var(--below-buttons), 9vh);
   position: absolute;
-  inset: max(3.4rem, 9vh) 0.75rem auto;
+  inset: var(--top) 0.75rem auto;
   display: grid;
   justify-items: center;
   gap: clamp(0.35rem, 1.6vh, 0.9rem);
   max-width: 37rem;
-  max-height: calc(100% - max(3.4rem, 9vh) - 0.5rem);
+  max-height: calc(100% - var(--top) - 0.5rem);
   margin-inline: auto;
   padding: clamp(0.7rem, 3vh, 1.75rem);
   overflow-y: auto;
@@ -39,10 +40,10 @@ p { margin: 0; }
 .savings .sheltered { background: rgb(157 245 216 / 0.14); color: var(--mint); }
 .savings .left { color: #ffb9ad; }
 
-@media (max-height: 440px), (max-height: 700px) and (max-width: 440px) {
-  .results { gap: 0.3rem; padding: 0.6rem; font-size: 0.8rem; line-height: 1.25; }
-  .verdict { font-size: 0.95rem; }
-  .savings { gap: 0.2rem; }
+@media (max-height: 440px), (max-height: 700px) and (max-width: 440px), (max-height: 950px) and (max-width: 389px) {
+  .results { gap: 0.3rem; padding: 0.5rem 0.6rem; font-size: 0.8rem; line-height: 1.25; }
+  .verdict { font-size: 0.875rem; }
+  .savings { gap: 0.2rem; font-size: 0.75rem; }
   .savings li { padding-inline: 0.45rem; }
   .results footer { gap: 0.4rem; }
   .results button { padding-inline: 0.65rem; }
@@ -62,5 +63,5 @@ p { margin: 0; }
 
 /* A tall window has the flock near the top, and open water below. */
 @media (orientation: portrait) {
-  .odometer { position: fixed; inset: auto 0 3vh; gap: 0.3rem; }
+  .odometer { position: fixed; inset: auto 0 2vh; gap: 0.15rem; }
 }

@@ -6,7 +6,7 @@ header {
   align-items: start;
   justify-content: end;
   gap: 0.35rem 0.4rem;
-  padding: clamp(0.5rem, 2vh, 1.1rem) clamp(0.75rem, 2.2vw, 1.75rem);
+  padding: var(--above-buttons) clamp(0.75rem, 2.2vw, 1.75rem);
   pointer-events: none;
 }
 
