@@ -88,3 +88,70 @@ test("at 24 pixels, the menu and a round on Northern Light fit a laptop and two 
 test("the advice still grows at 1280 by 720", async () => {
   assert(await adviceSize(24, 1280, 720) > await adviceSize(16, 1280, 720))
 })
+
+// Windows within README.md's limit, on each side of a change of layout or of the room for type.
+const widths = [320, 359, 360, 390, 441, 559, 560, 639, 640, 700, 701, 761, 900, 901, 1100, 1101, 1280, 1920]
+const heights = [320, 390, 440, 441, 560, 561, 641, 701, 760, 844, 951, 1400]
+const windows = widths.flatMap(width => heights.map(height => [width, height])).filter(size => Math.max(...size) >= 560)
+
+const records = { dawn: 1888, willow: 1888, tarn: 1888, gale: 1100, mist: 1888, aurora: 1888 }
+
+// How to reach the fullest case of each screen, and some words that it then shows.
+const screens = {
+  async "the menu"(tab) {
+    await tab.click("Misty Fen")
+    return "The mist hides the start line."
+  },
+  async "eight swans' buttons"(tab) {
+    await play(tab, "Northern Light", [], 0)
+    await tab.key("keydown", " ")
+    await tab.click("8 Freya")
+    return "11 kgnext"
+  },
+  async "the pause screen"(tab) {
+    await play(tab, "Dawn Mere", [], 0)
+    await tab.click("Pause")
+    return "Paused"
+  },
+  async "the longest advice"(tab) {
+    await play(tab, "Misty Fen", [[453, 297], [1495, 203], [2496, 187], [3414, 343]], 3857)
+    return "Sedge is sheltered now. A clean join, worth 10 km."
+  },
+  async "the migration"(tab) {
+    await play(tab, "Little Tarn", [[383, 284], [1425, 191], [2455, 269], [3387, 229]], 3716)
+    await tab.wait(9000)
+    return "No swan on the lake can reach a gap."
+  },
+  async "the results"(tab) {
+    await play(tab, "Gale Loch", [[387, 241], [1386, 245], [2457, 237]], 2900)
+    await tab.click("Set off now")
+    await tab.click("Skip")
+    return "A new best!"
+  },
+}
+
+for (const [screen, reach] of Object.entries(screens)) {
+  test(`in any window, with either pointer, at 16 or 24 pixels, nothing is cut off or covered: ${screen}`, async () => {
+    const devices = [16, 24].flatMap(fontSize => [false, true].map(hasTouch => ({ fontSize, hasTouch })))
+    const found = await Promise.all(devices.map(async device => {
+      const tab = await open({ ...device, records })
+      const words = await reach(tab)
+      assert((await tab.texts("main"))[0].includes(words), words)
+      const seen = []
+      for (const size of windows) seen.push(...await flawsAt(tab, ...size))
+      await tab.close()
+      return seen.map(flaw => `${flaw}, with ${JSON.stringify(device)}`)
+    }))
+
+    assert.deepEqual(found.flat(), [])
+  })
+}
+
+test("asking for larger type never makes it smaller, and a large window gives all that's asked for", async () => {
+  for (const size of [[320, 560], [568, 320], [390, 844], [1152, 720]]) {
+    const sizes = await Promise.all([16, 18, 20, 24].map(fontSize => adviceSize(fontSize, ...size)))
+    assert.deepEqual(sizes, sizes.toSorted((a, b) => a - b))
+  }
+
+  assert.equal(await adviceSize(24, 1920, 1080), 26.4)
+})

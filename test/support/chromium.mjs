@@ -134,7 +134,7 @@ async function openTab(sendToBrowser, url, { fontSize = 16, hasTouch = false, re
   return tab
 }
 
-const ticksASecond = { "Dawn Mere": 90, "Little Tarn": 100, "Gale Loch": 130, "Northern Light": 120 }
+const ticksASecond = { "Dawn Mere": 90, "Little Tarn": 100, "Gale Loch": 130, "Misty Fen": 100, "Northern Light": 120 }
 
 // Starts a lake from the menu, and plays it up to a tick. Each run is the tick that it starts at,
 // and how many it lasts.
