@@ -16,6 +16,22 @@
   --below-buttons: calc(var(--above-buttons) + 2.9rem);
 }
 
+/* Sizes are in rems, and the layout is chosen by the window's pixels. So the type follows the
+   browser's font size past 16 pixels only while the window has the rems that its layout needs. */
+:root {
+  --rems-across: 20;
+  --rems-down: 20;
+  font-size: min(1rem, max(16px, min(100vw / var(--rems-across), 100dvh / var(--rems-down))));
+}
+
+@media (min-width: 360px) { :root { --rems-across: 24.5; } }
+@media (min-width: 560px) { :root { --rems-across: 35; } }
+@media (min-width: 640px) { :root { --rems-across: 44; } }
+@media (min-width: 901px) { :root { --rems-across: 52; } }
+@media (min-width: 1101px) { :root { --rems-across: 64; } }
+@media (min-height: 441px) { :root { --rems-down: 27.5; } }
+@media (orientation: portrait) { :root { --rems-down: 47.5; } }
+
 body { margin: 0; background: #141b36; }
 
 .game { position: fixed; inset: 0; overflow: hidden; color: var(--ink); }

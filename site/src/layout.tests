@@ -165,7 +165,7 @@ fn windows() -> List<(Int, Int)> {
   var sizes = widths.flat_map(
     width => [320, 400, 441, 560, 561, 640, 641, 701, 1102].map(height => (width, height))
   )
-  sizes.extend([(359, 640), (639, 360), (640, 360), (320, 951), (390, 701)])
+  sizes.extend([(359, 640), (639, 360), (640, 360), (320, 844), (390, 701)])
   var rng = random.new(1)
   for _ in 0..40 { sizes.push((320 + rng.below(1000), 320 + rng.below(600))) }
   sizes.filter(((width, height)) => max(width, height) >= 560)

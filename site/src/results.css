@@ -40,7 +40,7 @@ p { margin: 0; }
 .savings .sheltered { background: rgb(157 245 216 / 0.14); color: var(--mint); }
 .savings .left { color: #ffb9ad; }
 
-@media (max-height: 440px), (max-height: 700px) and (max-width: 440px), (max-height: 950px) and (max-width: 389px) {
+@media (max-height: 440px), (max-height: 700px) and (max-width: 440px), (max-width: 389px) {
   .results { gap: 0.3rem; padding: 0.5rem 0.6rem; font-size: 0.8rem; line-height: 1.25; }
   .verdict { font-size: 0.875rem; }
   .savings { gap: 0.2rem; font-size: 0.75rem; }

@@ -1,5 +1,5 @@
 /* A press between two buttons mustn't fall through to the picture, where it would start a run. */
-.roster { grid-area: roster; display: flex; justify-content: center; justify-self: center; gap: 4px; pointer-events: auto; }
+.roster { grid-area: roster; display: flex; justify-content: center; justify-self: center; gap: 4px; max-width: 100%; pointer-events: auto; }
 
 /* A button's size doesn't depend on its words, so nothing moves when they change. */
 button {
@@ -34,7 +34,6 @@ mark { padding: 0 0.15em; border-radius: 0.25em; background: var(--ink); color: 
 
 /* From here down, "no gap" may need a third line. */
 @media (max-width: 1100px) {
-  .roster { max-width: 100%; }
   button { height: max(2.25rem, 36px); font-size: 0.72rem; line-height: 1; }
   small { font-size: 0.625rem; }
 }

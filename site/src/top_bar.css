@@ -34,8 +34,9 @@ h1 { flex: 1; align-self: center; min-width: 0; margin: 0; font: clamp(1.15rem, 
   header:has(:global(.odometer)) :is(.heading, h1) { flex: none; align-self: start; }
 }
 
-/* The longest name would touch the buttons, in any font that's wider than Times. */
+/* The longest name would touch the buttons, and the goals the edge, in any font that's a little wide. */
 @media (max-width: 350px) {
   h1 { font-size: 1rem; }
+  .goals { font-size: 0.875rem; }
   button:not(.icon) { padding-inline: 0.6rem; }
 }

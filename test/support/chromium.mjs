@@ -34,7 +34,7 @@ export async function startChromium() {
   const closed = new Promise(done => browser.on("close", done))
   const send = connect(browser.stdio[3], browser.stdio[4])
   after(async () => {
-    send("Browser.close")
+    browser.kill()
     await closed
     server.close()
     rmSync(profile, { recursive: true, force: true, maxRetries: 5 })
@@ -58,6 +58,7 @@ function connect(commands, answers) {
 
   return (method, params, sessionId) => new Promise((resolve, reject) => {
     waiting.set(++lastId, { resolve, reject })
+    setTimeout(() => reject(new Error(`Chromium didn't answer ${method}`)), 120_000).unref()
     commands.write(JSON.stringify({ id: lastId, method, params, sessionId }) + "\0")
   })
 }
