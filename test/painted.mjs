@@ -125,3 +125,29 @@ for (const [i, { lake, runs = [], tick, isSentOff, swans }] of departures.entrie
     })
   }
 }
+
+// This runs in the page, for as long as these words are painted.
+async function watchFloating(words) {
+  const [heights, beside, covered] = [[], new Set(), new Set()]
+  for (let floating; floating = painted.find(it => it.name === words); await frame(11)) {
+    heights.push(floating.box.y)
+    for (const other of painted.filter(it => it !== floating && it.name !== "a swan")) {
+      beside.add(other.name.replace("%", ""))
+      if (overlap(floating.box, other.box)) covered.add(other.name)
+    }
+  }
+
+  return { heights, beside: [...beside], covered: [...covered] }
+}
+
+for (const size of [[1280, 720], [568, 320]]) {
+  test(`Pip's kilometers float up clear of the gaps' figures, at ${size.join(" by ")}`, async () => {
+    const tab = await openWatched(size)
+    await play(tab, "Dawn Mere", [[385, 209]], 694)
+    const { heights, beside, covered } = await tab.run(watchFloating, "+207 km")
+    assert.deepEqual(covered, [])
+    assert(beside.includes("40") && beside.includes("50"))
+    assert(heights.length > 165 && heights.at(-1) < heights[0])
+    await tab.close()
+  })
+}
