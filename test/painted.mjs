@@ -6,8 +6,8 @@ import { play, startChromium } from "./support/chromium.mjs"
 
 const open = await startChromium()
 
-// This runs in the page. After it, `painted` has the box of each swan and each line of words in the
-// latest frame. To save time, nothing is really painted.
+// This runs in the page. After it, `painted` has the box of each swan, mark and line of words in
+// the latest frame. To save time, nothing is really painted.
 function watchCanvas() {
   const pen = document.querySelector("canvas").getContext("2d")
   function note(name, left, top, right, bottom) {
@@ -24,7 +24,10 @@ function watchCanvas() {
     CanvasRenderingContext2D.prototype.setTransform.apply(pen, matrix)
   }
 
-  for (const step of ["arc", "ellipse", "fill", "fillRect", "lineTo", "moveTo", "strokeText"]) pen[step] = () => {}
+  for (const step of ["arc", "ellipse", "fill", "fillRect", "moveTo", "strokeText"]) pen[step] = () => {}
+  let path = []
+  pen.beginPath = () => { path = [] }
+  pen.lineTo = (x, y) => path.push({ x, y })
   pen.fillText = words => {
     const half = pen.measureText(words).width / 2
     if (pen.globalAlpha > 0) note(words, -half, -9, half, 9)
@@ -33,6 +36,12 @@ function watchCanvas() {
   // A swan is known by its beak, and a reflection by being faint. The box holds any beat of the wings.
   pen.stroke = () => {
     if (pen.strokeStyle === "#f08a3c" && pen.globalAlpha === 1) note("a swan", -58, -60, 58, 30)
+
+    // A cross and a warning are known by their dark edge.
+    if (pen.strokeStyle.startsWith?.("rgba(16, 22, 52, 0.62")) {
+      const [xs, ys, edge] = [path.map(it => it.x), path.map(it => it.y), pen.lineWidth / 2]
+      note("a mark", Math.min(...xs) - edge, Math.min(...ys) - edge, Math.max(...xs) + edge, Math.max(...ys) + edge)
+    }
   }
 }
 
@@ -126,28 +135,59 @@ for (const [i, { lake, runs = [], tick, isSentOff, swans }] of departures.entrie
   }
 }
 
-// This runs in the page, for as long as these words are painted.
-async function watchFloating(words) {
+// This runs in the page, for as long as the kilometers float.
+async function watchFloating() {
   const [heights, beside, covered] = [[], new Set(), new Set()]
-  for (let floating; floating = painted.find(it => it.name === words); await frame(11)) {
+  const parts = [...document.querySelectorAll("h1, .goals li, button")].map(element => ({
+    name: element.ariaLabel ?? element.textContent,
+    box: element.getBoundingClientRect(),
+  }))
+
+  let words
+  for (let floating; floating = painted.find(it => /^[+−]/.test(it.name)); await frame(11)) {
+    words = floating.name
     heights.push(floating.box.y)
-    for (const other of painted.filter(it => it !== floating && it.name !== "a swan")) {
+    for (const other of [...parts, ...painted].filter(it => it !== floating && it.name !== "a swan")) {
       beside.add(other.name.replace("%", ""))
       if (overlap(floating.box, other.box)) covered.add(other.name)
     }
   }
 
-  return { heights, beside: [...beside], covered: [...covered] }
+  return { words, heights, beside: [...beside], covered: [...covered] }
 }
 
 for (const size of [[1280, 720], [568, 320]]) {
   test(`Pip's kilometers float up clear of the gaps' figures, at ${size.join(" by ")}`, async () => {
     const tab = await openWatched(size)
     await play(tab, "Dawn Mere", [[385, 209]], 694)
-    const { heights, beside, covered } = await tab.run(watchFloating, "+207 km")
+    const { words, heights, beside, covered } = await tab.run(watchFloating)
+    assert.equal(words, "+207 km")
     assert.deepEqual(covered, [])
     assert(beside.includes("40") && beside.includes("50"))
     assert(heights.length > 165 && heights.at(-1) < heights[0])
     await tab.close()
   })
+}
+
+// Liv takes each place in turn, and leaves Bjorn with crosses. Magnus runs for longer, so he joins
+// as the flock turns, and leaves Tansy with warnings.
+const joins = {
+  "Northern Light": [[385, 261], [387, 225], [419, 279], [424, 207], [453, 297], [461, 189], [486, 315], [497, 171]],
+  "Little Tarn": [[383, 284], [419, 271], [456, 253]],
+}
+
+for (const [lake, runs] of Object.entries(joins)) {
+  for (const [start, held] of runs) {
+    test(`the kilometers cover no figure, mark or button after ${start} for ${held} on ${lake}`, async () => {
+      // The figures are at their largest, for the picture's size, in the smallest window.
+      for (const size of [[560, 320], [1280, 720]]) {
+        const tab = await openWatched(size, { hasTouch: true })
+        await play(tab, lake, [[start, held]], start + held + 100)
+        const { beside, covered } = await tab.run(watchFloating)
+        assert.deepEqual(covered, [])
+        assert(beside.includes("a mark"))
+        await tab.close()
+      }
+    })
+  }
 }
