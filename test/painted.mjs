@@ -24,7 +24,8 @@ function watchCanvas() {
     CanvasRenderingContext2D.prototype.setTransform.apply(pen, matrix)
   }
 
-  for (const step of ["arc", "ellipse", "fill", "fillRect", "moveTo", "strokeText"]) pen[step] = () => {}
+  const ignored = "arc bezierCurveTo clip closePath ellipse fill fillRect moveTo quadraticCurveTo rect strokeText"
+  for (const step of ignored.split(" ")) pen[step] = () => {}
   let path = []
   pen.beginPath = () => { path = [] }
   pen.lineTo = (x, y) => path.push({ x, y })
@@ -169,25 +170,25 @@ for (const size of [[1280, 720], [568, 320]]) {
   })
 }
 
-// Liv takes each place in turn, and leaves Bjorn with crosses. Magnus runs for longer, so he joins
-// as the flock turns, and leaves Tansy with warnings.
-const joins = {
-  "Northern Light": [[385, 261], [387, 225], [419, 279], [424, 207], [453, 297], [461, 189], [486, 315], [497, 171]],
-  "Little Tarn": [[383, 284], [419, 271], [456, 253]],
-}
+// Liv takes each place in turn, and leaves Bjorn with crosses. Bruno runs for longer, so he joins
+// nearer the turn, and leaves Dot with a warning.
+const livsRuns = [[385, 261], [387, 225], [419, 279], [424, 207], [453, 297], [461, 189], [486, 315], [497, 171]]
+const joins = [
+  ...livsRuns.map(run => ({ lake: "Northern Light", runs: [run] })),
+  ...[[2418, 284], [2455, 269]].map(run => ({ lake: "Little Tarn", runs: [[383, 284], [1386, 245], run] })),
+]
 
-for (const [lake, runs] of Object.entries(joins)) {
-  for (const [start, held] of runs) {
-    test(`the kilometers cover no figure, mark or button after ${start} for ${held} on ${lake}`, async () => {
-      // The figures are at their largest, for the picture's size, in the smallest window.
-      for (const size of [[560, 320], [1280, 720]]) {
-        const tab = await openWatched(size, { hasTouch: true })
-        await play(tab, lake, [[start, held]], start + held + 100)
-        const { beside, covered } = await tab.run(watchFloating)
-        assert.deepEqual(covered, [])
-        assert(beside.includes("a mark"))
-        await tab.close()
-      }
-    })
-  }
+for (const { lake, runs } of joins) {
+  const [start, held] = runs.at(-1)
+  test(`the kilometers cover no figure, mark or button after ${start} for ${held} on ${lake}`, async () => {
+    // The figures are at their largest, for the picture's size, in the smallest window.
+    for (const size of [[560, 320], [1280, 720]]) {
+      const tab = await openWatched(size, { hasTouch: true })
+      await play(tab, lake, runs, start + held + 100)
+      const { beside, covered } = await tab.run(watchFloating)
+      assert.deepEqual(covered, [])
+      assert(beside.includes("a mark"))
+      await tab.close()
+    }
+  })
 }

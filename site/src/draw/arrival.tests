@@ -2,7 +2,8 @@ import ../rules/lakes { Lake }
 import ../rules/pilot
 
 test "the flourish gives the change in range with its sign" {
-  expect [197, 0, -64].map(gain => Arrival { place: :low_1, tick: 0, gain }.words())
+  start = Point { x: 0.0, y: 0.0 }
+  expect [197, 0, -64].map(gain => Arrival { place: :low_1, tick: 0, gain, start }.words())
     == ["+197 km", "+0 km", "−64 km"]
 }
 
@@ -16,5 +17,17 @@ test "a sheltered swan adds to the range, and one behind a gap takes from it, cl
     pilot.send(edit round, place, late: late)
     is_clean = round.clean_joins > before.clean_joins
     expect Arrival(before.formation, round, place, is_clean).gain == gain + bonus
+  }
+}
+
+test "the kilometers start close to the swan, wherever it joins" {
+  set_time_limit(2m)
+  for place in Place.all[1..] {
+    // No swan's climb ends outside this stretch of the circuit.
+    for position in 4400..=12_200 by circuit.flock_speed {
+      tick = circuit.best_moment(position, place.spot().behind)
+      offset = clear_start(place, tick) - place_at(tick, place)
+      expect (offset.x * offset.x + offset.y * offset.y).sqrt() < 270.0
+    }
   }
 }
