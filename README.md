@@ -14,7 +14,8 @@ It's written in Stet, whose web pages are experimental. It has been tried only i
 ## How to play
 
 1. **Hold** Space, the button or the picture as a gap crosses the start line from the left. When you
-   start decides how far back in the V the swan arrives.
+   start decides how far back in the V the swan arrives. A gap that a heavy swan can only just reach
+   may pass a little above its line.
 2. **Keep holding** past the buoy. How long you run decides how high it climbs.
 3. **Let go** when the gap lights up. With the ring right on the gap's middle, it's a **clean join**,
    which is worth 10 km.
@@ -24,7 +25,8 @@ After a miss, the page names the larger mistake, for the nearest gap that the sw
 To choose who runs, **call** a swan with a click or a tap on its button, or with its number key.
 
 Esc pauses, R starts over and M mutes. Your best distances and the mute button are remembered in the
-browser. Mute stops new sounds, and a note that's ringing may die away.
+browser. Mute stops new sounds, and a note that's ringing may die away. The letter and number keys
+depend on the keyboard's layout, and a second finger can't pause while the first holds a run.
 
 ## The rules
 
@@ -64,7 +66,8 @@ The brief's rules are in bold, and the rest are this page's own choices.
 - A miss adds nothing, and nor do the birds that are up when the round opens. A round with no clean join
   flies just what its shared effort and its laps give.
 - The swan's welcome ends with "A clean join, worth 10 km.", and the sum in the results with, say,
-  ", plus 30 km for 3 clean joins." With none, neither mentions it.
+  ", plus 30 km for 3 clean joins." With none, neither mentions it. The swan that ends a round gets no
+  welcome, and no kilometers float up from it, but its join counts.
 
 ### Calling a swan
 
@@ -96,24 +99,44 @@ Take the best range that the flock could have if all, some or none of the waitin
 places within their reach, one each. It counts the clean joins so far, and one more for each of those
 swans that some run would bring within 1.5 m of its place. Take off the laps flown so far, and none to
 come. A star's distance in the top bar is struck through when it's more than that. It then stays struck
-out, and can't be won in that round, but the round goes on.
+out, and can't be won in that round, but the round goes on. A star isn't struck out for lack of time.
 
 ## The window
 
-The page works in any window whose shorter side is at least 320 and whose longer side is at least 560.
-There the words, figures and buttons stay inside the window, clear of each other, and clear of the
-lane, the swans on the water, the buoy and its distance. The advice is never cut short. The swans'
+The page works in any window whose shorter side is at least 320 and whose longer side is at least 560,
+with touch or a mouse, and with the browser's font size from 16 to 24 pixels. There the words, figures
+and buttons are whole and inside the window, clear of each other, and clear of the lane, the swans on
+the water, the buoy and its distance, but for the limits below. The advice is never cut short. The swans'
 buttons are at least 32 pixels each way, and the buoy's distance is in type of at least 10 pixels. A
 gap's figure is in type of at least 9 pixels, and drops its % sign where it has to be enlarged for that.
 
 The picture slides up to make room for them, and shrinks if that isn't enough. A tall window shows
-part of the lake at a time and follows the swan, so the far end of the lane can be off its edge. While
-none of the flock's birds is in sight, an arrow at the edge shows where they are. In a small window,
-the flock passes behind the top bar on its way back, and the help scrolls. The help and the results are
-cards that lie over the picture.
+part of the lake at a time and follows the swan. While none of the flock's birds is in sight, an arrow
+at the edge shows where they are.
 
-The start line and the ring never hide a gap's figure or mark, and the stamina bar clears the leader's
-wing.
+- A press on a star's distance works as one on the picture does. It never ends or pauses a round.
+- The start line and the ring never hide a gap's figure or mark, and the stamina bar clears the leader's
+  wing.
+- The kilometers float up beside the swan that joined, from the nearest spot that no gap will pass
+  through. So they never lie over a figure or a mark.
+- Until the results appear, the migration's words, count and buttons are clear of every swan and its
+  name. A wide window has them in the top bar, and a tall one has the count at its foot. If the flock
+  sets off from behind the top bar, the picture drops at once to show it.
+- The type grows with the browser's font size as far as the window has room. That's to 20 pixels at
+  1280 by 720, to all 24 from 1536 by 660, and by little or nothing on an upright phone. The canvas's
+  lettering goes by the picture's size alone.
+
+### Limits
+
+- The help and the results are cards that lie over the picture, and the help's text may scroll up and
+  down. A tooltip covers what's under it, and so does the notice that saving failed, until it's dismissed.
+- In a tall window, whatever is on the canvas can be off its edge, such as the far end of the lane or
+  the floating kilometers.
+- In the flock's turns, a gap's figure can be covered by another gap or by a bird. Where there's little
+  sky above it, the flock passes behind the top bar on its way back.
+- The ring's dot passes behind a gap.
+- The canvas's other lettering has no least size, and is small on a phone: "start line", the floating
+  kilometers, and the names of the landmarks and the migrating swans.
 
 ## What's proved
 
@@ -188,7 +211,7 @@ does within a round, and they all share these limits:
   a bird would save there. The one beside a swan's name on the migration is what that swan saves.
 
 Those two say what the canvas is asked to draw, and take Stet's model of a page on trust. They don't say
-that it's large enough to read, or that nothing covers it. REVIEWS.md has two cases where something does.
+that it's large enough to read, or that nothing covers it.
 
 ## What's only tested
 
@@ -212,17 +235,22 @@ that it's large enough to read, or that nothing covers it. REVIEWS.md has two ca
   presses and pauses during a climb, when "Set off now" can be used, the figures, other frame rates,
   and saving from one tab or two.
 - The layout of the menu, a round with the longest advice, eight swans' buttons, the migration and the
-  results, each in over a hundred windows. That leaves out the flock in flight and its names. The tests
-  use only the fonts of the machine that they run on.
+  results, each in over a hundred windows, with touch and with a mouse, and at font sizes of 16 and 24
+  pixels. The pause screen too, and presses all over the stars' distances in six windows. The tests use
+  only the fonts of the machine that they run on, and Chromium's emulation of touch, not a real phone.
+- That nothing covers a migrating swan or its name, all through 28 flights, and that the floating
+  kilometers cover no figure, mark or button, from each of the eight places. Those are at 16 pixels.
 
 No test checks how the sounds come out or that muting silences them, how the scenery looks, when a
-figure drops its % sign, that a warning clears an enlarged figure, or the other lettering on the canvas.
+figure drops its % sign, that a warning clears an enlarged figure, or the size of the canvas's other
+lettering.
 The pause on leaving is tested for a hidden tab, but not for a window that only loses the focus, which a
 page test can't bring about.
 
 ## The code
 
-Everything is in site/src.
+The page is in site/src, with its tests. The scripts in test/ drive the built page in Chromium, for
+what those can't do: to set the browser's font size, and to see where each thing on the canvas is painted.
 
 - **rules/** is the game, in whole centimeters and ticks, with no vars or views. Start at round.stet.
   marks.stet and outlook.stet work out the gaps' marks and the best range. promises.stet is there only
