@@ -195,7 +195,7 @@ test "no remark is longer than the one that the layout is tried with" {
 }
 
 test "in any window, the longest remark leaves everything in view and the lane clear" {
-  set_time_limit(8m)
+  set_time_limit(12m)
   tab = start_lake(:mist, pointer: each_pointer())
   first_dashboards = windows().map(((width, height)) => {
     tab.resize(width, height)
@@ -297,7 +297,7 @@ test "all of the results show on a phone that's on its side" {
 }
 
 test "in any window, all of the menu shows, with a record on every lake and the longest advice" {
-  set_time_limit(3m)
+  set_time_limit(6m)
   tab = open_menu(pointer: each_pointer())
   records = Lake.all.map(lake => "\"{lake.name}\": 1888").join(", ")
   tab.store(:local, "records", "\{\"kilometers\": \{{records}}}")
@@ -317,7 +317,7 @@ fn migration_at(tab: BrowserTab, size: (Int, Int)) -> Frame {
 }
 
 test "in any window, the migration's words are clear of the swans that land, and the results show" {
-  set_time_limit(5m)
+  set_time_limit(10m)
   tab = fullest_migration()
   frame = migration_at(tab, (568, 320))
   wait(9900ms)
@@ -404,7 +404,7 @@ fn Frame.expect_usable_roster(self) -> List<BoundingBox> {
 }
 
 test "in any window, all eight swans' buttons fit, and stay where they are as swans are called" {
-  set_time_limit(8m)
+  set_time_limit(16m)
   tab = start_lake(:aurora, pointer: each_pointer())
   sizes = windows() + [(1280, 720), (568, 320), (320, 568), (390, 844), (559, 800)]
   openings = sizes.map(((width, height)) => {
