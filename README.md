@@ -118,7 +118,7 @@ at the edge shows where they are.
 - The start line and the ring never hide a gap's figure or mark, and the stamina bar clears the leader's
   wing.
 - The kilometers float up beside the swan that joined, from the nearest spot that no gap will pass
-  through. So they never lie over a figure or a mark.
+  through. So they never lie over a gap's figure or mark.
 - Until the results appear, the migration's words, count and buttons are clear of every swan and its
   name. A wide window has them in the top bar, and a tall one has the count at its foot. If the flock
   sets off from behind the top bar, the picture drops at once to show it.
@@ -131,7 +131,7 @@ at the edge shows where they are.
 - The help and the results are cards that lie over the picture, and the help's text may scroll up and
   down. A tooltip covers what's under it, and so does the notice that saving failed, until it's dismissed.
 - In a tall window, whatever is on the canvas can be off its edge, such as the far end of the lane or
-  the floating kilometers.
+  the floating kilometers, which can cross the arrow as they go.
 - In the flock's turns, a gap's figure can be covered by another gap or by a bird. Where there's little
   sky above it, the flock passes behind the top bar on its way back.
 - The ring's dot passes behind a gap.
@@ -243,9 +243,8 @@ that it's large enough to read, or that nothing covers it.
 
 No test checks how the sounds come out or that muting silences them, how the scenery looks, when a
 figure drops its % sign, that a warning clears an enlarged figure, or the size of the canvas's other
-lettering.
-The pause on leaving is tested for a hidden tab, but not for a window that only loses the focus, which a
-page test can't bring about.
+lettering. The pause on leaving is tested for a hidden tab, but not for a window that only loses the
+focus, which a page test can't bring about.
 
 ## The code
 
