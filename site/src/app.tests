@@ -1,5 +1,5 @@
 import test_tabs { TestColor, css, open_tab, wait }
-import ./player { remark, start_playing }
+import ./player { climb_time, open_round, pip_joined, remark, run_pip }
 
 with test_tabs
 
@@ -11,7 +11,7 @@ test "the lake is painted, with a warm horizon under a dark sky" {
 }
 
 test "the leader comes around over the lake" {
-  tab = start_playing()
+  tab = open_round(:dawn).tab
 
   // After 5 seconds, or 450 ticks, the leader is 1550 cm past the start. That's (575, 415) in the
   // picture, and (460, 376) in the window.
@@ -22,10 +22,8 @@ test "the leader comes around over the lake" {
 }
 
 test "the gap that the swan would take lights up, and then has the swan in it" {
-  tab = start_playing()
-  wait(4300ms)
-  tab.key_down("space")
-  wait(2700ms)
+  tab = open_round(:dawn).tab
+  run_pip(() => tab.key_down("space"))
 
   // At tick 630, the first places are at x = 966, and at y = 379 and 451.
   expect tab.color_at(css("canvas"), 773.0, 333.0) is TestColor { r: 220..=255, b: 0..=60, .. }
@@ -33,14 +31,14 @@ test "the gap that the swan would take lights up, and then has the swan in it" {
   tab.key_up("space")
 
   // At tick 738, they have moved on to x = 1258.
-  wait(1200ms)
+  wait(climb_time)
   expect tab.color_at(css("canvas"), 1003.0, 347.0).g > 240
   expect tab.color_at(css("canvas"), 1003.0, 418.0).g < 160
 }
 
 test "on a phone, everything fits and a finger can play" {
   set_time_limit(2m)
-  tab = start_playing()
+  tab = open_round(:dawn).tab
   (width, height) = each((360, 740), (740, 360))
   tab.resize(width, height)
   boxes = tab.bounding_boxes(css("button, .goals li, .figures, [role=status]"))
@@ -49,17 +47,15 @@ test "on a phone, everything fits and a finger can play" {
     expect not boxes[..i].any(other => other.overlaps(box))
   }
 
-  wait(4300ms)
-  tab.finger_down(css(".run"), 40.0, 20.0)
-  wait(2700ms)
+  run_pip(() => tab.finger_down(css(".run"), 40.0, 20.0))
   tab.finger_up()
-  wait(1200ms)
-  expect remark(tab) == "Pip is first on the high wing, and saves 40%. A clean join, worth 10 km."
+  wait(climb_time)
+  expect remark(tab) == pip_joined
 }
 
 test "random use breaks nothing" {
   set_time_limit(3m)
-  tab = start_playing()
+  tab = open_round(:dawn).tab
   tab.resize(640, 400)
   tab.run_random_steps(40)
 }

@@ -1,29 +1,23 @@
 // Clean joins on the page, with runs that are timed to the tick.
-import test_tabs { BrowserTab, css, wait }
-import ./player { figures, leave, remark, run_at, start_playing, wait_for }
+import test_tabs { css, wait }
+import ./player { climb_time, figures, leave, open_round, pip_joined, remark, small_window }
 
 with test_tabs
 
-fn open_small() -> BrowserTab {
-  tab = start_playing()
-  tab.resize(568, 320)
-  tab
-}
-
 test "a clean join counts as the swan joins, and three count in the results and the record" {
   set_time_limit(3m)
-  tab = open_small()
-  var now = 0
-  run_at(tab, :dawn, edit now, 386, 245)
-  wait_for(tab, :dawn, edit now, 730)
+  player = open_round(:dawn, window: small_window)
+  tab = player.tab
+  player.run_at(386, 245)
+  player.wait_for(730)
   expect figures(tab)[2] == "1,000 km"
-  wait_for(tab, :dawn, edit now, 731)
+  player.wait_for(731)
   expect figures(tab)[2] == "1,207 km" and tab.texts(css(".goals .met")) == ["1,200 km"]
-  expect remark(tab) == "Pip is first on the high wing, and saves 40%. A clean join, worth 10 km."
+  expect remark(tab) == pip_joined
 
-  run_at(tab, :dawn, edit now, 1419, 279)
-  run_at(tab, :dawn, edit now, 2451, 313)
-  wait_for(tab, :dawn, edit now, 2864)
+  player.run_at(1419, 279)
+  player.run_at(2451, 313)
+  player.wait_for(2864)
   tab.click("Skip")
   expect tab.texts(css(".distance")) == ["1,569 km"]
   expect tab.texts(css(".sums")) == [
@@ -36,19 +30,19 @@ test "a clean join counts as the swan joins, and three count in the results and 
 test "a join that's only just clean wins a star, where one that isn't wins none" {
   set_time_limit(2m)
   (start, distance, stars) = each((392, "1,207 km", 1), (393, "1,197 km", 0), (380, "1,197 km", 0))
-  tab = open_small()
-  var now = 0
-  run_at(tab, :dawn, edit now, start, 245)
-  wait(1200ms)
+  player = open_round(:dawn, window: small_window)
+  tab = player.tab
+  player.run_at(start, 245)
+  wait(climb_time)
   leave(tab)
   expect tab.texts(css(".distance")) == [distance] and tab.count(css(".results .won")) == stars
 }
 
 test "starting over forgets a clean join" {
-  tab = open_small()
-  var now = 0
-  run_at(tab, :dawn, edit now, 454, 281)
-  wait(1200ms)
+  player = open_round(:dawn, window: small_window)
+  tab = player.tab
+  player.run_at(454, 281)
+  wait(climb_time)
   expect figures(tab) == ["7", "100%", "1,010 km"]
   tab.press("r")
   expect figures(tab) == ["7", "100%", "1,000 km"]

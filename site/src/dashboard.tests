@@ -1,17 +1,14 @@
 import test_tabs { css, wait }
-import ./player { figures, hold_space, remark, start_climbing, start_playing }
+import ./player {
+  climb_time, figures, open_climb, open_round, pip_joined, remark, run_pip, send_pip, small_window,
+}
 
 with test_tabs
 
-// Pip reaches the first place on the high wing by starting after 4.3 seconds, and running for 2.7.
-const pip_joined = "Pip is first on the high wing, and saves 40%. A clean join, worth 10 km."
-
 test "a well-timed run joins the flock, and the figures follow" {
-  tab = start_playing()
+  tab = open_round(:dawn).tab
   expect figures(tab) == ["7", "100%", "1,000 km"]
-  wait(4300ms)
-  hold_space(tab, 2700ms)
-  wait(1200ms)
+  send_pip(tab)
   expect remark(tab) == pip_joined
 
   // The work is 1000 + 7 × 60 = 1420, of 1700. That's 1197 km, and the join was clean.
@@ -23,7 +20,7 @@ test "a well-timed run joins the flock, and the figures follow" {
 }
 
 test "the button says what to do at each stage" {
-  tab = start_playing()
+  tab = open_round(:dawn).tab
   expect tab.texts(css(".run > *")) == ["Hold to run", "Pip, 7 kg, needs 28 m"]
   tab.key_down("enter")
   wait(1400ms)
@@ -39,8 +36,7 @@ test "the button says what to do at each stage" {
 
 test "a run takes as long when the frames don't line up with the ticks" {
   set_time_limit(2m)
-  tab = start_playing()
-  tab.resize(480, 270)
+  tab = open_round(:dawn, window: small_window).tab
   tab.set_frame_rate(each(25, 60))
   wait(100ms)
 
@@ -54,25 +50,23 @@ test "a run takes as long when the frames don't line up with the ticks" {
 
 test "the mouse works on the button and on the picture, even if it strays" {
   set_time_limit(2m)
-  tab = start_playing()
-  wait(4300ms)
+  tab = open_round(:dawn).tab
   tab.hover(each(css(".run"), css("canvas")))
-  tab.pointer_down()
-  wait(2700ms)
+  run_pip(() => tab.pointer_down())
   tab.point_at(css(".figures"), 5.0, 5.0)
   tab.pointer_up()
-  wait(1200ms)
+  wait(climb_time)
   expect remark(tab) == pip_joined
 }
 
 test "a click is too short a run" {
-  tab = start_playing()
+  tab = open_round(:dawn).tab
   tab.click(css(".run"))
   expect remark(tab) == "Too short a run. Pip needs 28 m of lake to fly."
 }
 
 test "a key that's never let go runs out of lake, and its repeats don't start another run" {
-  tab = start_playing()
+  tab = open_round(:dawn).tab
   tab.key_down("space")
   wait(8s)
   tab.key_repeat("space")
@@ -81,7 +75,7 @@ test "a key that's never let go runs out of lake, and its repeats don't start an
 }
 
 test "a second finger or a key doesn't end a run, and an interrupted touch doesn't lift off" {
-  tab = start_playing()
+  tab = open_round(:dawn).tab
   tab.finger_down(css("canvas"), 600.0, 300.0)
   wait(2s)
   tab.finger_down(css("canvas"), 700.0, 300.0, finger: 2)
@@ -93,7 +87,7 @@ test "a second finger or a key doesn't end a run, and an interrupted touch doesn
 }
 
 test "no key, click or touch during a climb costs the swan its gap" {
-  tab = start_climbing()
+  tab = open_climb()
   for key in ["space", "enter"] { tab.press(key) }
   for target in [css(".run"), css("canvas")] {
     tab.click(target)
@@ -113,7 +107,7 @@ test "no key, click or touch during a climb costs the swan its gap" {
 }
 
 test "a touch that's taken away from the button calls off its run" {
-  tab = start_playing()
+  tab = open_round(:dawn).tab
   tab.finger_down(css(".run"), 40.0, 20.0)
   wait(2s)
   tab.cancel_touch()

@@ -1,7 +1,7 @@
 // When the flock stops circling, and what the page says then.
 import test_tabs { css }
 import ./commentary { farewell }
-import ./player { remark, send_swans, start_lake }
+import ./player { open_round, remark, small_window }
 import ./rules/circuit { lap_ticks }
 import ./rules/lakes { Lake }
 import ./rules/pilot
@@ -25,9 +25,9 @@ fn waiting(round: Round) -> List<Text> { round.line.map(swan => swan.name) }
 
 test "the flock sets off as Dot joins, since Edda can reach no gap" with test_tabs {
   set_time_limit(3m)
-  tab = start_lake(:tarn)
-  tab.resize(568, 320)
-  send_swans(tab, :tarn, [:low_1, :low_2, :low_3, :high_1])
+  player = open_round(:tarn, window: small_window)
+  tab = player.tab
+  player.send_in_turn([:low_1, :low_2, :low_3, :high_1])
   expect remark(tab) == no_reach
   tab.click("Skip")
 

@@ -1,24 +1,24 @@
 import test_tabs { css, role, wait }
-import ./player { figures, hold_space, open_menu, remark, start_climbing, start_playing }
+import ./player {
+  figures, hold_space, open_climb, open_menu, open_round, pip_joined, remark, send_pip,
+}
 
 with test_tabs
 
 test "a pause stops the flock, and the round goes on from the same moment" {
-  tab = start_playing()
+  tab = open_round(:dawn).tab
   wait(4s)
   tab.press("escape")
   wait(2s)
   expect tab.is_visible(role(:dialog, "Paused"))
   tab.press("space")
   expect tab.count(role(:dialog)) == 0 and tab.is_visible("Hold to run")
-  wait(300ms)
-  hold_space(tab, 2700ms)
-  wait(1200ms)
-  expect remark(tab) == "Pip is first on the high wing, and saves 40%. A clean join, worth 10 km."
+  send_pip(tab, waited: 4s)
+  expect remark(tab) == pip_joined
 }
 
 test "leaving the tab during a run pauses the game and calls off the run" {
-  tab = start_playing()
+  tab = open_round(:dawn).tab
   tab.key_down("space")
   wait(2s)
   tab.hide()
@@ -29,7 +29,7 @@ test "leaving the tab during a run pauses the game and calls off the run" {
 }
 
 test "Esc during a run calls it off, and the key that's still down doesn't resume or lift off" {
-  tab = start_playing()
+  tab = open_round(:dawn).tab
   tab.key_down("space")
   wait(2s)
   tab.press("escape")
@@ -42,7 +42,7 @@ test "Esc during a run calls it off, and the key that's still down doesn't resum
 }
 
 test "a pause during a climb holds the swan in the air, and it then gets its gap" {
-  tab = start_climbing()
+  tab = open_climb()
   if each(true, false) {
     tab.press("escape")
   } else {
@@ -54,11 +54,11 @@ test "a pause during a climb holds the swan in the air, and it then gets its gap
   tab.click("Resume")
   expect remark(tab) == "Pip is off the water…"
   wait(900ms)
-  expect remark(tab) == "Pip is first on the high wing, and saves 40%. A clean join, worth 10 km."
+  expect remark(tab) == pip_joined
 }
 
 test "after a click on Pause and on Resume, Space runs a swan and doesn't pause again" {
-  tab = start_playing()
+  tab = open_round(:dawn).tab
   tab.click("Pause")
   tab.click("Resume")
   hold_space(tab, 2s)
@@ -66,7 +66,7 @@ test "after a click on Pause and on Resume, Space runs a swan and doesn't pause 
 }
 
 test "starting over in the middle of a run forgets the run" {
-  tab = start_playing()
+  tab = open_round(:dawn).tab
   tab.key_down("space")
   wait(2s)
   (pauses, uses_key) = each((false, true), (true, true), (true, false))
@@ -78,7 +78,7 @@ test "starting over in the middle of a run forgets the run" {
 }
 
 test "a round can be given up for the menu, which saves no record" {
-  tab = start_playing()
+  tab = open_round(:dawn).tab
   tab.click("Pause")
   tab.click("All lakes")
   expect tab.texts(css(".lake-dawn small")) == ["3 swans"] and tab.count(role(:dialog)) == 0

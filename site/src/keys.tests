@@ -1,11 +1,10 @@
 import test_tabs { BrowserTab, css, role, wait }
-import ./player { leave, remark, start_playing }
+import ./player { leave, open_round, remark, small_window }
 
 with test_tabs
 
 test "Esc pauses while the tooltip that names it is showing" {
-  tab = start_playing()
-  tab.resize(480, 270)
+  tab = open_round(:dawn, window: small_window).tab
   tab.hover("Pause")
   wait(500ms)
   expect tab.is_visible(role(:tooltip))
@@ -34,8 +33,7 @@ fn rest_on(tab: BrowserTab, control: Str, uses_mouse: Bool) {
 
 test "each key does its job at the first press, whichever control the mouse or the focus is on" {
   set_time_limit(3m)
-  tab = start_playing()
-  tab.resize(480, 270)
+  tab = open_round(:dawn, window: small_window).tab
   control = each(css(".run"), "Set off now", "Pause", "Mute")
   uses_mouse = each(true, false)
 
@@ -60,7 +58,7 @@ test "each key does its job at the first press, whichever control the mouse or t
 }
 
 test "Esc that's held down leaves the game paused" {
-  tab = start_playing()
+  tab = open_round(:dawn).tab
   tab.key_down("escape")
   tab.key_repeat("escape")
   tab.key_up("escape")
@@ -70,7 +68,7 @@ test "Esc that's held down leaves the game paused" {
 type Screen = round | round_with_focus_on_mute | paused | results
 
 fn open_screen(screen: Screen) -> BrowserTab {
-  tab = start_playing()
+  tab = open_round(:dawn).tab
   match screen {
     :round => {}
     :round_with_focus_on_mute => tab.focus("Mute")

@@ -5,9 +5,7 @@ import ./commentary
 import ./draw/journey { leader_x }
 import ./draw/orbit
 import ./draw/scene { Camera, Margins, Point, distance_top, start_x, waterline }
-import ./player {
-  Pointer, leave, open_menu, remark, run_at, send_swan, send_swans, start_lake, swan_button,
-}
+import ./player { Pointer, leave, open_menu, open_round, remark, small_window, swan_button }
 import ./rules/circuit
 import ./rules/formation { Formation }
 import ./rules/lakes { Lake }
@@ -84,7 +82,7 @@ fn Frame.expect_clear_lane(self) {
 
 test "nothing lies over the lane, the buoy, its distance or Pip, who has just passed it" {
   set_time_limit(2m)
-  tab = start_lake(:dawn)
+  tab = open_round(:dawn).tab
   size = small_windows[each(0..4)]
   tab.resize(size.0, size.1)
   wait(1s)
@@ -102,8 +100,7 @@ test "nothing lies over the lane, the buoy, its distance or Pip, who has just pa
 }
 
 test "the buoy's distance is painted in type of at least 10 pixels, on a screen of any density" {
-  tab = start_lake(:aurora)
-  tab.resize(568, 320)
+  tab = open_round(:aurora, window: small_window).tab
   wait(2s)
   frame = frame_at(tab, (568, 320), pixel_ratio: each(1.0, 3.0))
 
@@ -133,7 +130,7 @@ fn Frame.figure_rows(self, tick: Int, place: Place) -> List<F64> {
 test "the first gaps' figures are painted in type of 9 pixels as they cross the start line" {
   set_time_limit(2m)
   size = each((568, 320), (320, 568))
-  tab = start_lake(:aurora)
+  tab = open_round(:aurora).tab
   tab.resize(size.0, size.1)
   wait(3100ms)
   frame = frame_at(tab, size, pixel_ratio: 3.0)
@@ -146,9 +143,9 @@ test "the first gaps' figures are painted in type of 9 pixels as they cross the 
 
 test "all the advice for Bruno can be read, and none of it lies over the lane or a swan" {
   set_time_limit(3m)
-  tab = start_lake(:tarn)
-  tab.resize(568, 320)
-  send_swans(tab, :tarn, [:low_1, :low_2, :high_1])
+  player = open_round(:tarn, window: small_window)
+  tab = player.tab
+  player.send_in_turn([:low_1, :low_2, :high_1])
   wait(5s)
   expect remark(tab)
     == "Bruno returns to the lake. That gap is too high for so heavy a bird on this lake."
@@ -196,16 +193,17 @@ test "no remark is longer than the one that the layout is tried with" {
 
 test "in any window, the longest remark leaves everything in view and the lane clear" {
   set_time_limit(12m)
-  tab = start_lake(:mist, pointer: each_pointer())
+  player = open_round(:mist, pointer: each_pointer())
+  tab = player.tab
   first_dashboards = windows().map(((width, height)) => {
     tab.resize(width, height)
     tab.bounding_box(css(".dashboard"))
   })
 
-  tab.resize(568, 320)
+  tab.resize(small_window.0, small_window.1)
 
   // Teal misses, so that the flock is still circling when Barnaby has joined.
-  send_swans(tab, :mist, [:high_3, :low_4, :low_4, :high_2])
+  player.send_in_turn([:high_3, :low_4, :low_4, :high_2])
   wait(2s)
   for i, size in windows() {
     frame = frame_at(tab, size)
@@ -219,8 +217,11 @@ test "in any window, the longest remark leaves everything in view and the lane c
 
 test "every lake opens with everything in view and the lane clear, in the tightest windows" {
   set_time_limit(3m)
-  tab = start_lake(Lake.all[each(0..Lake.all.size)], pointer: each_pointer())
-  tab.resize(568, 320)
+  tab = open_round(
+    Lake.all[each(0..Lake.all.size)],
+    window: small_window,
+    pointer: each_pointer(),
+  ).tab
   wait(2s)
   for size in [(320, 560), (560, 320), (560, 560), (562, 561), (761, 561), (1101, 561)] {
     frame = frame_at(tab, size)
@@ -233,7 +234,7 @@ test "every lake opens with everything in view and the lane clear, in the tighte
 test "a press anywhere on a star's distance starts a run, and neither ends nor pauses the round" {
   set_time_limit(5m)
   pointer = each_pointer()
-  tab = start_lake(:aurora, pointer: pointer)
+  tab = open_round(:aurora, pointer: pointer).tab
   for (width, height) in [(320, 560), (360, 640), (430, 932), (560, 320), (560, 560), (1280, 720)] {
     tab.resize(width, height)
     for goal in tab.bounding_boxes(css(".goals li")) {
@@ -278,13 +279,11 @@ fn expect_clear_results(tab: BrowserTab) {
 
 // Nine swans, two landmarks, clean joins, a new best and three buttons make the fullest results.
 fn fullest_migration() -> BrowserTab {
-  tab = start_lake(:gale, pointer: each_pointer())
-  tab.resize(568, 320)
-  leave(tab)
-  tab.click("Try again")
-  send_swans(tab, :gale, [:low_1, :high_1, :low_3])
-  tab.click("Set off now")
-  tab
+  records = `{"kilometers": {"gale": 1000}}`
+  player = open_round(:gale, window: small_window, pointer: each_pointer(), records: records)
+  player.send_in_turn([:low_1, :high_1, :low_3])
+  player.tab.click("Set off now")
+  player.tab
 }
 
 test "all of the results show on a phone that's on its side" {
@@ -335,7 +334,7 @@ test "in any window, the migration's words are clear of the swans that land, and
 }
 
 test "the pause screen fits across the smallest windows, with its buttons in view" {
-  tab = start_lake(:dawn, pointer: each_pointer())
+  tab = open_round(:dawn, pointer: each_pointer()).tab
   tab.click("Pause")
   wait(500ms)
   for (width, height) in [(320, 560), (560, 320)] {
@@ -346,7 +345,7 @@ test "the pause screen fits across the smallest windows, with its buttons in vie
 }
 
 test "the pause screen's buttons are whole on the narrowest phone, and as big as a finger" {
-  tab = start_lake(:dawn, pointer: :touch)
+  tab = open_round(:dawn, pointer: :touch).tab
   tab.resize(320, 568)
   tab.tap("Pause")
   wait(500ms)
@@ -369,16 +368,10 @@ test "the menu's title is clear of the buttons on the smallest phones that are o
 
 test "a new best on Gale Loch leaves the results' buttons whole on the smallest phone" {
   set_time_limit(3m)
-  tab = open_menu(pointer: :touch)
-  tab.resize(568, 320)
-  tab.store(:local, "records", `{"kilometers": {"gale": 1100}}`)
-  tab.tap(css(".lake-gale"))
-  wait(200ms)
-  tab.tap("Play Gale Loch")
-  var now = 0
-  for (start, held) in [(387, 241), (1386, 245), (2457, 237)] {
-    run_at(tab, :gale, edit now, start, held)
-  }
+  records = `{"kilometers": {"gale": 1100}}`
+  player = open_round(:gale, window: small_window, pointer: :touch, records: records)
+  tab = player.tab
+  for (start, held) in [(387, 241), (1386, 245), (2457, 237)] { player.run_at(start, held) }
 
   wait(1s)
   leave(tab)
@@ -405,14 +398,14 @@ fn Frame.expect_usable_roster(self) -> List<BoundingBox> {
 
 test "in any window, all eight swans' buttons fit, and stay where they are as swans are called" {
   set_time_limit(16m)
-  tab = start_lake(:aurora, pointer: each_pointer())
+  tab = open_round(:aurora, pointer: each_pointer()).tab
   sizes = windows() + [(1280, 720), (568, 320), (320, 568), (390, 844), (559, 800)]
   openings = sizes.map(((width, height)) => {
     tab.resize(width, height)
     tab.bounding_boxes(css(".roster button"))
   })
 
-  tab.resize(568, 320)
+  tab.resize(small_window.0, small_window.1)
   wait(2s)
   for i, size in sizes {
     tab.press("{i % 8 + 1}")
@@ -424,12 +417,11 @@ test "in any window, all eight swans' buttons fit, and stay where they are as sw
 
 test "a swan's button has room to say both that it's next and that it has no gap" {
   set_time_limit(3m)
-  tab = start_lake(:aurora, pointer: each_pointer())
-  tab.resize(568, 320)
+  player = open_round(:aurora, window: small_window, pointer: each_pointer())
+  tab = player.tab
 
   // Thor is too heavy for the two highest places, which are all that's left. He misses, and is
   // called again on his way back.
-  var now = 0
   for (number, place) in [
     (1, Place.high_1),
     (2, :low_1),
@@ -439,10 +431,10 @@ test "a swan's button has room to say both that it's next and that it has no gap
     (8, :low_4),
   ] {
     tab.press("{number}")
-    send_swan(tab, :aurora, edit now, number, place)
+    player.send(number, place)
   }
 
-  send_swan(tab, :aurora, edit now, 5, :high_3)
+  player.send(5, :high_3)
   tab.press("5")
   for size in [(560, 320), (320, 560), (560, 800), (1100, 600), (1101, 600)] {
     _ = frame_at(tab, size).expect_usable_roster()
@@ -452,7 +444,7 @@ test "a swan's button has room to say both that it's next and that it has no gap
 
 test "on an upright phone, the leader or the arrow is painted all through a lap" {
   set_time_limit(3m)
-  tab = start_lake(:aurora)
+  tab = open_round(:aurora).tab
   tab.resize(390, 844)
   wait(2s)
   frame = frame_at(tab, (390, 844))

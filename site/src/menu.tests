@@ -1,15 +1,7 @@
-import test_tabs { BrowserTab, css, open_blank_tab, wait }
-import ./player { figures, leave, open_menu }
+import test_tabs { css, wait }
+import ./player { figures, leave, open_menu, open_round }
 
 with test_tabs
-
-fn open_with_records(saved: Str) -> BrowserTab {
-  tab = open_blank_tab()
-  tab.store(:local, "records", saved)
-  tab.visit("/")
-  tab.set_frame_rate(10)
-  tab
-}
 
 test "nothing runs behind the menu, and a lake starts with its own swans and laps" {
   tab = open_menu()
@@ -27,7 +19,7 @@ test "Space starts the game without starting a run" {
 }
 
 test "the menu shows each lake's record, and offers the first that has no star" {
-  tab = open_with_records(`{"kilometers": {"dawn": 1410, "willow": 1299, "gale": 1900}}`)
+  tab = open_menu(records: `{"kilometers": {"dawn": 1410, "willow": 1299, "gale": 1900}}`)
   expect tab.texts(css(".lake small"))
     == ["Best 1,410 km", "Best 1,299 km", "5 swans", "Best 1,900 km", "4 swans", "8 swans"]
   expect Lake.all.map(lake => tab.count(css(".lake-{lake.name} .won"))) == [2, 0, 0, 3, 0, 0]
@@ -35,13 +27,11 @@ test "the menu shows each lake's record, and offers the first that has no star" 
 }
 
 test "records that can't be read are treated as none" {
-  expect open_with_records(`{"kilometers": 7`).is_visible("Play Dawn Mere")
+  expect open_menu(records: `{"kilometers": 7`).is_visible("Play Dawn Mere")
 }
 
 test "the last lake has no next one, and its results lead back to the menu" {
-  tab = open_menu()
-  tab.click(css(".lake-aurora"))
-  tab.click("Play Northern Light")
+  tab = open_round(:aurora).tab
   leave(tab)
   expect tab.texts(css(".results button")) == ["Try again", "All lakes"]
   tab.click("All lakes")

@@ -7,19 +7,127 @@ import ./rules/place { Place }
 // On a touch screen, Stet's look has larger buttons and type.
 pub type Pointer = mouse | touch
 
-pub fn open_menu(pointer: Pointer = :mouse) -> BrowserTab {
+// A long test is quicker in this window, since there's less to paint.
+pub const small_window = (568, 320)
+
+// This is long enough for a climb on any lake.
+pub const climb_time = 1200ms
+
+// `records` is what the browser has saved. The page has ten frames a second.
+pub fn open_menu(pointer: Pointer = :mouse, records: Str? = none) -> BrowserTab {
   tab = open_blank_tab()
   if pointer == :touch { tab.add_touch_screen() }
+  if records is some(saved) { tab.store(:local, "records", saved) }
   tab.visit("/")
   tab.set_frame_rate(10)
   tab
 }
 
-// Opens the page at the very start of a round on Dawn Mere, where 90 ticks pass in a second.
-pub fn start_playing() -> BrowserTab {
-  tab = open_menu()
+// Plays a round by the page's clock, so its steps can be mixed with each other and with plain
+// waits. It doesn't know about a pause, or about starting over.
+pub type Player { pub readonly tab: BrowserTab, lake: Lake, opened: Moment }
+
+// Opens the page at the very start of a round.
+pub fn open_round(
+  lake: Lake,
+  window: (Int, Int)? = none,
+  pointer: Pointer = :mouse,
+  records: Str? = none,
+) -> Player {
+  tab = open_menu(pointer: pointer, records: records)
+  if window is some((width, height)) { tab.resize(width, height) }
+  button = css(".lake-{lake.name}")
+  if tab.attribute(button, "aria-pressed") != "true" { choose(tab, pointer, button) }
   wait(200ms)
-  tab.click("Play Dawn Mere")
+  choose(tab, pointer, "Play {lake.title}")
+  Player { tab, lake, opened: Clock.now() }
+}
+
+pub fn choose(tab: BrowserTab, pointer: Pointer, button: Str) {
+  match pointer {
+    :mouse => tab.click(button)
+    :touch => tab.tap(button)
+  }
+}
+
+fn Player.milliseconds(self) -> Int { (Clock.now() - @opened).ms() }
+
+// The tick that the round has come to.
+pub fn Player.tick(self) -> Int { @milliseconds() * @lake.pace / 1000 }
+
+// Waits for this very tick. That takes frames of 5 ms, which are shorter than any lake's tick, and
+// the page keeps them afterward. To save time, only the last few are that short.
+pub fn Player.wait_for(self, tick: Int) {
+  goal = 5 * (tick * 200 / @lake.pace + 1)
+  if goal - @milliseconds() > 200 {
+    @wait_until(100 * @milliseconds().ceil_div(100))
+    @tab.set_frame_rate(10)
+    @wait_until(100 * ((goal - 1) / 100))
+  }
+
+  @tab.set_frame_rate(200)
+  @wait_until(goal)
+}
+
+fn Player.wait_until(self, milliseconds: Int) { wait(1ms * (milliseconds - @milliseconds())) }
+
+// Starts a run at this tick, and lets go `held` ticks later.
+pub fn Player.run_at(self, start: Int, held: Int) {
+  @wait_for(start)
+  @tab.key_down("space")
+  @wait_for(start + held)
+  @tab.key_up("space")
+}
+
+// Sends the front swan, which has this number, toward a place, and waits out its climb. The run is
+// timed only to the nearest tenth of a second, and starts `late` ticks after the best moment.
+pub fn Player.send(self, number: Int, place: Place, late: Int = 0) {
+  held = pilot.ticks_to_hold(@lake.swans()[number - 1], place, @lake.length)
+  wait(@whole_frames(pilot.ticks_to_wait(@tick(), held, place) + late))
+  hold_space(@tab, @whole_frames(held))
+  wait(climb_time)
+}
+
+// Sends the lake's swans toward these places, in their opening order.
+pub fn Player.send_in_turn(self, places: [Place]) {
+  for i, place in places { @send(i + 1, place) }
+}
+
+fn Player.whole_frames(self, ticks: Int) -> Duration {
+  100ms * ((10 * ticks + @lake.pace / 2) / @lake.pace)
+}
+
+pub fn hold_space(tab: BrowserTab, time: Duration) {
+  tab.key_down("space")
+  wait(time)
+  tab.key_up("space")
+}
+
+// Pip's good run on Dawn Mere, where 90 ticks pass in a second. `press` starts it at tick 387, and
+// this returns at tick 630, when it's time to let go. `waited` is how long the round has gone on.
+pub fn run_pip(press: fn(), waited: Duration = 0s) {
+  wait(4300ms - waited)
+  time_to_let_go = Clock.now() + 2700ms
+  press()
+  wait(time_to_let_go - Clock.now())
+}
+
+// The whole of that run, with Space, and the climb.
+pub fn send_pip(tab: BrowserTab, waited: Duration = 0s) {
+  run_pip(() => tab.key_down("space"), waited: waited)
+  tab.key_up("space")
+  wait(climb_time)
+}
+
+pub const pip_joined = "Pip is first on the high wing, and saves 40%. A clean join, worth 10 km."
+
+// Opens a round in which Pip has 0.8 seconds of that climb to go.
+pub fn open_climb() -> BrowserTab {
+  tab = open_round(:dawn, window: small_window).tab
+  run_pip(() => tab.key_down("space"))
+  tab.key_up("space")
+  wait(300ms)
+  expect remark(tab) == "Pip is off the water…"
   tab
 }
 
@@ -29,88 +137,9 @@ pub fn leave(tab: BrowserTab) {
   tab.click("Skip")
 }
 
-pub fn hold_space(tab: BrowserTab, time: Duration) {
-  tab.key_down("space")
-  wait(time)
-  tab.key_up("space")
-}
-
-// Lifts Pip off for the first place on the high wing. The climb takes 1.1 seconds.
-pub fn start_climbing() -> BrowserTab {
-  tab = start_playing()
-  tab.resize(480, 270)
-  wait(4300ms)
-  hold_space(tab, 2700ms)
-  wait(300ms)
-  expect remark(tab) == "Pip is off the water…"
-  tab
-}
-
 pub fn remark(tab: BrowserTab) -> Text { tab.texts(role(:status)).join("") }
 
 // The laps left, the shared effort and the range.
 pub fn figures(tab: BrowserTab) -> List<Text> { tab.texts(css(".figures dd")) }
 
-// Fills the high wing on Dawn Mere with Pip, Alba and Otto. A lap takes 11.1 seconds, and each swan
-// starts 0.4 seconds later in its lap than the last.
-pub fn fill_high_wing(tab: BrowserTab) {
-  for (pause, run) in [(4300ms, 2700ms), (8800ms, 3100ms), (8400ms, 3400ms)] {
-    wait(pause)
-    hold_space(tab, run)
-  }
-
-  wait(1200ms)
-}
-
-// Plays a lake from its start, sending its swans to these places.
-pub fn send_swans(tab: BrowserTab, lake: Lake, places: [Place]) {
-  var now = 0
-  for i, place in places { send_swan(tab, lake, edit now, i + 1, place) }
-}
-
-// Sends the front swan, which has this number, to a place. `now` counts the round's ticks.
-pub fn send_swan(tab: BrowserTab, lake: Lake, edit now: Int, number: Int, place: Place) {
-  held = pilot.ticks_to_hold(lake.swans()[number - 1], place, lake.length)
-  pause = frames(lake, pilot.ticks_to_wait(now, held, place))
-  wait(100ms * pause)
-  hold_space(tab, 100ms * frames(lake, held))
-  wait(1200ms)
-  now += (pause + frames(lake, held) + 12) * lake.pace / 10
-}
-
-// Waits for a tick of a round. `now` counts steps of 5 ms, which are shorter than any lake's tick.
-// To save time, only the last few frames are that short.
-pub fn wait_for(tab: BrowserTab, lake: Lake, edit now: Int, tick: Int) {
-  then = tick * 200 / lake.pace + 1
-  if then - now > 40 {
-    wait(5ms * (-now).floor_mod(20))
-    tab.set_frame_rate(10)
-    wait(100ms * ((then - 1) / 20 - now.ceil_div(20)))
-    now = 20 * ((then - 1) / 20)
-  }
-
-  tab.set_frame_rate(200)
-  wait(5ms * (then - now))
-  now = then
-}
-
-// Starts a run at this tick, and lets go `held` ticks later.
-pub fn run_at(tab: BrowserTab, lake: Lake, edit now: Int, start: Int, held: Int) {
-  wait_for(tab, lake, edit now, start)
-  tab.key_down("space")
-  wait_for(tab, lake, edit now, start + held)
-  tab.key_up("space")
-}
-
 pub fn swan_button(number: Int) -> Text { css(".roster button:nth-child({number})") }
-
-// The nearest whole number of frames, at ten a second.
-fn frames(lake: Lake, ticks: Int) -> Int { (10 * ticks + lake.pace / 2) / lake.pace }
-
-pub fn start_lake(lake: Lake, pointer: Pointer = :mouse) -> BrowserTab {
-  tab = open_menu(pointer: pointer)
-  tab.click(css(".lake-{lake.name}"))
-  wait(200ms)
-  tab.click("Play {lake.title}")
-  tab
-}

@@ -1,14 +1,22 @@
 import test_tabs { becomes_true, css, wait }
 import ./player {
-  figures, fill_high_wing, hold_space, leave, remark, send_swans, start_lake, start_playing,
+  climb_time, figures, hold_space, leave, open_round, remark, send_pip, small_window,
 }
 
 with test_tabs
 
 test "a finished flock sets off by itself, and the count rises to its range" {
   set_time_limit(3m)
-  tab = start_playing()
-  fill_high_wing(tab)
+  tab = open_round(:dawn).tab
+
+  // A lap takes 11.1 seconds, and each swan starts 0.4 seconds later in its lap than the last.
+  send_pip(tab)
+  for (pause, run) in [(7600ms, 3100ms), (7200ms, 3400ms)] {
+    wait(pause)
+    hold_space(tab, run)
+    wait(climb_time)
+  }
+
   expect remark(tab) == "Every swan has a place."
   expect tab.texts(css(".distance")) == ["0 km"]
   wait(10_100ms)
@@ -29,7 +37,7 @@ test "a finished flock sets off by itself, and the count rises to its range" {
 }
 
 test "the flock can't be sent off while a swan is running" {
-  tab = start_playing()
+  tab = open_round(:dawn).tab
   tab.key_down("space")
   expect tab.is_disabled("Set off now")
   tab.key_up("space")
@@ -40,7 +48,7 @@ test "the flock can't be sent off while a swan is running" {
 }
 
 test "the flock can't be sent off during a climb, but can as soon as the swan has missed" {
-  tab = start_playing()
+  tab = open_round(:dawn).tab
   hold_space(tab, 2s)
   wait(1s)
   expect remark(tab) == "Pip is off the water…" and tab.is_disabled("Set off now")
@@ -52,10 +60,10 @@ test "the flock can't be sent off during a climb, but can as soon as the swan ha
 }
 
 test "a swan behind a gap saves nothing, and the rest stay behind" {
-  tab = start_playing()
+  tab = open_round(:dawn).tab
   wait(4700ms)
   hold_space(tab, 2900ms)
-  wait(1200ms)
+  wait(climb_time)
   leave(tab)
 
   // The join is clean, which is all that it adds.
@@ -68,13 +76,11 @@ test "a swan behind a gap saves nothing, and the rest stay behind" {
 }
 
 test "a record outlasts a reload and a worse flight" {
-  tab = start_playing()
+  tab = open_round(:dawn).tab
   leave(tab)
   expect tab.count(css(".record")) == 0
   tab.click("Try again")
-  wait(4300ms)
-  hold_space(tab, 2700ms)
-  wait(1200ms)
+  send_pip(tab)
   leave(tab)
   expect tab.texts(css(".record")) == ["A new best! You had flown 1,000 km."]
 
@@ -87,7 +93,7 @@ test "a record outlasts a reload and a worse flight" {
 }
 
 test "a record is kept if the page is left during the flight, and equaling it isn't a new best" {
-  tab = start_playing()
+  tab = open_round(:dawn).tab
   tab.click("Set off now")
   tab.reload()
   tab.click("Play Dawn Mere")
@@ -96,7 +102,7 @@ test "a record is kept if the page is left during the flight, and equaling it is
 }
 
 test "two tabs that are playing at once keep each other's records" {
-  (first, second) = (start_lake(:dawn), start_lake(:tarn))
+  (first, second) = (open_round(:dawn).tab, open_round(:tarn).tab)
   leave(first)
   leave(second)
   first.reload()
@@ -105,7 +111,7 @@ test "two tabs that are playing at once keep each other's records" {
 }
 
 test "the game goes on when nothing can be saved" {
-  tab = start_playing()
+  tab = open_round(:dawn).tab
   tab.set_storage_full(true)
   leave(tab)
   expect tab.texts(css(".distance")) == ["1,000 km"]
@@ -113,9 +119,9 @@ test "the game goes on when nothing can be saved" {
 
 test "a tired leader leaves by itself, with whoever has joined" {
   set_time_limit(5m)
-  tab = start_lake(:gale)
-  tab.resize(480, 270)
-  send_swans(tab, :gale, [:low_1])
+  player = open_round(:gale, window: small_window)
+  tab = player.tab
+  player.send_in_turn([:low_1])
 
   // Nine laps take 69.2 seconds.
   expect becomes_true(60s, () => figures(tab)[0] == "1")
@@ -135,10 +141,10 @@ test "a tired leader leaves by itself, with whoever has joined" {
 
 test "the stars in the top bar light up as the range passes each" {
   set_time_limit(3m)
-  tab = start_lake(:willow)
-  tab.resize(480, 270)
+  player = open_round(:willow, window: small_window)
+  tab = player.tab
   expect tab.count(css(".goals .met")) == 0
-  send_swans(tab, :willow, [:high_1, :low_4])
+  player.send_in_turn([:high_1, :low_4])
 
   // The work is 1000 + 8 × 60 + 9 × 50 + 1000 + 11 × 60 = 3590, of 4800. That's 1337 km, less one
   // lap, plus two clean joins.
@@ -147,7 +153,7 @@ test "the stars in the top bar light up as the range passes each" {
 }
 
 test "someone who asks for less motion goes straight to the results" {
-  tab = start_playing()
+  tab = open_round(:dawn).tab
   tab.set_reduced_motion(true)
   tab.click("Set off now")
   expect tab.is_visible("Try again")

@@ -1,5 +1,8 @@
 import test_tabs { BrowserTab, css, wait }
-import ./player { figures, hold_space, remark, send_swan, start_lake, start_playing, swan_button }
+import ./player {
+  climb_time, figures, hold_space, open_round, pip_joined, remark, run_pip, small_window,
+  swan_button,
+}
 import ./rules/place { Place }
 
 with test_tabs
@@ -14,7 +17,7 @@ fn runner(tab: BrowserTab) -> Text { tab.texts(css(".run small")).join("") }
 const dawn_opening: List<Text> = ["1 Pip, 7 kg, in front", "2 Alba, 8 kg", "3 Otto, 9 kg"]
 
 test "the buttons are numbered in the opening order, which a call doesn't change" {
-  tab = start_lake(:tarn)
+  tab = open_round(:tarn).tab
   buttons: List<Text> = [
     "1 Magnus 12 kg", "2 Tansy 7 kg", "3 Bruno 13 kg", "4 Dot 6 kg", "5 Edda 11 kg",
   ]
@@ -27,7 +30,7 @@ test "the buttons are numbered in the opening order, which a call doesn't change
 
 test "a click, a tap or a key calls a swan, and Space then runs it" {
   set_time_limit(2m)
-  tab = start_playing()
+  tab = open_round(:dawn).tab
   match each("click", "tap", "enter", "number") {
     "click" => tab.click(swan_button(3))
     "tap" => tab.tap(swan_button(3))
@@ -42,27 +45,27 @@ test "a click, a tap or a key calls a swan, and Space then runs it" {
 }
 
 test "Enter still works the run button after a click on a swan" {
-  tab = start_playing()
+  tab = open_round(:dawn).tab
   tab.click(swan_button(3))
   tab.press("enter")
   expect remark(tab) == "Too short a run. Otto needs 36 m of lake to fly."
 }
 
 test "the latest swan that's called during a run is next, and Pip's button is disabled as he joins" {
-  tab = start_playing()
-  tab.resize(568, 320)
+  tab = open_round(:dawn, window: small_window).tab
   tab.focus(swan_button(1))
-  wait(4300ms)
-  tab.key_down("space")
-  wait(1s)
-  tab.press("2")
-  tab.press("3")
-  expect roster(tab) == ["1 Pip, 7 kg, in front", "2 Alba, 8 kg", "3 Otto, 9 kg, next"]
-  expect tab.texts(css(".next")) == ["3 Otto 9 kg next"]
-  wait(1700ms)
+  run_pip(() => {
+    tab.key_down("space")
+    wait(1s)
+    tab.press("2")
+    tab.press("3")
+    expect roster(tab) == ["1 Pip, 7 kg, in front", "2 Alba, 8 kg", "3 Otto, 9 kg, next"]
+    expect tab.texts(css(".next")) == ["3 Otto 9 kg next"]
+  })
+
   tab.key_up("space")
-  wait(1200ms)
-  expect remark(tab) == "Pip is first on the high wing, and saves 40%. A clean join, worth 10 km."
+  wait(climb_time)
+  expect remark(tab) == pip_joined
   joined: List<Text> = ["1 Pip, 7 kg, joined", "2 Alba, 8 kg", "3 Otto, 9 kg, in front"]
   expect roster(tab) == joined and tab.is_disabled(swan_button(1))
 
@@ -77,7 +80,7 @@ test "the latest swan that's called during a run is next, and Pip's button is di
 }
 
 test "a second finger calls a swan, and Pip runs on until the first one lifts" {
-  tab = start_playing()
+  tab = open_round(:dawn).tab
   tab.finger_down(css(".run"), 40.0, 20.0)
   wait(1s)
   tab.finger_down(swan_button(2), 20.0, 15.0, finger: 2)
@@ -89,13 +92,13 @@ test "a second finger calls a swan, and Pip runs on until the first one lifts" {
 }
 
 test "a number with no swan does nothing, and nor does one with Ctrl" {
-  tab = start_playing()
+  tab = open_round(:dawn).tab
   for key in ["4", "0", "9", "ctrl+2"] { tab.press(key) }
   expect roster(tab) == dawn_opening and tab.is_visible("Hold to run")
 }
 
 test "nobody is called during a pause" {
-  tab = start_playing()
+  tab = open_round(:dawn).tab
   tab.press("escape")
   tab.press("2")
   tab.click("Resume")
@@ -103,7 +106,7 @@ test "nobody is called during a pause" {
 }
 
 test "a call outlasts the pause that calls off a run" {
-  tab = start_playing()
+  tab = open_round(:dawn).tab
   tab.key_down("space")
   wait(1s)
   tab.press("3")
@@ -117,7 +120,7 @@ test "a call outlasts the pause that calls off a run" {
 }
 
 test "starting over puts back the opening order, with nobody next" {
-  tab = start_playing()
+  tab = open_round(:dawn).tab
   tab.press("3")
   tab.key_down("space")
   tab.press("2")
@@ -128,13 +131,12 @@ test "starting over puts back the opening order, with nobody next" {
 
 test "a swan that can reach no open place says so, and can still be called" {
   set_time_limit(3m)
-  tab = start_lake(:tarn)
-  tab.resize(568, 320)
-  var now = 0
+  player = open_round(:tarn, window: small_window)
+  tab = player.tab
   for (number, place) in [(1, Place.low_1), (2, :low_2), (4, :low_3)] {
     expect tab.count(css(".roster em")) == 0
     tab.press("{number}")
-    send_swan(tab, :tarn, edit now, number, place)
+    player.send(number, place)
   }
 
   tab.press("5")

@@ -2,7 +2,7 @@
 // (0.8 x, 0.8 y + 44).
 import test_tabs { BrowserTab, css, wait }
 import ./draw/orbit
-import ./player { leave, send_swan, send_swans, start_lake, start_playing }
+import ./player { leave, open_round, run_pip, small_window }
 import ./rules/circuit
 import ./rules/lakes { Lake }
 import ./rules/place { Place }
@@ -46,8 +46,8 @@ fn gap_shows(tab: BrowserTab, tick: Int, place: Place) -> Text {
 
 test "a gap is crossed out for the front swan, until a run could light it" {
   set_time_limit(3m)
-  tab = start_lake(:tarn)
-  tab.resize(480, 270)
+  player = open_round(:tarn, window: small_window)
+  tab = player.tab
   tab.press("5")
   wait(6400ms)
   tab.resize(1280, 800)
@@ -58,34 +58,32 @@ test "a gap is crossed out for the front swan, until a run could light it" {
   // The buoy is at Edda's 44 m.
   expect is_gold(tab, 685.0, 648.0)
 
-  var now = 650
-  tab.resize(480, 270)
+  tab.resize(small_window.0, small_window.1)
   tab.press("1")
-  send_swan(tab, :tarn, edit now, 1, :low_1)
+  player.send(1, :low_1)
   tab.press("5")
   tab.resize(1280, 800)
   wait(100ms)
-  expect [Place.high_1, :high_2].map(place => gap_shows(tab, now + 10, place))
+  expect [Place.high_1, :high_2].map(place => gap_shows(tab, player.tick(), place))
     == ["green figure", "cross"]
 }
 
 test "a gap that would strand another swan has a warning, and keeps its figure" {
   set_time_limit(3m)
-  tab = start_lake(:tarn)
-  tab.resize(480, 270)
-  var now = 0
+  player = open_round(:tarn, window: small_window)
+  tab = player.tab
   tab.press("4")
-  send_swan(tab, :tarn, edit now, 4, :high_1)
+  player.send(4, :high_1)
   tab.press("2")
   tab.resize(1280, 800)
   wait(100ms)
   places = [Place.low_1, :low_2, :low_3, :high_2, :high_4]
-  expect places.map(place => gap_shows(tab, now + 10, place))
+  expect places.map(place => gap_shows(tab, player.tick(), place))
     == ["warning green figure", "warning", "warning", "green figure", "green figure"]
 }
 
 test "the buoy is as far along as the swan has to run" {
-  tab = start_playing()
+  tab = open_round(:dawn).tab
   wait(100ms)
   expect is_gold(tab, 557.0, 648.0)
 
@@ -100,7 +98,7 @@ test "the buoy is as far along as the swan has to run" {
 
 test "the start line is drawn, except in the mist" {
   lake = each(Lake.willow, Lake.mist)
-  tab = start_lake(lake)
+  tab = open_round(lake).tab
   wait(100ms)
 
   // Each first swan weighs 8 kg, and falls 1111 cm behind the flock in a run to the leader's
@@ -109,10 +107,8 @@ test "the start line is drawn, except in the mist" {
 }
 
 test "the ring is as wide as the swan's reach, and only sheltered gaps are green" {
-  tab = start_playing()
-  wait(4300ms)
-  tab.key_down("space")
-  wait(2700ms)
+  tab = open_round(:dawn).tab
+  run_pip(() => tab.key_down("space"))
 
   // Pip is at x = 965 and would climb to y = 383, with a reach of 66.
   expect is_gold(tab, 719.0, 350.0) and is_gold(tab, 772.0, 297.0)
@@ -123,7 +119,7 @@ test "the ring is as wide as the swan's reach, and only sheltered gaps are green
 }
 
 test "a figure is written in a sheltered gap, and none in a gap that saves nothing" {
-  tab = start_playing()
+  tab = open_round(:dawn).tab
   wait(7s)
 
   // These go across the middles of the first two places on the low wing.
@@ -134,9 +130,9 @@ test "a figure is written in a sheltered gap, and none in a gap that saves nothi
 
 test "a landmark's star is lit only if the flock reached it" {
   set_time_limit(3m)
-  tab = start_lake(:dawn)
-  tab.resize(480, 270)
-  send_swans(tab, :dawn, [:high_1, :high_2])
+  player = open_round(:dawn, window: small_window)
+  tab = player.tab
+  player.send_in_turn([:high_1, :high_2])
   tab.resize(1280, 800)
   leave(tab)
   wait(100ms)
@@ -159,7 +155,7 @@ fn has_gold_in(tab: BrowserTab, tick: Int, place: Place) -> Bool {
 }
 
 test "the start line passes behind a gap's figure, and behind a cross" {
-  tab = start_lake(:tarn)
+  tab = open_round(:tarn).tab
   tab.press("5")
   wait(3800ms)
 
@@ -171,10 +167,9 @@ test "the start line passes behind a gap's figure, and behind a cross" {
 }
 
 test "the ring passes behind a gap's figure" {
-  tab = start_playing()
-  wait(4300ms)
-  tab.key_down("space")
-  wait(2900ms)
+  tab = open_round(:dawn).tab
+  run_pip(() => tab.key_down("space"))
+  wait(200ms)
 
   // Pip is at x = 1010 and would climb to y = 347, so the dotted line under the ring runs through
   // the first low gap.
@@ -183,7 +178,7 @@ test "the ring passes behind a gap's figure" {
 }
 
 test "the stamina bar is above the leader's wing" {
-  tab = start_playing()
+  tab = open_round(:dawn).tab
   wait(5s)
 
   // The leader is at (575, 415), and the bar is 74 higher.

@@ -1,5 +1,5 @@
 import test_tabs { BrowserTab, css, wait }
-import ./player { figures, hold_space, remark, run_at, send_swan, start_lake, wait_for }
+import ./player { figures, open_round, remark, small_window }
 import ./rules/lakes { Lake }
 import ./rules/place { Place }
 
@@ -7,21 +7,15 @@ with test_tabs
 
 fn struck_out(tab: BrowserTab) -> List<Text> { tab.texts(css(".goals s")) }
 
-fn open_small(lake: Lake) -> BrowserTab {
-  tab = start_lake(lake)
-  tab.resize(568, 320)
-  tab
-}
-
 test "a well-planned flock wins three stars on Little Tarn, and none is ever struck out" {
   set_time_limit(3m)
-  tab = open_small(:tarn)
-  var now = 0
+  player = open_round(:tarn, window: small_window)
+  tab = player.tab
   for (number, place) in [(4, Place.high_1), (2, :high_2), (5, :low_1), (1, :low_2), (3, :low_3)] {
     // Magnus and Bruno come to the front by themselves.
     if number != 1 and number != 3 { tab.press("{number}") }
     expect tab.count(css(".goals li")) == 3 and struck_out(tab) == []
-    send_swan(tab, :tarn, edit now, number, place)
+    player.send(number, place)
   }
 
   tab.click("Skip")
@@ -32,12 +26,12 @@ test "a well-planned flock wins three stars on Little Tarn, and none is ever str
 
 test "two stars are struck out as Dot takes Bruno's last gap, and the round goes on" {
   set_time_limit(3m)
-  tab = open_small(:tarn)
-  var now = 0
+  player = open_round(:tarn, window: small_window)
+  tab = player.tab
   for (number, place) in [(1, Place.low_1), (2, :low_2), (4, :low_3)] {
     tab.press("{number}")
     expect struck_out(tab) == []
-    send_swan(tab, :tarn, edit now, number, place)
+    player.send(number, place)
   }
 
   expect struck_out(tab) == ["1,550 km", "1,750 km"]
@@ -46,10 +40,8 @@ test "two stars are struck out as Dot takes Bruno's last gap, and the round goes
 
   // Edda has to run nearly the whole lake, which can't be timed at ten frames a second.
   tab.press("5")
-  wait(10ms * (3390 - now))
-  tab.set_frame_rate(20)
-  hold_space(tab, 2850ms)
-  wait(1200ms)
+  player.run_at(3390, 285)
+  player.wait_for(3775)
   expect remark(tab) == "No swan on the lake can reach a gap."
   tab.click("Skip")
 
@@ -59,9 +51,9 @@ test "two stars are struck out as Dot takes Bruno's last gap, and the round goes
 }
 
 test "a star is struck out as Fern takes the last high place, and starting over brings it back" {
-  tab = open_small(:willow)
-  var now = 0
-  send_swan(tab, :willow, edit now, 1, :high_4)
+  player = open_round(:willow, window: small_window)
+  tab = player.tab
+  player.send(1, :high_4)
   expect struck_out(tab) == ["1,700 km"]
   tab.press("r")
   expect struck_out(tab) == []
@@ -69,51 +61,50 @@ test "a star is struck out as Fern takes the last high place, and starting over 
 
 test "a star is struck out just as the lap that loses it is flown" {
   set_time_limit(3m)
-  tab = open_small(:willow)
+  player = open_round(:willow, window: small_window)
+  tab = player.tab
 
   // Wren starts ten ticks late, so the best is 1,729 km, and the other three swans' clean joins.
   tab.press("3")
-  wait(100ms)
-  var now = 0
-  send_swan(tab, :willow, edit now, 3, :high_3)
-  wait(10ms * (5980 - now))
+  player.send(3, :high_3, late: 10)
+  player.wait_for(5999)
   expect figures(tab)[0] == "2" and struck_out(tab) == []
-  wait(100ms)
+  player.wait_for(6000)
   expect figures(tab)[0] == "1" and struck_out(tab) == ["1,700 km"]
 }
 
 test "a star whose distance is exactly the best range stands until the next lap is flown" {
   set_time_limit(3m)
-  tab = open_small(:mist)
-  var now = 0
-  run_at(tab, :mist, edit now, 486, 315)
-  wait_for(tab, :mist, edit now, 901)
+  player = open_round(:mist, window: small_window)
+  tab = player.tab
+  player.run_at(486, 315)
+  player.wait_for(901)
   expect remark(tab)
     == "Sedge is last on the high wing, but saves nothing behind a gap. A clean join, worth 10 km."
   tab.press("3")
-  run_at(tab, :mist, edit now, 1496, 187)
-  wait_for(tab, :mist, edit now, 1783)
+  player.run_at(1496, 187)
+  player.wait_for(1783)
   expect remark(tab)
     == "Teal is last on the low wing, but saves nothing behind a gap. A clean join, worth 10 km."
 
-  wait_for(tab, :mist, edit now, 4999)
+  player.wait_for(4999)
   expect struck_out(tab) == ["1,500 km", "1,680 km"]
-  wait_for(tab, :mist, edit now, 5000)
+  player.wait_for(5000)
   expect struck_out(tab) == ["1,250 km", "1,500 km", "1,680 km"]
 }
 
 test "a star that needs three late clean joins is never struck out, and is won" {
   set_time_limit(3m)
-  tab = open_small(:willow)
-  var now = 0
+  player = open_round(:willow, window: small_window)
+  tab = player.tab
   always(
     () => tab.count(css(".goals s")) == 0,
     () => {
       for (start, held) in [(463, 297), (4420, 255), (5386, 245), (6386, 241)] {
-        run_at(tab, :willow, edit now, start, held)
+        player.run_at(start, held)
       }
 
-      wait_for(tab, :willow, edit now, 6727)
+      player.wait_for(6727)
     },
   )
 
@@ -125,7 +116,7 @@ test "a star that needs three late clean joins is never struck out, and is won" 
 test "on an upright phone, a finger on a star's distance starts a run, and no button covers one" {
   set_time_limit(2m)
   (width, height) = each((390, 844), (320, 568))
-  tab = start_lake(each(Lake.dawn, Lake.aurora), pointer: :touch)
+  tab = open_round(each(Lake.dawn, Lake.aurora), pointer: :touch).tab
   tab.resize(width, height)
   for goal in tab.bounding_boxes(css(".goals li")) {
     tab.finger_down(css("main"), goal.x + goal.width / 2.0, goal.y + goal.height / 2.0)
