@@ -1,13 +1,11 @@
 import ./rules/circuit
 import ./rules/formation { Formation }
-import ./rules/pilot
+import ./rules/pilot { after_runs, after_sending }
 import ./rules/round { climb_ticks }
 import ./rules/swan { Kilograms, Swan, run_after }
 
 fn on_joining(lake: Lake, place: Place, is_clean: Bool = false) -> Text? {
-  var round = lake.new_round()
-  pilot.send(edit round, place)
-  remark(round, :joined(place, is_clean))
+  remark(after_sending(lake.new_round(), [place]), :joined(place, is_clean))
 }
 
 test "a welcome says what the swan saves, and whom it shelters" {
@@ -34,8 +32,7 @@ test "advice after a miss points toward the nearest gap" {
 }
 
 test "a bird that can't climb to a gap isn't told to hold for longer" {
-  var round = Lake.tarn.new_round()
-  for place in [Place.low_2, :low_1] { pilot.send(edit round, place) }
+  round = after_sending(Lake.tarn.new_round(), [:low_2, :low_1])
   expect round.line[0].name == "Bruno"
   expect advice(round, Spot { behind: 950, height: 2600 }).starts_with("That gap is too high")
 }
@@ -43,32 +40,28 @@ test "a bird that can't climb to a gap isn't told to hold for longer" {
 // Presses as soon as a run of this many ticks will end this far behind the leader, and returns
 // what's said at the top of the climb.
 fn on_missing(take round: Round, held: Int, behind: Int) -> Text? {
-  while (circuit.behind_leader(round.ticks + held, run_after(held)) - behind).abs() > 13 {
-    _ = round.tick()
-  }
+  pilot.wait_until(edit round, now => {
+    (circuit.behind_leader(now.ticks + held, run_after(held)) - behind).abs() <= 13
+  })
 
-  _ = round.hold()
-  for _ in 0..held { _ = round.tick() }
+  pilot.hold_at(edit round, round.ticks, held)
   _ = round.release()
-  for _ in 1..climb_ticks { _ = round.tick() }
+  _ = pilot.wait(edit round, climb_ticks - 1)
   event = try round.tick()
   remark(round, event)
 }
 
 test "a bird that has used the whole lake isn't told to hold for longer" {
-  var round = Lake.aurora.new_round()
-  pilot.send(edit round, :high_1)
+  round = after_sending(Lake.aurora.new_round(), [:high_1])
   expect run_after(321) == round.lake_length
   expect on_missing(round, 321, 2300)
     == "Bjorn returns to the lake. The gap had gone by, so start sooner."
 }
 
 test "a bird that can't climb to any gap isn't told to change its timing" {
-  var round = Lake.tarn.new_round()
-
   // Bruno misses the high wing, while the others fill the low one. Edda misses too, so the flock
   // circles on for her.
-  for place in [Place.low_2, :low_1, :high_1, :low_3, :high_2] { pilot.send(edit round, place) }
+  round = after_sending(Lake.tarn.new_round(), [:low_2, :low_1, :high_1, :low_3, :high_2])
   expect on_missing(round, 280, each(-3000, 7000))
     == "Bruno returns to the lake. Every open gap is too high for so heavy a bird."
 }
@@ -129,20 +122,12 @@ test "the verdict names the last landmark reached, and the next" {
   expect verdict(:dawn, 1490) == "The flock flew all the way to Seal Bay."
 }
 
-// The sum on Dawn Mere after these runs, each with the tick that it starts at and how many it
-// lasts.
-fn sums_after(runs: [(Int, Int)]) -> Text {
-  var round = Lake.dawn.new_round()
-  for (start, held) in runs { pilot.run_at(edit round, start, held) }
-  sums(round)
-}
-
 test "the sum ends with the clean joins, if there are any" {
-  expect sums_after([(380, 245)]) == "A shared effort of 84% is good for 1,197 km."
-  expect sums_after([(392, 245)])
+  expect sums(after_runs(:dawn, [(380, 245)])) == "A shared effort of 84% is good for 1,197 km."
+  expect sums(after_runs(:dawn, [(392, 245)]))
     == "A shared effort of 84% is good for 1,197 km, plus 10 km for 1 clean join."
-  expect sums_after([(396, 245), (1429, 279), (2461, 313)])
+  expect sums(after_runs(:dawn, [(396, 245), (1429, 279), (2461, 313)]))
     == "A shared effort of 64% is good for 1,559 km, less 20 km for 2 laps of circling."
-  expect sums_after([(386, 245), (1419, 279), (2451, 313)])
+  expect sums(after_runs(:dawn, [(386, 245), (1419, 279), (2451, 313)]))
     == "A shared effort of 64% is good for 1,559 km, less 20 km for 2 laps of circling, plus 30 km for 3 clean joins."
 }

@@ -4,24 +4,12 @@ import ./commentary { farewell }
 import ./player { open_round, remark, small_window }
 import ./rules/circuit { lap_ticks }
 import ./rules/lakes { Lake }
-import ./rules/pilot
+import ./rules/pilot { after_sending, names }
 import ./rules/place { Place }
 import ./rules/round { Round }
 import ./rules/swan { run_after }
 
 const no_reach = "No swan on the lake can reach a gap."
-
-// Sends a swan toward each place in turn. The flock has to be circling for every one of them.
-fn after_sending(take round: Round, places: [Place]) -> Round {
-  for place in places {
-    expect not round.is_over()
-    pilot.send(edit round, place)
-  }
-
-  round
-}
-
-fn waiting(round: Round) -> List<Text> { round.line.map(swan => swan.name) }
 
 test "the flock sets off as Dot joins, since Edda can reach no gap" with test_tabs {
   set_time_limit(3m)
@@ -41,9 +29,9 @@ test "the flock sets off as Dot joins, since Edda can reach no gap" with test_ta
 test "the flock circles on for a swan that's behind one with no chance" {
   // Bruno misses, and so does Edda, who is sent too high.
   var round = after_sending(Lake.tarn.new_round(), [:low_1, :low_2, :high_1, :low_3, :high_2])
-  expect waiting(round) == ["Bruno", "Edda"]
+  expect names(round) == "Bruno, Edda"
   round = after_sending(round, [:high_1, :high_1])
-  expect round.is_over() and farewell(round) == no_reach and waiting(round) == ["Bruno"]
+  expect round.is_over() and farewell(round) == no_reach and names(round) == "Bruno"
 }
 
 // Northern Light with only Freya left, once Aino has taken this place. Every join is clean but
@@ -56,7 +44,7 @@ fn all_but_freya(ainos_place: Place) -> Round {
 test "the flock sets off as Aino joins, if she leaves Freya only the highest place" {
   round = all_but_freya(:high_3)
   expect round.is_over() and farewell(round) == no_reach
-  expect waiting(round) == ["Freya"] and round.range() == 1730 + 60
+  expect names(round) == "Freya" and round.range() == 1730 + 60
 }
 
 test "the flock circles on for a narrow chance, which Freya takes" {
@@ -70,7 +58,7 @@ test "the flock circles on for a narrow chance, which Freya takes" {
 
 test "the flock circles to the last for a chance that's never taken" {
   var round = all_but_freya(:high_4)
-  while not round.is_over() { _ = round.tick() }
+  pilot.wait_until(edit round, now => now.is_over())
   expect round.ticks == 10 * lap_ticks and round.range() == 1490 + 50
   expect farewell(round) == "Saga can circle no longer."
 }
@@ -86,10 +74,6 @@ test "the lack of a gap is the reason given, even if the laps run out in the sam
   }
 
   var round = Round(9700, 1, flock, [bruno, dot])
-  for _ in 0..490 { _ = round.tick() }
-  _ = round.hold()
-  for _ in 0..410 { _ = round.tick() }
-  _ = round.release()
-  for _ in 0..100 { _ = round.tick() }
-  expect round.is_leader_spent() and waiting(round) == ["Dot"] and farewell(round) == no_reach
+  pilot.run_at(edit round, 490, 410)
+  expect round.is_leader_spent() and names(round) == "Dot" and farewell(round) == no_reach
 }

@@ -1,10 +1,7 @@
 import ../commentary
 import ../rules/formation { Formation }
 import ../rules/lakes { Lake }
-
-fn Round.tick_until(edit self, is_done: fn(Round) -> Bool) {
-  while not is_done(self) and not @is_over() { _ = @tick() }
-}
+import ../rules/pilot
 
 // How far right of the drawn start line a place is.
 fn past_line(round: Round, place: Place) -> F64 {
@@ -17,14 +14,14 @@ fn past_line(round: Round, place: Place) -> F64 {
 test "a player who does just what the guides say lands in the middle of the gap" {
   place = Place.all[each(1..9)]
   var round = Lake.dawn.new_round()
-  round.tick_until(now => past_line(now, place) >= 0.0)
+  pilot.wait_until(edit round, now => past_line(now, place) >= 0.0)
   _ = round.hold()
-  round.tick_until(now => (now.liftoff()?.aim.height else 0) >= place.spot().height)
+  pilot.wait_until(edit round, now => (now.liftoff()?.aim.height else 0) >= place.spot().height)
 
   liftoff = round.liftoff() else panic("the swan can't fly")
   expect place.is_within(40, liftoff.aim) and round.destination() == place
   _ = round.release()
-  round.tick_until(now => now.attempt is :ready)
+  pilot.finish_attempt(edit round)
   expect round.formation.is_taken(place)
 }
 
@@ -55,7 +52,7 @@ fn cues(start: Round, place: Place) -> List<Round> {
 // Whether a place lights up at some point in a run that starts now.
 fn lights_up(take round: Round, place: Place) -> Bool {
   _ = round.hold()
-  round.tick_until(now => now.destination() == place or now.attempt is not :running(_))
+  pilot.wait_until(edit round, now => now.destination() == place or now.attempt is not :running(_))
   round.destination() == place
 }
 

@@ -22,7 +22,7 @@ test "a swan that joins is drawn all the way into its place" {
   place = Place.all[each(1..9)]
   var round = Lake.dawn.new_round()
   held = pilot.ticks_to_hold(round.line[0], place, round.lake_length)
-  for _ in 0..pilot.ticks_to_wait(0, held, place) + 8 { _ = round.tick() }
+  _ = pilot.wait(edit round, pilot.ticks_to_wait(0, held, place) + 8)
   last = follow(edit round, held)
   goal = orbit.of_place(leader_position(round, 0.0), place).at
   expect round.formation.is_taken(place)
@@ -51,9 +51,7 @@ test "whoever is called during a run, no swan jumps from then until the next one
 
   // Liv is let go too soon, or misses, or joins.
   (pause, held) = each((0, 60), (0, 260), (387, 260))
-  for _ in 0..pause { _ = round.tick() }
-  _ = round.hold()
-  for _ in 0..held { _ = round.tick() }
+  pilot.hold_at(edit round, pause, held)
   called = round.line[each(0..8)]
   round.call(called)
   _ = round.release()

@@ -1,16 +1,6 @@
 import ./lakes { Lake }
-import ./pilot
+import ./pilot { finish_attempt, names }
 import ./round { Round }
-
-fn names(round: Round) -> Text { round.line.map(swan => swan.name).join(", ") }
-
-fn wait(edit round: Round, ticks: Int) {
-  for _ in 0..ticks { _ = round.tick() }
-}
-
-fn finish_attempt(edit round: Round) {
-  while round.attempt is not :ready { _ = round.tick() }
-}
 
 test "a swan that's called while the front one rests can run at once" {
   var round = Lake.tarn.new_round()
@@ -27,9 +17,8 @@ type Ending = joins | too_soon | called_off | out_of_lake | misses
 // Pip runs on Dawn Mere, and these swans are called just before the run ends.
 fn after_run(ending: Ending, called: [Str]) -> Round {
   var round = Lake.dawn.new_round()
-  wait(edit round, if ending == :joins { 387 } else { 0 })
-  _ = round.hold()
-  wait(edit round, if ending == :too_soon { 60 } else { 243 })
+  start = if ending == :joins { 387 } else { 0 }
+  pilot.hold_at(edit round, start, if ending == :too_soon { 60 } else { 243 })
   for name in called { pilot.call(edit round, name) }
   expect round.attempt is :running(_) and names(round) == "Pip, Alba, Otto"
   expect round.next?.name == called.last()
@@ -62,7 +51,7 @@ test line_after {
 
 test "a swan that's called at any moment of its own miss has another go" {
   var round = after_run(:misses, ["Alba", "Otto"])
-  wait(edit round, each(0, 99, 100, 379))
+  _ = pilot.wait(edit round, each(0, 99, 100, 379))
   pilot.call(edit round, "Pip")
   finish_attempt(edit round)
   expect names(round) == "Pip, Alba, Otto"

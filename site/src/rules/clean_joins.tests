@@ -1,15 +1,8 @@
 // Which joins are clean, and what they're worth.
 import ./lakes { Lake }
-import ./pilot { run_at }
+import ./pilot { after_runs, run_at }
 import ./place { Place }
 import ./round { Round }
-
-// Each run is the tick that it starts at, and how many it lasts.
-fn dawn_after(runs: [(Int, Int)]) -> Round {
-  var round = Lake.dawn.new_round()
-  for (start, held) in runs { run_at(edit round, start, held) }
-  round
-}
 
 fn followers(round: Round) -> List<Place> {
   round.formation.members[1..].map(member => member.place)
@@ -18,14 +11,14 @@ fn followers(round: Round) -> List<Place> {
 test "three good runs are all clean, and one that's ten ticks late gets its place but isn't" {
   (starts, clean_joins, range) =
     each(([386, 1419, 2451], 3, 1569), ([396, 1429, 2461], 0, 1539), ([386, 1429, 2451], 2, 1559))
-  round = dawn_after([(starts[0], 245), (starts[1], 279), (starts[2], 313)])
+  round = after_runs(:dawn, [(starts[0], 245), (starts[1], 279), (starts[2], 313)])
   expect followers(round) == [:high_1, :high_2, :high_3] and round.is_over()
   expect round.clean_joins == clean_joins and round.range() == range
 }
 
 test "a climb that ends 1.49 m from its place is clean, and one that's 1.75 m away isn't" {
   (start, range, stars) = each((392, 1207, 1), (380, 1197, 0))
-  round = dawn_after([(start, 245)])
+  round = after_runs(:dawn, [(start, 245)])
   expect followers(round) == [:high_1] and round.range() == range
   expect Lake.dawn.stars_for(round.range()) == stars
 }
@@ -39,13 +32,13 @@ test "exactly 1.5 m in a straight line is clean, and a tick more isn't" {
 }
 
 test "coming up right at a place that's taken is a miss, and counts for nothing" {
-  round = dawn_after([(386, 245), (1385, 261)])
+  round = after_runs(:dawn, [(386, 245), (1385, 261)])
   expect followers(round) == [:high_1] and round.clean_joins == 1
   expect round.laps_flown() == 2 and round.range() == 1207 - 20
 }
 
 test "a join is measured from the place that the swan takes, and not from a nearer bird" {
-  round = dawn_after([(386, 245), (1385, 256)])
+  round = after_runs(:dawn, [(386, 245), (1385, 256)])
   expect followers(round) == [:high_1, :low_1] and round.clean_joins == 1 and round.range() == 1315
 }
 
@@ -62,8 +55,8 @@ test "the best that a heavy swan can do on a short lake needn't be clean" {
 }
 
 test "a clean join adds its 10 km once, even if the swan saves nothing" {
-  var round = dawn_after([(454, 281)])
+  var round = after_runs(:dawn, [(454, 281)])
   expect followers(round) == [:high_3] and round.range() == 1010
-  while not round.is_over() { _ = round.tick() }
+  pilot.wait_until(edit round, now => now.is_over())
   expect round.range() == 1010 - 70
 }

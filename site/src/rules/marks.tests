@@ -22,7 +22,7 @@ test "a gap is crossed out if it's too high, or if a lower one would always be n
 // The places that light up at some time, when a run is started at every moment that's near enough.
 fn ever_lit(start: Round) -> Set<Place> {
   var lit = Set<Place>(), waiting = start
-  for _ in 0..300 { _ = waiting.tick() }
+  _ = pilot.wait(edit waiting, 300)
   for _ in 300..600 {
     var round = copy waiting
     _ = round.hold()
@@ -64,8 +64,7 @@ test "Tansy is warned off the low wing, which the three heavy swans need" {
 }
 
 test "every gap is crossed out for Bruno, once Dot has taken the last low one" {
-  var round = Lake.tarn.new_round()
-  for place in [Place.low_1, :low_2] { pilot.send(edit round, place) }
+  var round = pilot.after_sending(Lake.tarn.new_round(), [:low_1, :low_2])
   pilot.call(edit round, "Dot")
   expect of(round, :low_3) == :warning
   pilot.send(edit round, :low_3)
@@ -74,8 +73,7 @@ test "every gap is crossed out for Bruno, once Dot has taken the last low one" {
 }
 
 test "Dot is warned off the only gap that Edda can reach, and can still take it" {
-  var round = Lake.tarn.new_round()
-  for place in [Place.low_1, :low_2, :low_3] { pilot.send(edit round, place) }
+  var round = pilot.after_sending(Lake.tarn.new_round(), [:low_1, :low_2, :low_3])
   expect marked(round, :warning) == [:high_1] and marked(round, :plain) == [:high_2, :high_4]
   pilot.send(edit round, :high_1)
   expect round.is_over() and round.range() == 1545 + 40 and round.clean_joins == 4

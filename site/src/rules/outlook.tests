@@ -1,27 +1,19 @@
 import ./lakes { Lake }
-import ./pilot
+import ./pilot { after_sending }
 import ./swan { Kilograms }
 
-fn after_sending(lake: Lake, moves: [(Str, Place)]) -> Round {
-  var round = lake.new_round()
-  for (name, place) in moves {
-    pilot.call(edit round, name)
-    pilot.send(edit round, place)
-  }
-
-  round
-}
-
 test "the best range is 1,530 km once Dot has taken Bruno's last gap" {
-  round = after_sending(:tarn, [("Magnus", :low_1), ("Tansy", :low_2), ("Dot", :low_3)])
+  var round = after_sending(Lake.tarn.new_round(), [:low_1, :low_2])
+  pilot.call(edit round, "Dot")
+  pilot.send(edit round, :low_3)
 
   // Those three joins were clean. Edda can reach the first high place, but not cleanly.
   expect best_range(round) == 1500 + 30
 }
 
 test "the best range depends on the place that Fern takes" {
-  expect best_range(after_sending(:willow, [("Fern", :high_4)])) == 1612 + 40
-  expect best_range(after_sending(:willow, [("Fern", :high_3)])) == 1739 + 40
+  expect best_range(after_sending(Lake.willow.new_round(), [:high_4])) == 1612 + 40
+  expect best_range(after_sending(Lake.willow.new_round(), [:high_3])) == 1739 + 40
 }
 
 test "a join that could have been clean, but isn't, takes 10 km off the best range" {
@@ -33,8 +25,8 @@ test "a join that could have been clean, but isn't, takes 10 km off the best ran
 }
 
 test "a star that needs the clean joins still to come isn't lost, and is won by them" {
-  var round = after_sending(:willow, [("Fern", :high_3)])
-  while round.laps_flown() < 4 { _ = round.tick() }
+  var round = after_sending(Lake.willow.new_round(), [:high_3])
+  pilot.wait_until(edit round, now => now.laps_flown() == 4)
   for place in [Place.low_2, :high_1, :low_1] {
     expect Lake.willow.stars_for(best_range(round)) == 3
     pilot.send(edit round, place)

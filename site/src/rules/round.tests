@@ -1,3 +1,4 @@
+import ./pilot { hold_at, wait }
 import ./swan { Kilograms }
 
 const greta = Swan { name: "Greta", kilograms: 10 }
@@ -6,20 +7,9 @@ const bruno = Swan { name: "Bruno", kilograms: 13 }
 
 fn two_swans() -> Round { Round(7000, 3, Formation(greta), [pip, bruno]) }
 
-// Lets time pass, and returns what happened.
-fn Round.wait(edit self, ticks: Int) -> List<Event> {
-  var events = List<Event>()
-  for _ in 0..ticks {
-    if @tick() is some(event) { events.push(event) }
-  }
-
-  events
-}
-
+// Starts a run `after` ticks from now, and returns what comes of letting go.
 fn Round.run(edit self, after: Int, held: Int) -> Event? {
-  _ = @wait(after)
-  _ = @hold()
-  _ = @wait(held)
+  hold_at(edit self, @ticks + after, held)
   @release()
 }
 
@@ -30,20 +20,20 @@ test "a well-timed run joins the flock after a second's climb" {
   expect round.run(388, 229) == :lifted_off
   expect round.attempt
     == :climbing(Liftoff { run: 5100, aim: Spot { behind: 959, height: 3660 } }, 0)
-  expect round.wait(99) == [] and round.wait(1) == [:joined(:high_1, true)]
+  expect wait(edit round, 99) == [] and wait(edit round, 1) == [:joined(:high_1, true)]
   expect round.line == [bruno] and round.attempt == :ready
 }
 
 test "a later start goes further back, and a shorter run goes lower" {
   var round = two_swans()
   _ = round.run(426, 175)
-  expect round.wait(100) == [:joined(:low_2, true)]
+  expect wait(edit round, 100) == [:joined(:low_2, true)]
 }
 
 test "a swan that finds no place lands at the back of the line" {
   var round = two_swans()
   _ = round.run(0, 229)
-  expect round.wait(380) is [:found_no_place(_), :splashed_down]
+  expect wait(edit round, 380) is [:found_no_place(_), :splashed_down]
   expect round.line == [bruno, pip] and round.formation.members.size == 1
 }
 
@@ -51,22 +41,22 @@ test "a run that's too short doesn't fly, and the same swan tries again" {
   var round = two_swans()
   expect round.run(0, 120) == :let_go_too_soon
   expect round.hold() is none
-  expect round.wait(100) == [] and round.line == [pip, bruno]
+  expect wait(edit round, 100) == [] and round.line == [pip, bruno]
   expect round.run(0, 121) == :lifted_off
 }
 
 test "a swan that's held too long runs out of lake, and letting go then does nothing" {
   var round = two_swans()
   _ = round.hold()
-  expect round.wait(305) == [] and round.wait(1) == [:ran_out_of_lake]
+  expect wait(edit round, 305) == [] and wait(edit round, 1) == [:ran_out_of_lake]
   expect round.release() is none
 }
 
 test "the leader leaves after its last lap, and each lap has cost 10 km" {
   var round = two_swans()
-  _ = round.wait(2999)
+  _ = wait(edit round, 2999)
   expect not round.is_over() and round.laps_left() == 1 and round.range() == 980
-  _ = round.wait(500)
+  _ = wait(edit round, 500)
   expect round.is_over() and round.laps_left() == 0 and round.range() == 970
   expect round.hold() is none
 }
@@ -76,7 +66,7 @@ test "the flock can leave early, but not while a swan is on its way" {
   _ = round.run(388, 229)
   round.leave_early()
   expect not round.is_over()
-  _ = round.wait(100)
+  _ = wait(edit round, 100)
   round.leave_early()
   expect round.is_over() and round.line == [bruno]
 }
@@ -84,9 +74,7 @@ test "the flock can leave early, but not while a swan is on its way" {
 // On a lake of 97 m, Bruno is let go within reach of the last place on the high wing.
 fn long_run(laps: u8, after: Int) -> Round {
   var round = Round(9700, laps, Formation(greta), [bruno])
-  _ = round.wait(after)
-  _ = round.hold()
-  _ = round.wait(410)
+  hold_at(edit round, after, 410)
   round
 }
 
@@ -94,7 +82,7 @@ test "a gap isn't shown if the leader will have left before the swan can climb t
   var round = long_run(1, each(491, 494))
   expect round.destination() is none
   expect round.release() == :lifted_off and round.destination() is none
-  expect round.wait(100) == [] and round.is_leader_spent() and round.line == [bruno]
+  expect wait(edit round, 100) == [] and round.is_leader_spent() and round.line == [bruno]
 }
 
 test "that gap is shown and taken if the climb ends on the last tick, or another lap is left" {
@@ -102,7 +90,7 @@ test "that gap is shown and taken if the climb ends on the last tick, or another
   var round = long_run(u8(laps), after)
   expect round.destination() == :high_4
   _ = round.release()
-  expect round.wait(100) == [:joined(:high_4, false)]
+  expect wait(edit round, 100) == [:joined(:high_4, false)]
 }
 
 type Step = hold | release | call_off | call(is_pip: Bool) | wait(u8) | wait_for_flock
@@ -115,7 +103,7 @@ test "no swan is lost or doubled, whatever the player does" (steps: List<Step>) 
       :release => _ = round.release()
       :call_off => round.call_off()
       :call(is_pip) => round.call(if is_pip { pip } else { bruno })
-      :wait(ticks) => _ = round.wait(ticks)
+      :wait(ticks) => _ = wait(edit round, ticks)
       :wait_for_flock => _ = round.run((400 - round.ticks).floor_mod(lap_ticks), 240)
     }
 
@@ -159,7 +147,7 @@ test "the flock circles, at 10 km a lap, just if some swan could still join it" 
   has_hope = line.any(swan => could_join(swan, flock, length))
   var round = Round(length, 3, flock, line)
   fresh = round.range()
-  _ = round.wait(lap_ticks)
+  _ = wait(edit round, lap_ticks)
   expect round.is_over() == not has_hope
   expect round.range() == if has_hope { fresh - 10 } else { fresh }
 }
