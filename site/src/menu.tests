@@ -26,6 +26,16 @@ test "the menu shows each lake's record, and offers the first that has no star" 
   expect tab.is_visible("Play Willow Water")
 }
 
+test "the menu offers the first lake once each has a star, but not a kilometer sooner" {
+  (last_record, last_stars, offer) =
+    each((1500, 1, "Play Dawn Mere"), (1499, 0, "Play Northern Light"))
+  others = `"dawn": 1200, "willow": 1300, "tarn": 1350, "gale": 1450, "mist": 1250`
+  tab = open_menu(records: "\{\"kilometers\": \{{others}, \"aurora\": {last_record}}}")
+  expect Lake.all.map(lake => tab.count(css(".lake-{lake.name} .won")))
+    == [1, 1, 1, 1, 1, last_stars]
+  expect tab.texts(css(".play")) == [offer]
+}
+
 test "records that can't be read are treated as none" {
   expect open_menu(records: `{"kilometers": 7`).is_visible("Play Dawn Mere")
 }

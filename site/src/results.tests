@@ -1,4 +1,4 @@
-import test_tabs { becomes_true, css, wait }
+import test_tabs { BrowserTab, becomes_true, css, wait }
 import ./player {
   climb_time, figures, hold_space, leave, open_round, remark, send_pip, small_window,
 }
@@ -157,4 +157,70 @@ test "someone who asks for less motion goes straight to the results" {
   tab.set_reduced_motion(true)
   tab.click("Set off now")
   expect tab.is_visible("Try again")
+}
+
+// Pip and Alba have joined cleanly, and it's tick 1,900.
+fn two_joined() -> BrowserTab {
+  player = open_round(:dawn, window: small_window)
+  player.run_at(386, 245)
+  player.run_at(1419, 279)
+  player.wait_for(1900)
+  player.tab.set_frame_rate(10)
+  player.tab
+}
+
+test "a flock that's sent off without its last swan comes down just short of Tern Sands" {
+  set_time_limit(2m)
+  tab = two_joined()
+  expect tab.name_of(css("canvas")).ends_with(". 1 swan has no place.")
+  leave(tab)
+  expect tab.texts(css(".distance")) == ["1,383 km"]
+  expect remark(tab) == "The flock passed Heron Marsh, and came down 17 km short of Tern Sands."
+  expect tab.texts(css(".sums")) == [
+    "A shared effort of 73% is good for 1,373 km, less 10 km for 1 lap of circling, plus 20 km for 2 clean joins.",
+  ]
+}
+
+fn expect_ignored(tab: BrowserTab, key: Str) {
+  before = tab.screen()
+  tab.press(key)
+  expect tab.screen() == before
+}
+
+test "the flight waits while the help is open, and neither it nor the results can be started over" {
+  set_time_limit(3m)
+  tab = two_joined()
+  tab.click("Set off now")
+  wait(4s)
+  for key in ["r", "3"] { expect_ignored(tab, key) }
+
+  count = tab.texts(css(".distance"))
+  expect count != ["0 km"] and count != ["1,383 km"]
+  tab.click("How to play")
+  wait(12s)
+  expect tab.texts(css("dialog button")) == ["Close"] and tab.texts(css(".distance")) == count
+  tab.click("Close")
+  expect tab.texts(css(".distance")) == count
+
+  wait(6200ms)
+  expect tab.texts(css(".results .distance")) == ["1,383 km"]
+  expect_ignored(tab, "r")
+}
+
+test "a flock that nobody joins wins no star, so the same lake is offered again" {
+  set_time_limit(5m)
+  player = open_round(:dawn, window: small_window)
+  tab = player.tab
+  player.wait_for(6999)
+  expect figures(tab)[0] == "1"
+  player.wait_for(7000)
+  expect remark(tab) == "Greta can circle no longer."
+  tab.click("Skip")
+  expect tab.texts(css(".distance")) == ["930 km"]
+  expect remark(tab) == "The flock came down 270 km short of Heron Marsh."
+
+  tab.press("enter")
+  expect tab.texts(css("h1")) == ["Dawn Mere"] and figures(tab) == ["7", "100%", "1,000 km"]
+  tab.reload()
+  expect tab.texts(css(".lake-dawn small")) == ["Best 930 km"] and tab.is_visible("Play Dawn Mere")
 }
