@@ -1,5 +1,7 @@
 // The figures and the buttons that lie over the picture during a round.
+import browser
 import ./game
+import ./press
 import ./roster { Roster }
 import ./rules/effort
 
@@ -37,11 +39,7 @@ view RunButton() {
     class.waiting={@label == "Wait…"}
     autofocus
     on.keydown.enter={if not event.repeat { game.hold(:key("Enter")) }}
-    on.pointerdown={if event.button == 0 { game.hold(:pointer(event.id)) }}
-    on.pointermove={}
-    on.pointerup={game.release(:pointer(event.id))}
-    on.pointercancel={game.lose_grip(:pointer(event.id))}
-    on.contextmenu.prevent={}
+    on.mount={press.listen(element)}
   >
     <strong>{@label}</strong>
     if game.round.line.first() is some(swan) {

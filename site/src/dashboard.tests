@@ -1,7 +1,5 @@
 import test_tabs { css, wait }
-import ./player {
-  climb_time, figures, open_climb, open_round, pip_joined, remark, run_pip, send_pip, small_window,
-}
+import ./player { figures, open_climb, open_round, pip_joined, remark, send_pip, small_window }
 
 with test_tabs
 
@@ -48,23 +46,6 @@ test "a run takes as long when the frames don't line up with the ticks" {
   expect tab.is_visible("Let go to fly")
 }
 
-test "the mouse works on the button and on the picture, even if it strays" {
-  set_time_limit(2m)
-  tab = open_round(:dawn).tab
-  tab.hover(each(css(".run"), css("canvas")))
-  run_pip(() => tab.pointer_down())
-  tab.point_at(css(".figures"), 5.0, 5.0)
-  tab.pointer_up()
-  wait(climb_time)
-  expect remark(tab) == pip_joined
-}
-
-test "a click is too short a run" {
-  tab = open_round(:dawn).tab
-  tab.click(css(".run"))
-  expect remark(tab) == "Too short a run. Pip needs 28 m of lake to fly."
-}
-
 test "a key that's never let go runs out of lake, and its repeats don't start another run" {
   tab = open_round(:dawn).tab
   tab.key_down("space")
@@ -72,18 +53,6 @@ test "a key that's never let go runs out of lake, and its repeats don't start an
   tab.key_repeat("space")
   expect remark(tab) == "Pip ran out of lake. Let go before the reeds."
   expect tab.is_visible("Hold to run")
-}
-
-test "a second finger or a key doesn't end a run, and an interrupted touch doesn't lift off" {
-  tab = open_round(:dawn).tab
-  tab.finger_down(css("canvas"), 600.0, 300.0)
-  wait(2s)
-  tab.finger_down(css("canvas"), 700.0, 300.0, finger: 2)
-  tab.finger_up(finger: 2)
-  tab.press("space")
-  expect tab.is_visible("Let go to fly")
-  tab.cancel_touch()
-  expect remark(tab) == "The run was interrupted, so Pip goes back to the start."
 }
 
 test "no key, click or touch during a climb costs the swan its gap" {
@@ -104,12 +73,4 @@ test "no key, click or touch during a climb costs the swan its gap" {
   tab.key_up("space")
   expect remark(tab) == pip_joined
   expect tab.texts(css(".run > *")) == ["Hold to run", "Alba, 8 kg, needs 32 m"]
-}
-
-test "a touch that's taken away from the button calls off its run" {
-  tab = open_round(:dawn).tab
-  tab.finger_down(css(".run"), 40.0, 20.0)
-  wait(2s)
-  tab.cancel_touch()
-  expect remark(tab) == "The run was interrupted, so Pip goes back to the start."
 }

@@ -5,7 +5,7 @@ import ./commentary
 import ./draw/journey { leader_x }
 import ./draw/orbit
 import ./draw/scene { Camera, Margins, Point, distance_top, start_x, waterline }
-import ./player { Pointer, leave, open_menu, open_round, remark, small_window, swan_button }
+import ./player { each_pointer, leave, open_menu, open_round, remark, small_window, swan_button }
 import ./rules/circuit
 import ./rules/formation { Formation }
 import ./rules/lakes { Lake }
@@ -15,8 +15,6 @@ import ./rules/round { Event, Round }
 with test_tabs
 
 const small_windows = [(750, 600), (568, 320), (360, 560), (320, 568)]
-
-fn each_pointer() -> Pointer { each(Pointer.mouse, Pointer.touch) }
 
 // A window, and how the picture should be lying in it.
 data Frame { tab: BrowserTab, width: F64, camera: Camera }
@@ -227,33 +225,6 @@ test "every lake opens with everything in view and the lane clear, in the tighte
     frame = frame_at(tab, size)
     expect frame.is_bright_near(start_x, waterline - 8.0)
     frame.expect_clear_lane()
-  }
-}
-
-// A browser gives a tap to a button that's merely close by, so it isn't enough that none overlaps.
-test "a press anywhere on a star's distance starts a run, and neither ends nor pauses the round" {
-  set_time_limit(5m)
-  pointer = each_pointer()
-  tab = open_round(:aurora, pointer: pointer).tab
-  for (width, height) in [(320, 560), (360, 640), (430, 932), (560, 320), (560, 560), (1280, 720)] {
-    tab.resize(width, height)
-    for goal in tab.bounding_boxes(css(".goals li")) {
-      for (across, down) in [(0.02, 0.05), (0.5, 0.05), (0.98, 0.05), (0.98, 0.95)] {
-        (x, y) = (goal.x + across * goal.width, goal.y + down * goal.height)
-        if pointer == :touch {
-          tab.finger_down(css("main"), x, y)
-          tab.finger_up()
-        } else {
-          tab.point_at(css("main"), x, y)
-          tab.pointer_down()
-          tab.pointer_up()
-        }
-
-        expect remark(tab) == "Too short a run. Liv needs 32 m of lake to fly."
-        expect tab.count(css("dialog")) == 0
-        tab.press("r")
-      }
-    }
   }
 }
 

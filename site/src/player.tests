@@ -7,6 +7,8 @@ import ./rules/place { Place }
 // On a touch screen, Stet's look has larger buttons and type.
 pub type Pointer = mouse | touch
 
+pub fn each_pointer() -> Pointer { each(Pointer.mouse, Pointer.touch) }
+
 // A long test is quicker in this window, since there's less to paint.
 pub const small_window = (568, 320)
 

@@ -10,6 +10,7 @@ import ./draw/journey
 import ./draw/picture
 import ./draw/runner
 import ./game
+import ./press
 
 // More pixels than this cost time, and can hardly be seen.
 const greatest_pixel_ratio = 2.0
@@ -18,19 +19,16 @@ const greatest_pixel_ratio = 2.0
 const longest_frame = 100.0
 
 pub view Stage() {
-  // The whole picture works as the button. Its empty on.pointermove keeps hold of a pointer that
-  // strays outside.
+  // The whole picture works as the run button.
   <canvas
     role="img"
     aria-label={
       if game.phase == :choosing { "Swans flying in a V" } else { commentary.describe(game.round) }
     }
-    on.mount={await animate(element)}
-    on.pointerdown={if event.button == 0 { game.hold(:pointer(event.id)) }}
-    on.pointermove={}
-    on.pointerup={game.release(:pointer(event.id))}
-    on.pointercancel={game.lose_grip(:pointer(event.id))}
-    on.contextmenu.prevent={}
+    on.mount={
+      press.listen(element)
+      await animate(element)
+    }
   ></canvas>
 }
 

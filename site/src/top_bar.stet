@@ -1,7 +1,9 @@
 // The strip along the top, which names the lake and what's needed for each star, or counts
 // the migration's kilometers.
+import browser
 import icons { Icon }
 import ./game
+import ./press
 import ./results { Odometer }
 import ./rules/outlook
 import ./sound
@@ -62,11 +64,7 @@ view Goals() {
     class="goals"
     aria-label="The range needed for each star"
     on.mousedown.prevent={}
-    on.pointerdown={if event.button == 0 { game.hold(:pointer(event.id)) }}
-    on.pointermove={}
-    on.pointerup={game.release(:pointer(event.id))}
-    on.pointercancel={game.lose_grip(:pointer(event.id))}
-    on.contextmenu.prevent={}
+    on.mount={press.listen(element)}
   >
     for landmark in game.lake.landmarks() key landmark.name {
       distance = "{landmark.kilometers.with_commas()} km"

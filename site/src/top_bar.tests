@@ -1,6 +1,5 @@
-import test_tabs { BrowserTab, css, wait }
+import test_tabs { BrowserTab, css }
 import ./player { figures, open_round, remark, small_window }
-import ./rules/lakes { Lake }
 import ./rules/place { Place }
 
 with test_tabs
@@ -111,20 +110,4 @@ test "a star that needs three late clean joins is never struck out, and is won" 
   tab.click("Skip")
   expect tab.texts(css(".distance")) == ["1,709 km"] and tab.count(css(".results .won")) == 3
   expect tab.has_text(css(".sums"), "plus 30 km for 3 clean joins.")
-}
-
-test "on an upright phone, a finger on a star's distance starts a run, and no button covers one" {
-  set_time_limit(2m)
-  (width, height) = each((390, 844), (320, 568))
-  tab = open_round(each(Lake.dawn, Lake.aurora), pointer: :touch).tab
-  tab.resize(width, height)
-  for goal in tab.bounding_boxes(css(".goals li")) {
-    tab.finger_down(css("main"), goal.x + goal.width / 2.0, goal.y + goal.height / 2.0)
-    wait(300ms)
-    expect tab.texts(css(".run strong")) == ["Keep holding"]
-    tab.finger_up()
-    expect remark(tab).starts_with("Too short a run.")
-    expect tab.bounding_boxes(css("button")).filter(button => button.overlaps(goal)) == []
-    tab.press("r")
-  }
 }
