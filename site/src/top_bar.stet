@@ -5,7 +5,7 @@ import icons { Icon }
 import ./game
 import ./press
 import ./results { Odometer }
-import ./rules/outlook
+import ./rules/outlook { Outlook, Standing }
 import ./sound
 
 pub view TopBar() {
@@ -49,14 +49,9 @@ view Heading() {
 }
 
 view Goals() {
-  // The search takes a few milliseconds. It's given only what changes when a swan joins, so that it
-  // isn't run again at every tick.
-  live formation = game.round.formation
-  live waiting = outlook.tally(game.round.line)
-  live lake_length = game.round.lake_length
-  live clean_joins = game.round.clean_joins
-  live best_fresh_range = outlook.best_fresh_range(@formation, @waiting, @lake_length, @clean_joins)
-  live best_range = game.round.less_laps(@best_fresh_range)
+  // The standing is a live value of its own, so that the search isn't run again at every tick.
+  live standing = Standing(game.round)
+  live outlook = Outlook(@standing)
 
   // A browser gives a tap to a button that's close by, unless what's under the finger hears the
   // mouse. So the distances take presses themselves, and do as the picture does.
@@ -68,7 +63,7 @@ view Goals() {
   >
     for landmark in game.lake.landmarks() key landmark.name {
       distance = "{landmark.kilometers.with_commas()} km"
-      is_lost = landmark.kilometers > @best_range
+      is_lost = @outlook.is_lost(game.round, landmark.kilometers)
       <li class.met={game.round.range() >= landmark.kilometers} class.lost={is_lost}>
         <Icon name={icons.star}/>
         if is_lost {

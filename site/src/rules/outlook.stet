@@ -21,7 +21,7 @@ pub const lightest = 6
 // How many swans there are of each weight, from the lightest. Nothing else about them matters here.
 pub type Tally = [Int; 8]
 
-pub fn tally(line: [Swan]) -> Tally {
+fn tally(line: [Swan]) -> Tally {
   claim every i in 0..8 {
     result[i] == line.count(swan => swan.kilograms == lightest + i)
   }
@@ -34,6 +34,59 @@ pub fn tally(line: [Swan]) -> Tally {
   counts
 }
 
+// All that the search depends on. This changes only when a swan joins.
+pub data Standing { formation: Formation, waiting: Tally, lake_length: Size, clean_joins: Size }
+
+pub fn Standing.new(round: Round) -> Standing {
+  Standing {
+    formation: round.formation,
+    waiting: tally(round.line),
+    lake_length: round.lake_length,
+    clean_joins: round.clean_joins,
+  }
+}
+
+// What the search found. That takes a few milliseconds, so the page keeps an Outlook for as long as
+// the round has the same standing.
+pub type Outlook { standing: Standing, best_fresh_range: Int }
+  claim is_best_fresh_range(@standing, @best_fresh_range)
+
+pub fn Outlook.new(standing: Standing) -> Outlook {
+  Outlook { standing, best_fresh_range: search(standing) }
+}
+
+// The laps flown so far are taken off, and none to come.
+pub fn Outlook.best_range(self, round: Round) -> Int {
+  require @standing == Standing(round)
+  claim every kilometers: Size {
+    prospect.is_in_prospect(round, kilometers) == (kilometers - 10 * round.laps_flown() <= result)
+  }
+
+  // So a star that the flock would win by setting off now is never struck out.
+  claim result >= round.range()
+
+  spec own = effort.fresh_range(round.formation) + 10 * round.clean_joins
+  proof prospect.its_own_range_is_in_prospect(
+    prospect.setting_of(round),
+    @standing.waiting,
+    round.clean_joins,
+    own,
+  )
+  prove effort.fresh_range(round.formation) <= 100_000
+  prove 0 <= own <= 100_000 + 10 * round.ticks
+  round.less_laps(@best_fresh_range)
+}
+
+// Whether a star at this distance is lost.
+pub fn Outlook.is_lost(self, round: Round, kilometers: Int) -> Bool {
+  require @standing == Standing(round)
+  claim if 0 <= kilometers <= u32.max_value() {
+    result == not prospect.is_in_prospect(round, kilometers + 10 * round.laps_flown())
+  }
+
+  kilometers > @best_range(round)
+}
+
 // The places that are settled so far. They leave these swans waiting, they have this many birds in
 // an unbroken line ahead of the next place, and their birds weigh this much. `clean_joins` counts
 // those that are made already, and those that the newcomers could make.
@@ -44,20 +97,13 @@ type Plans = Map<Plan, Work>
 type Work = Int where it > 0
 
 // The best range of a fresh flock, if all, some or none of the waiting swans took open places
-// within their reach, one each, and did so cleanly wherever they can. `clean_joins` are those so
-// far.
-pub fn best_fresh_range(
-  formation: Formation,
-  waiting: Tally,
-  lake_length: Size,
-  clean_joins: Size,
-) -> Int {
+// within their reach, one each, and did so cleanly wherever they can.
+fn search(standing: Standing) -> Int {
+  claim is_best_fresh_range(standing, result)
+
+  Standing { formation, waiting, lake_length, clean_joins } = standing
   spec setting = Setting { formation, lake_length }
   spec first = prospect.first_sketch(formation, waiting, clean_joins)
-  claim every kilometers: Size {
-    can_fly(setting, 0, first, kilometers) == (kilometers <= result)
-  }
-
   leader = kilograms_in(formation, :lead)
   var plans = Map<Plan, Work>()
   plans[Plan { waiting, line_ahead: 1, weight: leader, clean_joins }] = 100 * leader
@@ -85,6 +131,14 @@ pub fn best_fresh_range(
   }
 
   best
+}
+
+spec fn is_best_fresh_range(standing: Standing, best: Int) -> Bool {
+  Standing { formation, waiting, lake_length, clean_joins } = standing
+  first = prospect.first_sketch(formation, waiting, clean_joins)
+  every kilometers: Size {
+    can_fly(Setting { formation, lake_length }, 0, first, kilometers) == (kilometers <= best)
+  }
 }
 
 fn kilograms_in(formation: Formation, place: Place) -> Int {
@@ -185,29 +239,6 @@ fn keep(edit plans: Plans, plan: Plan, work: Work, place: Place, kilograms: Int)
   more_work = work + kilograms * (100 - effort.saving_behind(plan.line_ahead))
   edit least = plans.get_or_insert(longer, more_work)
   least = min(least, more_work)
-}
-
-// The laps flown so far are taken off, and none to come.
-pub fn best_range(round: Round) -> Int {
-  claim every kilometers: Size {
-    prospect.is_in_prospect(round, kilometers) == (kilometers - 10 * round.laps_flown() <= result)
-  }
-
-  // So a star that the flock would win by setting off now is never struck out.
-  claim result >= round.range()
-
-  waiting = tally(round.line)
-  best = best_fresh_range(round.formation, waiting, round.lake_length, round.clean_joins)
-  spec own = effort.fresh_range(round.formation) + 10 * round.clean_joins
-  proof prospect.its_own_range_is_in_prospect(
-    prospect.setting_of(round),
-    waiting,
-    round.clean_joins,
-    own,
-  )
-  prove effort.fresh_range(round.formation) <= 100_000
-  prove 0 <= own <= 100_000 + 10 * round.ticks
-  round.less_laps(best)
 }
 
 // The rest of this file says why keeping only the best of like plans loses nothing.

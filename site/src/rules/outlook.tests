@@ -2,6 +2,8 @@ import ./lakes { Lake }
 import ./pilot { after_sending }
 import ./swan { Kilograms }
 
+fn best_range(round: Round) -> Int { Outlook(Standing(round)).best_range(round) }
+
 test "the best range is 1,530 km once Dot has taken Bruno's last gap" {
   var round = after_sending(Lake.tarn.new_round(), [:low_1, :low_2])
   pilot.call(edit round, "Dot")
@@ -22,6 +24,15 @@ test "a join that could have been clean, but isn't, takes 10 km off the best ran
   expect best_range(round) == 1589
   pilot.send(edit round, :high_1, late: late)
   expect best_range(round) == best
+}
+
+test "an outlook serves from lap to lap, and a star is lost only once it's beyond the best range" {
+  var round = Lake.dawn.new_round()
+  outlook = Outlook(Standing(round))
+  expect not outlook.is_lost(round, 1589) and outlook.is_lost(round, 1590)
+  pilot.call(edit round, "Otto")
+  _ = pilot.wait(edit round, 2000)
+  expect not outlook.is_lost(round, 1569) and outlook.is_lost(round, 1570)
 }
 
 test "a star that needs the clean joins still to come isn't lost, and is won by them" {

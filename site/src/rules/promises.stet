@@ -4,7 +4,7 @@ import ./chance
 import ./circuit
 import ./effort
 import ./formation { Formation, Member }
-import ./outlook
+import ./outlook { Outlook, Standing }
 import ./place { Spot }
 import ./prospect { is_in_prospect }
 import ./round { Round, climb_ticks, glide_ticks, paddle_ticks }
@@ -187,11 +187,12 @@ pub proof fn nobody_is_given_up_on(round: Round, swan: Swan, held: Size, moment:
   )
 }
 
-// A star that's struck out stays struck out, and is never won, whatever happens afterward. This
-// returns the best range and the range that the flock ends up with.
-pub fn play_on_without(star: u32, start: Round, inputs: [Input]) -> (Int, Int) {
-  require star > outlook.best_range(start)
-  claim star > result.0 and star > result.1
+pub data Outcome { is_lost: Bool, best_range: Int, range: Int }
+
+// A star that's lost stays lost, and is never won, whatever happens afterward.
+pub fn play_on_without(star: u32, start: Round, inputs: [Input]) -> Outcome {
+  require Outlook(Standing(start)).is_lost(start, star)
+  claim result.is_lost and star > result.best_range and star > result.range
 
   needed = Int(star) + 10 * start.laps_flown()
   var round = start
@@ -201,7 +202,12 @@ pub fn play_on_without(star: u32, start: Round, inputs: [Input]) -> (Int, Int) {
     apply_without(needed, edit round, input)
   }
 
-  (outlook.best_range(round), round.range())
+  outlook = Outlook(Standing(round))
+  Outcome {
+    is_lost: outlook.is_lost(round, star),
+    best_range: outlook.best_range(round),
+    range: round.range(),
+  }
 }
 
 fn apply_without(kilometers: Size, edit round: Round, input: Input) {

@@ -52,7 +52,8 @@ test "a star that's out of reach stays so, as a swan joins and the laps go by" {
 
   // At best the work is 1000 + 7 × 60 + 8 × 50 + 9 × 40 = 2180, of 3400. Two laps come off that.
   // Pip's join is clean, and the other two could be.
-  expect play_on_without(1600, pip_running(387), inputs) == (1569, 1187)
+  expect play_on_without(1600, pip_running(387), inputs)
+    == Outcome { is_lost: true, best_range: 1569, range: 1187 }
 }
 
 test "a clean join is announced once, however long the round goes on" {
