@@ -385,16 +385,7 @@ pub fn Round.tick(edit self) -> Event? {
     :running(ticks) => @run_on(ticks + 1)
     :climbing(liftoff, ticks) => @climb_on(liftoff, ticks + 1)
     :gliding_back(liftoff, ticks) => @glide_on(liftoff, ticks + 1)
-    :paddling_back(run, ticks) => {
-      if ticks + 1 < paddle_ticks(run) {
-        @attempt = :paddling_back(run, ticks + 1)
-      } else {
-        @attempt = :ready
-        calls.answer(@next.take(), edit @line)
-      }
-
-      none
-    }
+    :paddling_back(run, ticks) => @paddle_on(run, ticks + 1)
   }
 }
 
@@ -426,9 +417,8 @@ fn Round.climb_on(edit self, liftoff: Liftoff, ticks: Int) -> Event? {
   }
 
   if @formation.admit(@line[0], liftoff.aim) is some(place) {
-    @attempt = :ready
     _ = @line.remove(0)
-    calls.answer(@next.take(), edit @line)
+    end_attempt(edit @attempt, edit @next, edit @line)
     is_clean = place.is_within(clean_radius, liftoff.aim)
     if is_clean { @clean_joins += 1 }
     return :joined(place, is_clean)
@@ -448,8 +438,27 @@ fn Round.glide_on(edit self, liftoff: Liftoff, ticks: Int) -> Event? {
     return none
   }
 
-  @attempt = :ready
   @line.push(@line.remove(0))
-  calls.answer(@next.take(), edit @line)
+  end_attempt(edit @attempt, edit @next, edit @line)
   :splashed_down
+}
+
+// A swan that never left the water keeps its turn, unless another is called.
+fn Round.paddle_on(edit self, run: Int, ticks: Int) -> Event? {
+  proved require @attempt is :paddling_back(_, _)
+
+  if ticks < paddle_ticks(run) {
+    @attempt = :paddling_back(run, ticks)
+  } else {
+    end_attempt(edit @attempt, edit @next, edit @line)
+  }
+
+  none
+}
+
+// However an attempt ends, the swan that was called comes to the front, ready to run. This takes
+// just the fields that it needs, since the round's claims may not hold until it has finished.
+fn end_attempt(edit attempt: Attempt, edit next: Swan?, edit line: List<Swan>) {
+  attempt = :ready
+  calls.answer(next.take(), edit line)
 }
