@@ -42,12 +42,31 @@ pub proof fn an_aim_is_a_chance(swan: Swan, place: Place, lake_length: Size, aim
 }
 
 // Any run counts, at any moment of a lap, however narrow the chance is.
-pub spec fn has_chance(swan: Swan, place: Place, lake_length: Size) -> Bool {
+spec fn has_chance_within(radius: Int, swan: Swan, place: Place, lake_length: Size) -> Bool {
   any held: Size {
-    any moment in 0..lap_ticks {
-      ends_within(swan.reach(), swan, place, lake_length, held, moment)
-    }
+    any moment in 0..lap_ticks { ends_within(radius, swan, place, lake_length, held, moment) }
   }
+}
+
+pub spec fn has_chance(swan: Swan, place: Place, lake_length: Size) -> Bool {
+  has_chance_within(swan.reach(), swan, place, lake_length)
+}
+
+// A join is clean within 1.5 m.
+pub spec fn has_clean_chance(swan: Swan, place: Place, lake_length: Size) -> Bool {
+  has_chance_within(150, swan, place, lake_length)
+}
+
+pub fn can_reach(swan: Swan, place: Place, lake_length: Size) -> Bool {
+  claim result == has_chance(swan, place, lake_length)
+
+  can_end_within(swan.reach(), swan, place, lake_length)
+}
+
+pub fn can_join_cleanly(swan: Swan, place: Place, lake_length: Size) -> Bool {
+  claim result == has_clean_chance(swan, place, lake_length)
+
+  can_end_within(clean_radius, swan, place, lake_length)
 }
 
 // Where the best run for a place ends up at its best moment, or none if the swan can't fly here.
@@ -58,47 +77,24 @@ pub fn best_aim(swan: Swan, place: Place, lake_length: Size) -> Spot? {
 }
 
 // Only the best run needs trying, at its best moment.
-pub fn can_reach(swan: Swan, place: Place, lake_length: Size) -> Bool {
-  claim result == has_chance(swan, place, lake_length)
+fn can_end_within(radius: Int, swan: Swan, place: Place, lake_length: Size) -> Bool {
+  // The best moment can be 13 cm out, which is half of what the flock flies in a tick.
+  proved require 13 <= radius <= swan.reach()
+  claim result == has_chance_within(radius, swan, place, lake_length)
 
   spec best = swan.ticks_to_climb(place.spot().height, lake_length)
   spec best_moment = circuit.best_moment(run_after(best), place.spot().behind)
   prove every held: Size {
     every moment in 0..lap_ticks {
-      if ends_within(swan.reach(), swan, place, lake_length, held, moment) {
-        ends_within(swan.reach(), swan, place, lake_length, best, best_moment)
+      if ends_within(radius, swan, place, lake_length, held, moment) {
+        ends_within(radius, swan, place, lake_length, best, best_moment)
       }
     }
   } by {
-    no_run_beats_the_best(swan.reach(), swan, place, lake_length, held, moment)
+    no_run_beats_the_best(radius, swan, place, lake_length, held, moment)
   }
 
-  best_aim(swan, place, lake_length) is some(aim) and place.is_within(swan.reach(), aim)
-}
-
-// Whether any run, at any moment of a lap, would end within 1.5 m of a place.
-pub spec fn has_clean_chance(swan: Swan, place: Place, lake_length: Size) -> Bool {
-  any held: Size {
-    any moment in 0..lap_ticks { ends_within(150, swan, place, lake_length, held, moment) }
-  }
-}
-
-pub fn can_join_cleanly(swan: Swan, place: Place, lake_length: Size) -> Bool {
-  claim result == has_clean_chance(swan, place, lake_length)
-
-  spec best = swan.ticks_to_climb(place.spot().height, lake_length)
-  spec best_moment = circuit.best_moment(run_after(best), place.spot().behind)
-  prove every held: Size {
-    every moment in 0..lap_ticks {
-      if ends_within(150, swan, place, lake_length, held, moment) {
-        ends_within(150, swan, place, lake_length, best, best_moment)
-      }
-    }
-  } by {
-    no_run_beats_the_best(150, swan, place, lake_length, held, moment)
-  }
-
-  best_aim(swan, place, lake_length) is some(aim) and place.is_within(clean_radius, aim)
+  best_aim(swan, place, lake_length) is some(aim) and place.is_within(radius, aim)
 }
 
 pub proof fn no_run_beats_the_best(
