@@ -11,23 +11,24 @@ import ./prospect {
   with_newcomer, with_swan,
 }
 import ./round { Round, kilometers_a_clean_join }
-import ./swan { Swan }
+import ./swan { Swan, heaviest, lightest }
 
 // Down one wing and then the other, so that each bird's saving is known when its place is settled.
 pub const order = [Place.high_1, :high_2, :high_3, :high_4, :low_1, :low_2, :low_3, :low_4]
 
-pub const lightest = 6
+// A swan weighs a whole number of kilograms, so there are this many weights.
+pub const weight_count = heaviest - lightest + 1
 
 // How many swans there are of each weight, from the lightest. Nothing else about them matters here.
-pub type Tally = [Int; 8]
+pub type Tally = [Int; weight_count]
 
 fn tally(line: [Swan]) -> Tally {
-  claim every i in 0..8 {
+  claim every i in 0..weight_count {
     result[i] == line.count(swan => swan.kilograms == lightest + i)
   }
 
-  var counts = [0; 8]
-  for i in 0..8 {
+  var counts = [0; weight_count]
+  for i in 0..weight_count {
     counts[i] = line.count(swan => swan.kilograms == lightest + i)
   }
 
@@ -125,7 +126,7 @@ fn search(standing: Standing) -> Int {
 
   best = longest_range(plans)
   prove every kilometers: Size {
-    any_can_fly(setting, 8, plans, kilometers) == (kilometers <= best)
+    any_can_fly(setting, order.size, plans, kilometers) == (kilometers <= best)
   } by {
     finished_plans_fly_their_range(setting, plans, best, kilometers)
   }
@@ -168,11 +169,11 @@ fn settle(formation: Formation, place: Place, lake_length: Size, plans: Plans) -
   claim every plan, work in plans { covers_steps(setting, place, sketch(plan, work), result) }
 
   held = kilograms_in(formation, place)
-  swans = List.filled_by(8, i => Swan { name: "", kilograms: lightest + i })
+  swans = List.filled_by(weight_count, i => Swan { name: "", kilograms: lightest + i })
   takers = swans.map(swan => held == 0 and chance.can_reach(swan, place, lake_length))
   clean = swans.map(swan => chance.can_join_cleanly(swan, place, lake_length))
-  prove every i in 0..8 { takers[i] == is_open_to(setting, place, i) }
-  prove every i in 0..8 { clean[i] == is_clean_for(setting, place, i) }
+  prove every i in 0..weight_count { takers[i] == is_open_to(setting, place, i) }
+  prove every i in 0..weight_count { clean[i] == is_clean_for(setting, place, i) }
   var longer = Map<Plan, Work>()
   for plan, work in plans {
     invariant every done, its_work in plans {
@@ -196,18 +197,18 @@ fn extend(
   takers: [Bool],
   clean: [Bool],
 ) {
-  require takers.size == 8 and clean.size == 8
+  require takers.size == weight_count and clean.size == weight_count
 
   spec from = sketch(plan, work)
   claim is_no_worse(longer, old longer) and covers(longer, with_load(from, place, held))
-  claim every i in 0..8 {
+  claim every i in 0..weight_count {
     if takers[i] and plan.waiting[i] > 0 { covers(longer, with_swan(from, place, i, clean[i])) }
   }
 
   claim every next, its_work in longer {
     (old longer).get(next) == its_work
       or sketch(next, its_work) == with_load(from, place, held)
-      or any i in 0..8 {
+      or any i in 0..weight_count {
         takers[i]
           and plan.waiting[i] > 0
           and sketch(next, its_work) == with_swan(from, place, i, clean[i])
@@ -215,7 +216,7 @@ fn extend(
   }
 
   keep(edit longer, plan, work, place, held)
-  for i in 0..8 {
+  for i in 0..weight_count {
     if takers[i] and plan.waiting[i] > 0 {
       var fewer = copy plan
       fewer.waiting[i] -= 1
@@ -293,7 +294,7 @@ proof fn settling_keeps_the_best(
   longer: Plans,
   kilometers: Size,
 ) {
-  require 0 <= at < 8 and are_steps(setting, order[at], plans, longer)
+  require 0 <= at < order.size and are_steps(setting, order[at], plans, longer)
   require every plan, work in plans { covers_steps(setting, order[at], sketch(plan, work), longer) }
 
   claim any_can_fly(setting, at + 1, longer, kilometers)
@@ -326,7 +327,7 @@ proof fn some_step_flies_as_far(
   longer: Plans,
   kilometers: Size,
 ) {
-  require 0 <= at < 8 and covers_steps(setting, order[at], from, longer)
+  require 0 <= at < order.size and covers_steps(setting, order[at], from, longer)
   require can_fly(setting, at, from, kilometers)
   claim any_can_fly(setting, at + 1, longer, kilometers)
 
@@ -365,7 +366,7 @@ proof fn a_cover_flies_as_far(
   other: Sketch,
   kilometers: Size,
 ) {
-  require 0 <= at <= 8 and covers(plans, other)
+  require 0 <= at <= order.size and covers(plans, other)
   claim if can_fly(setting, at, other, kilometers) { any_can_fly(setting, at, plans, kilometers) }
 
   prove every plan, work in plans {
@@ -385,5 +386,5 @@ proof fn finished_plans_fly_their_range(
 ) {
   require every plan, work in plans { range(plan, work) <= best }
   require any plan, work in plans { range(plan, work) == best }
-  claim any_can_fly(setting, 8, plans, kilometers) == (kilometers <= best)
+  claim any_can_fly(setting, order.size, plans, kilometers) == (kilometers <= best)
 }

@@ -3,10 +3,10 @@
 import ./chance
 import ./effort
 import ./formation { Formation, Member }
-import ./outlook { lightest, order }
+import ./outlook { order, weight_count }
 import ./place { Place }
 import ./round { Round }
-import ./swan { Swan }
+import ./swan { Swan, lightest }
 
 // The kilograms that fly in a place.
 pub spec fn load(members: [Member], place: Place) -> Int {
@@ -55,7 +55,7 @@ pub spec fn with_newcomer(setting: Setting, sketch: Sketch, place: Place, i: Int
 pub spec fn is_clean_for(setting: Setting, place: Place, i: Int) -> Bool {
   opaque
 
-  0 <= i < 8
+  0 <= i < weight_count
     and chance.has_clean_chance(
       Swan { name: "", kilograms: lightest + i },
       place,
@@ -68,7 +68,7 @@ pub spec data Setting { formation: Formation, lake_length: Size }
 
 // Whether a place is open, and a swan of the `i`th weight has a chance of it.
 pub spec fn is_open_to(setting: Setting, place: Place, i: Int) -> Bool {
-  0 <= i < 8
+  0 <= i < weight_count
     and load(setting.formation.members, place) == 0
     and chance.has_chance(Swan { name: "", kilograms: lightest + i }, place, setting.lake_length)
 }
@@ -82,9 +82,9 @@ spec fn flies(sketch: Sketch, kilometers: Int) -> Bool {
 // Whether the flock could fly this far, if each place from `at` on were either left as it is or
 // taken by a waiting swan that can reach it.
 pub spec fn can_fly(setting: Setting, at: Int, sketch: Sketch, kilometers: Int) -> Bool {
-  decreases 8 - at
+  decreases order.size - at
 
-  if not (0 <= at < 8) { return flies(sketch, kilometers) }
+  if not (0 <= at < order.size) { return flies(sketch, kilometers) }
   place = order[at]
   can_fly(
     setting,
@@ -116,13 +116,13 @@ pub proof fn a_step_is_a_choice(
   to: Sketch,
   kilometers: Int,
 ) {
-  require 0 <= at < 8 and is_step(setting, order[at], from, to)
+  require 0 <= at < order.size and is_step(setting, order[at], from, to)
   require can_fly(setting, at + 1, to, kilometers)
   claim can_fly(setting, at, from, kilometers)
 }
 
 pub proof fn some_choice_flies(setting: Setting, at: Int, from: Sketch, kilometers: Int) {
-  require 0 <= at < 8 and can_fly(setting, at, from, kilometers)
+  require 0 <= at < order.size and can_fly(setting, at, from, kilometers)
 
   spec place = order[at]
   claim can_fly(
@@ -150,9 +150,9 @@ pub spec fn is_as_good(sketch: Sketch, other: Sketch) -> Bool {
     and sketch.weight >= 0
     and sketch.clean_joins >= other.clean_joins
     and sketch.work <= other.work
-    and sketch.waiting.size == 8
-    and other.waiting.size == 8
-    and every i in 0..8 { sketch.waiting[i] >= other.waiting[i] }
+    and sketch.waiting.size == weight_count
+    and other.waiting.size == weight_count
+    and every i in 0..weight_count { sketch.waiting[i] >= other.waiting[i] }
 }
 
 pub proof fn as_good_flies_as_far(
@@ -162,13 +162,13 @@ pub proof fn as_good_flies_as_far(
   worse: Sketch,
   kilometers: Int,
 ) {
-  require 0 <= at <= 8 and is_as_good(better, worse) and kilometers >= 0
+  require 0 <= at <= order.size and is_as_good(better, worse) and kilometers >= 0
   require can_fly(setting, at, worse, kilometers)
   claim can_fly(setting, at, better, kilometers)
 
-  decreases 8 - at
+  decreases order.size - at
 
-  if at == 8 { return }
+  if at == order.size { return }
   place = order[at]
   held = load(setting.formation.members, place)
   if can_fly(setting, at + 1, with_load(worse, place, held), kilometers) {
@@ -182,7 +182,7 @@ pub proof fn as_good_flies_as_far(
     return
   }
 
-  prove every i in 0..8 {
+  prove every i in 0..weight_count {
     if can_fly(setting, at + 1, with_newcomer(setting, worse, place, i), kilometers) {
       can_fly(setting, at + 1, with_newcomer(setting, better, place, i), kilometers)
     }
@@ -210,7 +210,9 @@ pub proof fn joining_opens_nothing(
   kilometers: Int,
 ) {
   require after.lake_length == before.lake_length
-  require 0 <= at <= 8 and 0 <= taken < 8 and is_open_to(before, order[taken], joiner)
+  require 0 <= at <= order.size
+    and 0 <= taken < order.size
+    and is_open_to(before, order[taken], joiner)
   require every place: Place {
     load(after.formation.members, place)
       == if place == order[taken] {
@@ -231,9 +233,9 @@ pub proof fn joining_opens_nothing(
 
   claim can_fly(before, at, early, kilometers)
 
-  decreases 8 - at
+  decreases order.size - at
 
-  if at == 8 { return }
+  if at == order.size { return }
   place = order[at]
   held = load(after.formation.members, place)
   if can_fly(after, at + 1, with_load(late, place, held), kilometers) {
@@ -257,7 +259,7 @@ pub proof fn joining_opens_nothing(
     return
   }
 
-  prove every i in 0..8 {
+  prove every i in 0..weight_count {
     if at != taken
         and late.waiting[i] > 0
         and can_fly(after, at + 1, with_newcomer(after, late, place, i), kilometers) {
@@ -279,7 +281,7 @@ pub proof fn joining_opens_nothing(
 
 // How many swans there are of each weight.
 pub spec fn counts(line: [Swan]) -> List<Int> {
-  List.filled_by(8, i => line.count(swan => swan.kilograms == lightest + i))
+  List.filled_by(weight_count, i => line.count(swan => swan.kilograms == lightest + i))
 }
 
 pub spec fn setting_of(round: Round) -> Setting {
@@ -321,7 +323,7 @@ pub proof fn a_newcomer_opens_nothing(before: Round, after: Round, place: Place,
   only_a_taken_place_has_a_load(before.formation.members, place)
   early = first_sketch(before.formation, counts(before.line), before.clean_joins)
   late = first_sketch(after.formation, counts(after.line), after.clean_joins)
-  prove every i in 0..8 {
+  prove every i in 0..weight_count {
     early.waiting[i] == late.waiting[i] + if i == joiner { 1 } else { 0 }
   }
 
@@ -339,7 +341,7 @@ pub proof fn a_newcomer_opens_nothing(before: Round, after: Round, place: Place,
 
 // The sketch in which the first `at` places are left as they are.
 spec fn as_it_is(formation: Formation, first: Sketch, at: Int) -> Sketch {
-  if not (0 < at <= 8) { return first }
+  if not (0 < at <= order.size) { return first }
   with_load(
     as_it_is(formation, first, at - 1),
     order[at - 1],
@@ -360,11 +362,12 @@ pub proof fn its_own_range_is_in_prospect(
   claim can_fly(setting, 0, first, kilometers)
 
   the_sums_agree(setting.formation, waiting, clean_joins)
-  leaving_places_is_a_choice(setting, first, 8, kilometers)
+  leaving_places_is_a_choice(setting, first, order.size, kilometers)
 }
 
 proof fn leaving_places_is_a_choice(setting: Setting, first: Sketch, at: Int, kilometers: Int) {
-  require 0 <= at <= 8 and can_fly(setting, at, as_it_is(setting.formation, first, at), kilometers)
+  require 0 <= at <= order.size
+    and can_fly(setting, at, as_it_is(setting.formation, first, at), kilometers)
   claim can_fly(setting, 0, first, kilometers)
 
   if at > 0 {
@@ -387,7 +390,11 @@ spec fn work_up_to(formation: Formation, members: [Member], at: Int) -> Int {
 
 // Where a place comes in the order of settling.
 pub spec fn position(place: Place) -> Int {
-  claim if place == :lead { result == -1 } else { 0 <= result < 8 and order[result] == place }
+  claim if place == :lead {
+    result == -1
+  } else {
+    0 <= result < order.size and order[result] == place
+  }
 
   place.rank - 1 + if place.side < 0 { 4 } else { 0 }
 }
@@ -410,13 +417,13 @@ pub proof fn only_a_taken_place_has_a_load(members: [Member], place: Place) {
 }
 
 proof fn sums_so_far(formation: Formation, waiting: [Int], clean_joins: Int, at: Int) {
-  require 0 <= at <= 8
+  require 0 <= at <= order.size
 
   spec sketch = as_it_is(formation, first_sketch(formation, waiting, clean_joins), at)
   claim sketch.weight == weight_up_to(formation.members, at)
     and sketch.work == work_up_to(formation, formation.members, at)
     and sketch.clean_joins == clean_joins
-  claim at == 8 or sketch.line_ahead == effort.line_ahead(formation, order[at])
+  claim at == order.size or sketch.line_ahead == effort.line_ahead(formation, order[at])
 
   if at == 0 { return }
 
@@ -425,9 +432,9 @@ proof fn sums_so_far(formation: Formation, waiting: [Int], clean_joins: Int, at:
 }
 
 proof fn the_sums_agree(formation: Formation, waiting: [Int], clean_joins: Int) {
-  spec sketch = as_it_is(formation, first_sketch(formation, waiting, clean_joins), 8)
+  spec sketch = as_it_is(formation, first_sketch(formation, waiting, clean_joins), order.size)
   claim sketch.weight == effort.weight(formation) and sketch.work == effort.work(formation)
   claim sketch.clean_joins == clean_joins
 
-  sums_so_far(formation, waiting, clean_joins, 8)
+  sums_so_far(formation, waiting, clean_joins, order.size)
 }

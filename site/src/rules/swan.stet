@@ -3,7 +3,9 @@
 // All the rules count in whole centimeters and in ticks of a hundredth of a second, so that they
 // are exact and can be proved.
 
-pub type Kilograms = Int where 6 <= it <= 13
+pub const lightest = 6
+pub const heaviest = 13
+pub type Kilograms = Int where lightest <= it <= heaviest
 
 pub data Swan { name: Text, kilograms: Kilograms }
 
