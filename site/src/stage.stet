@@ -1,16 +1,14 @@
 // The canvas, and the loop that paints it.
 import browser
-import page
 import ./commentary
 import ./draw/colors
 import ./draw/landscape { Backdrop }
-import ./draw/scene { Camera, Margins }
+import ./draw/scene { Camera }
 import ./draw/shapes { Pen }
-import ./draw/journey
 import ./draw/picture
-import ./draw/runner
 import ./game
 import ./press
+import ./viewpoint { Viewpoint }
 
 // More pixels than this cost time, and can hardly be seen.
 const greatest_pixel_ratio = 2.0
@@ -34,7 +32,7 @@ pub view Stage() {
 
 fn animate(canvas: HTMLCanvasElement) {
   pen = canvas.get_context("2d") else return
-  var focus = subject(), margins = Margins {}
+  var viewpoint = Viewpoint()
   var last_frame = await Window.next_frame()
   loop {
     now = await Window.next_frame()
@@ -44,35 +42,36 @@ fn animate(canvas: HTMLCanvasElement) {
 
     // The round may just have ended, so the words have to catch up before they're measured.
     await next_draw()
+    viewpoint.follow(elapsed)
 
-    // The camera trails its subject a little, so that it never jumps.
-    catch_up = min(1.0, 4.0 * elapsed)
-    focus = scene.blend(focus, subject(), catch_up)
-    margins = round_margins() else (margins * (1.0 - catch_up))
-    paint(pen, fit(canvas, pen, focus, margins))
+    ratio = min(window.device_pixel_ratio, greatest_pixel_ratio)
+    (width, height) = fit_to_window(canvas, ratio)
+    camera = viewpoint.camera(width, height)
+    set_pen(pen, camera, ratio)
+    paint(pen, camera)
   }
 }
 
-// The room that the top bar and the dashboard take during a round. It's measured, since it depends
-// on the window and the font.
-fn round_margins() -> Margins? {
-  (goals, dashboard) = (try page.rect(".goals"), try page.rect(".dashboard"))
-  Margins { top: goals.y + goals.height, bottom: dashboard.height }
-}
-
-// The same during the flight. Its count is in the top bar, or else at the foot of the window.
-fn flight_margins() -> Margins? {
-  (bar, count) = (try page.rect(".top-bar"), try page.rect(".odometer"))
-  bottom = if count.overlaps(bar) { 0.0 } else { F64(Window.size().1) - count.y }
-  Margins { top: bar.height, bottom }
-}
-
-// The x that a narrow window should keep in view.
-fn subject() -> F64 {
-  match game.phase {
-    :playing => runner.pose(game.round, game.part_tick).at.x - 40.0
-    :choosing | :migrating(_) => journey.leader_x - 160.0
+// Sizes the canvas, with `ratio` of its pixels to each of the page's. Returns its size in the
+// page's pixels.
+fn fit_to_window(canvas: HTMLCanvasElement, ratio: F64) -> (F64, F64) {
+  (window_width, window_height) = Window.size()
+  width = (F64(window_width) * ratio).to_int_clamped(1, 16_000)
+  height = (F64(window_height) * ratio).to_int_clamped(1, 16_000)
+  if canvas.width != width or canvas.height != height {
+    canvas.width = width
+    canvas.height = height
   }
+
+  (F64(width) / ratio, F64(height) / ratio)
+}
+
+// Has the pen draw in the picture's coordinates, with rounded lines.
+fn set_pen(pen: Pen, camera: Camera, ratio: F64) {
+  scale = camera.scale * ratio
+  pen.set_transform(scale, 0, 0, scale, -camera.left * scale, -camera.top * scale)
+  pen.line_cap = :round
+  pen.line_join = :round
 }
 
 fn paint(pen: Pen, camera: Camera) {
@@ -88,27 +87,4 @@ fn paint(pen: Pen, camera: Camera) {
     :playing => picture.draw_round(pen, backdrop, game.round, game.part_tick, game.last_arrival)
     :migrating(flight) => picture.draw_migration(pen, backdrop, game.round, flight)
   }
-}
-
-// Sizes the canvas to the window, and sets the pen to draw in the picture's coordinates.
-fn fit(canvas: HTMLCanvasElement, pen: Pen, focus: F64, margins: Margins) -> Camera {
-  (window_width, window_height) = Window.size()
-  ratio = min(window.device_pixel_ratio, greatest_pixel_ratio)
-  width = (F64(window_width) * ratio).to_int_clamped(1, 16_000)
-  height = (F64(window_height) * ratio).to_int_clamped(1, 16_000)
-  if canvas.width != width or canvas.height != height {
-    canvas.width = width
-    canvas.height = height
-  }
-
-  var camera = Camera(F64(width) / ratio, F64(height) / ratio, focus, margins: margins)
-  if game.flight is some(flight) and flight_margins() is some(taken) {
-    camera = camera.framing(journey.highest_y(game.round, flight), journey.lowest_y, taken)
-  }
-
-  scale = camera.scale * ratio
-  pen.set_transform(scale, 0, 0, scale, -camera.left * scale, -camera.top * scale)
-  pen.line_cap = :round
-  pen.line_join = :round
-  camera
 }
