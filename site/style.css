@@ -47,4 +47,11 @@ body { margin: 0; background: #141b36; }
 .glass { border: 1px solid rgb(255 255 255 / 0.25); background: rgb(13 18 42 / 0.4); color: var(--ink); }
 .glass:hover:enabled { background: var(--glass); }
 
+/* The kilometers flown, both as they're counted and in the results. */
+.distance {
+  margin: 0;
+  font: clamp(2rem, 8vh, 4rem)/1.05 var(--font-heading);
+  font-variant-numeric: lining-nums tabular-nums;
+}
+
 @keyframes appear { from { opacity: 0; } }

@@ -1,13 +1,4 @@
-.odometer { display: grid; place-items: center; text-align: center; animation: appear 0.6s; }
-.odometer button { pointer-events: auto; }
-
 p { margin: 0; }
-
-.distance {
-  margin: 0;
-  font: clamp(2rem, 8vh, 4rem)/1.05 var(--font-heading);
-  font-variant-numeric: lining-nums tabular-nums;
-}
 
 .results {
   --top: max(var(--below-buttons), 9vh);
@@ -47,21 +38,4 @@ p { margin: 0; }
   .savings li { padding-inline: 0.45rem; }
   .results footer { gap: 0.4rem; }
   .results button { padding-inline: 0.65rem; }
-}
-
-/* A wide window has the count in the top bar, since the flock needs all the height that it can get.
-   Skip is on the left, away from a second tap on "Set off now". */
-@media (orientation: landscape) {
-  .odometer { flex: 1; grid-template: "skip words" "skip count" / auto minmax(0, 18rem); justify-content: center; column-gap: 0.4rem; }
-  .odometer button { grid-area: skip; align-self: start; }
-  .odometer .distance { font-size: clamp(1.5rem, min(7vh, 5vw), 4rem); }
-}
-
-@media (max-height: 560px) and (orientation: landscape) {
-  .odometer [role="status"] { font-size: 0.75rem; line-height: 1.15; }
-}
-
-/* A tall window has the flock near the top, and open water below. */
-@media (orientation: portrait) {
-  .odometer { position: fixed; inset: auto 0 2vh; gap: 0.15rem; }
 }

@@ -1,17 +1,8 @@
-// The migration's count of kilometers, and the card that sums it up.
+// The card that sums up a migration.
 import ./commentary
 import ./game
-import ./migration { Migration }
 import ./rules/effort
 import ./stars { Stars }
-
-pub view Odometer(flight: Migration) {
-  <section class="odometer" aria-label="Migration">
-    <p role="status">{commentary.farewell(game.round)}</p>
-    <p class="distance">"{flight.whole_kilometers_flown().with_commas()} km"</p>
-    <button class="glass" on.click={game.skip_flight()}>"Skip"</button>
-  </section>
-}
 
 pub view Results(kilometers: Int) {
   live stars = game.lake.stars_for(kilometers)

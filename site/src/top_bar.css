@@ -30,13 +30,30 @@ h1 { flex: 1; align-self: center; min-width: 0; margin: 0; font: clamp(1.15rem, 
   .goals { font-size: 0.8rem; }
 }
 
-@media (orientation: landscape) {
-  header:has(:global(.odometer)) :is(.heading, h1) { flex: none; align-self: start; }
-}
-
 /* The longest name would touch the buttons, and the goals the edge, in any font that's a little wide. */
 @media (max-width: 350px) {
   h1 { font-size: 1rem; }
   .goals { font-size: 0.875rem; }
-  button:not(.icon) { padding-inline: 0.6rem; }
+  header > button:not(.icon) { padding-inline: 0.6rem; }
+}
+
+.odometer { display: grid; place-items: center; text-align: center; animation: appear 0.6s; }
+.odometer p { margin: 0; }
+
+/* A wide window has the count in the top bar, since the flock needs all the height that it can get.
+   Skip is on the left, away from a second tap on "Set off now". */
+@media (orientation: landscape) {
+  .counting :is(.heading, h1) { flex: none; align-self: start; }
+  .odometer { flex: 1; grid-template: "skip words" "skip count" / auto minmax(0, 18rem); justify-content: center; column-gap: 0.4rem; }
+  .odometer button { grid-area: skip; align-self: start; }
+  .odometer .distance { font-size: clamp(1.5rem, min(7vh, 5vw), 4rem); }
+}
+
+@media (max-height: 560px) and (orientation: landscape) {
+  .odometer [role="status"] { font-size: 0.75rem; line-height: 1.15; }
+}
+
+/* A tall window has the flock near the top, and open water below. */
+@media (orientation: portrait) {
+  .odometer { position: fixed; inset: auto 0 2vh; gap: 0.15rem; }
 }

@@ -2,16 +2,19 @@
 // the migration's kilometers.
 import browser
 import icons { Icon }
+import ./commentary
 import ./game
+import ./migration { Migration }
 import ./press
-import ./results { Odometer }
 import ./rules/outlook { Outlook, Standing }
 import ./sound
 
 pub view TopBar() {
-  <header class="top-bar">
+  live is_counting = game.flight is some(flight) and not flight.has_landed()
+
+  <header class="top-bar" class.counting={@is_counting}>
     if game.phase != :choosing { <Heading/> }
-    if game.flight is some(flight) and not flight.has_landed() { <Odometer flight={flight}/> }
+    if @is_counting and game.flight is some(flight) { <Odometer flight={flight}/> }
     if game.phase == :playing {
       <button class="glass" disabled={not game.round.can_leave()} on.click={game.leave_early()}>
         "Set off now"
@@ -75,4 +78,12 @@ view Goals() {
       </li>
     }
   </ul>
+}
+
+view Odometer(flight: Migration) {
+  <section class="odometer" aria-label="Migration">
+    <p role="status">{commentary.farewell(game.round)}</p>
+    <p class="distance">"{flight.whole_kilometers_flown().with_commas()} km"</p>
+    <button class="glass" on.click={game.skip_flight()}>"Skip"</button>
+  </section>
 }
