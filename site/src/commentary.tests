@@ -131,3 +131,27 @@ test "the sum ends with the clean joins, if there are any" {
   expect sums(after_runs(:dawn, [(386, 245), (1419, 279), (2451, 313)]))
     == "A shared effort of 64% is good for 1,559 km, less 20 km for 2 laps of circling, plus 30 km for 3 clean joins."
 }
+
+// layout.tests tries the dashboard with this one.
+pub const longest_remark = "Barnaby is second on the high wing, but saves nothing behind a gap. Sedge is sheltered now. A clean join, worth 10 km."
+
+test "no remark is longer than the one that the layout is tried with" {
+  lake = Lake.all[each(0..Lake.all.size)]
+  expect opening(lake).size <= longest_remark.size
+  flying = lake.new_round().formation.members[1..].map(member => member.swan)
+  for swan in lake.swans() {
+    for follower in (lake.swans() + flying).filter(other => other != swan) {
+      for behind in Place.all[3..] {
+        place = behind.ahead() else panic("only the lead has nothing ahead")
+        var flock = Formation(swan)
+        _ = flock.admit(follower, behind.spot())
+        _ = flock.admit(swan, place.spot())
+        round = Round(lake.length, lake.laps, flock, [swan])
+        miss = Event.found_no_place(Spot { ..behind.spot(), height: 1500 })
+        for event in [miss, :joined(place, true), :started, :let_go_too_soon, :ran_out_of_lake] {
+          expect (remark(round, event) else "").size <= longest_remark.size
+        }
+      }
+    }
+  }
+}

@@ -1,51 +1,24 @@
-// Where the words, figures and buttons lie, in windows of every shape.
+// Where the page's words, figures and buttons lie, on each screen and in windows of every shape.
+//
+// A check belongs here if it compares their boxes with each other, with the window or with a strip
+// of the picture. One that asks what's painted on the canvas belongs in stage.tests. One that sets
+// the browser's font size, or needs the box of a painted thing in every frame, is a script in
+// test/.
 import random
 import test_tabs { BoundingBox, BrowserTab, css, wait }
-import ./commentary
+import ./commentary { longest_remark }
 import ./draw/journey { leader_x }
-import ./draw/orbit
-import ./draw/scene { Camera, Margins, Point, distance_top, start_x, waterline }
+import ./draw/scene { distance_top, start_x, waterline }
+import ./frame { Frame, flight_frame_at, frame_at }
+import ./migration { Migration }
 import ./player { each_pointer, leave, open_menu, open_round, remark, small_window, swan_button }
-import ./rules/circuit
-import ./rules/formation { Formation }
 import ./rules/lakes { Lake }
-import ./rules/place { Place, Spot }
-import ./rules/round { Event, Round }
+import ./rules/pilot
+import ./rules/place { Place }
 
 with test_tabs
 
 const small_windows = [(750, 600), (568, 320), (360, 560), (320, 568)]
-
-// A window, and how the picture should be lying in it.
-data Frame { tab: BrowserTab, width: F64, camera: Camera }
-
-// Resizes the window, and lets it paint once. `swan_x` is where the front swan is.
-fn frame_at(
-  tab: BrowserTab,
-  size: (Int, Int),
-  swan_x: F64 = start_x,
-  pixel_ratio: F64 = 1.0,
-) -> Frame {
-  tab.resize(size.0, size.1, pixel_ratio: pixel_ratio)
-  wait(100ms)
-  (width, height) = (F64(size.0), F64(size.1))
-  (goals, dashboard) = (tab.bounding_box(css(".goals")), tab.bounding_box(css(".dashboard")))
-  margins = Margins { top: goals.y + goals.height, bottom: dashboard.height }
-  Frame { tab, width, camera: Camera(width, height, swan_x - 40.0, margins: margins) }
-}
-
-fn Frame.pixel(self, x: F64, y: F64) -> Point {
-  Point { x: x - @camera.left, y: y - @camera.top } * @camera.scale
-}
-
-// Whether something as bright as a swan, the buoy or its distance is painted close to this point of
-// the picture. That shows that the camera here is the one that the page used.
-fn Frame.is_bright_near(self, x: F64, y: F64) -> Bool {
-  at = @pixel(x, y)
-  [0.0, 1.0, -1.0, 2.0, -2.0].any(across => {
-    @tab.color_at(css("canvas"), at.x + across, at.y).r > 150
-  })
-}
 
 // These boxes are inside `outer`, and clear of each other.
 fn expect_apart(outer: BoundingBox, boxes: [BoundingBox]) {
@@ -62,20 +35,10 @@ fn expect_clear(tab: BrowserTab, words: Str, scenery: [BoundingBox] = []) {
   expect not tab.overflows_horizontally(css(words))
 }
 
-// The strip of the window between two heights of the picture.
-fn Frame.strip(self, from_y: F64, to_y: F64) -> BoundingBox {
-  BoundingBox {
-    x: 0.0,
-    y: @pixel(0.0, from_y).y,
-    width: @width,
-    height: (to_y - from_y) * @camera.scale,
-  }
-}
-
 // The lane's strip runs from a running swan's wingtips to the foot of the buoy's distance.
-fn Frame.expect_clear_lane(self) {
-  lane = @strip(waterline - 85.0, distance_top + @camera.distance_size() + 2.0)
-  expect_clear(@tab, "h1, .goals li, button, .figures div, [role=status]", scenery: [lane])
+fn expect_clear_lane(frame: Frame) {
+  lane = frame.strip(waterline - 85.0, distance_top + frame.camera.distance_size() + 2.0)
+  expect_clear(frame.tab, "h1, .goals li, button, .figures div, [role=status]", scenery: [lane])
 }
 
 test "nothing lies over the lane, the buoy, its distance or Pip, who has just passed it" {
@@ -90,53 +53,11 @@ test "nothing lies over the lane, the buoy, its distance or Pip, who has just pa
   // After 153 ticks Pip has run 32 m, and the camera trails by 34 units.
   frame = frame_at(tab, size, swan_x: 740.0 - 34.0)
   expect remark(tab) == "Keep holding, and let go when the ring is on a gap."
-  frame.expect_clear_lane()
+  expect_clear_lane(frame)
   expect frame.is_bright_near(738.0, waterline - 16.0)
   expect frame.is_bright_near(700.0, waterline + 12.0)
   middle = distance_top + frame.camera.distance_size() / 2.0
   expect [688.0, 696.0, 710.0].any(x => frame.is_bright_near(x, middle))
-}
-
-test "the buoy's distance is painted in type of at least 10 pixels, on a screen of any density" {
-  tab = open_round(:aurora, window: small_window).tab
-  wait(2s)
-  frame = frame_at(tab, (568, 320), pixel_ratio: each(1.0, 3.0))
-
-  // Figures in type of 10 pixels are 7 high. Liv's buoy is at x = 740.
-  top = frame.pixel(740.0, distance_top)
-  lit_rows = List.filled_by(12, down => top.y + F64(down)).count(y => {
-    List
-      .filled_by(14, left => top.x - F64(left))
-      .any(x => tab.color_at(css("canvas"), x, y).r > 150)
-  })
-
-  expect lit_rows >= 7
-}
-
-// The heights at which a figure is painted in a gap, to a third of a pixel. This stops short of the
-// gap's rim, which is the same color.
-fn Frame.figure_rows(self, tick: Int, place: Place) -> List<F64> {
-  at = orbit.of_place(F64(circuit.leader_position(tick)), place).at
-  middle = @pixel(at.x, at.y)
-  List.filled_by(29, down => middle.y + F64(down - 14) / 3.0).filter(y => {
-    List
-      .filled_by(9, across => middle.x + F64(across - 4))
-      .any(x => @tab.color_at(css("canvas"), x, y).g > 200)
-  })
-}
-
-test "the first gaps' figures are painted in type of 9 pixels as they cross the start line" {
-  set_time_limit(2m)
-  size = each((568, 320), (320, 568))
-  tab = open_round(:aurora).tab
-  tab.resize(size.0, size.1)
-  wait(3100ms)
-  frame = frame_at(tab, size, pixel_ratio: 3.0)
-  (high, low) = (frame.figure_rows(384, :high_1), frame.figure_rows(384, :low_1))
-
-  // Figures in type of 9 pixels are from 6 to 7 high.
-  expect 18 <= high.size <= 21 and 18 <= low.size <= 21
-  expect low[0] - high[high.size - 1] > 9.0
 }
 
 test "all the advice for Bruno can be read, and none of it lies over the lane or a swan" {
@@ -150,7 +71,7 @@ test "all the advice for Bruno can be read, and none of it lies over the lane or
   for size in small_windows {
     frame = frame_at(tab, size, pixel_ratio: 3.0)
     expect frame.is_bright_near(start_x, waterline - 8.0)
-    frame.expect_clear_lane()
+    expect_clear_lane(frame)
   }
 }
 
@@ -164,29 +85,6 @@ fn windows() -> List<(Int, Int)> {
   var rng = random.new(1)
   for _ in 0..40 { sizes.push((320 + rng.below(1000), 320 + rng.below(600))) }
   sizes.filter(((width, height)) => max(width, height) >= 560)
-}
-
-const longest_remark = "Barnaby is second on the high wing, but saves nothing behind a gap. Sedge is sheltered now. A clean join, worth 10 km."
-
-test "no remark is longer than the one that the layout is tried with" {
-  lake = Lake.all[each(0..Lake.all.size)]
-  expect commentary.opening(lake).size <= longest_remark.size
-  flying = lake.new_round().formation.members[1..].map(member => member.swan)
-  for swan in lake.swans() {
-    for follower in (lake.swans() + flying).filter(other => other != swan) {
-      for behind in Place.all[3..] {
-        place = behind.ahead() else panic("only the lead has nothing ahead")
-        var flock = Formation(swan)
-        _ = flock.admit(follower, behind.spot())
-        _ = flock.admit(swan, place.spot())
-        round = Round(lake.length, lake.laps, flock, [swan])
-        miss = Event.found_no_place(Spot { ..behind.spot(), height: 1500 })
-        for event in [miss, :joined(place, true), :started, :let_go_too_soon, :ran_out_of_lake] {
-          expect (commentary.remark(round, event) else "").size <= longest_remark.size
-        }
-      }
-    }
-  }
 }
 
 test "in any window, the longest remark leaves everything in view and the lane clear" {
@@ -206,7 +104,7 @@ test "in any window, the longest remark leaves everything in view and the lane c
   for i, size in windows() {
     frame = frame_at(tab, size)
     expect remark(tab) == longest_remark and frame.is_bright_near(start_x, waterline - 8.0)
-    frame.expect_clear_lane()
+    expect_clear_lane(frame)
 
     // If the words had made the dashboard grow, the picture would have jumped.
     expect tab.bounding_box(css(".dashboard")) == first_dashboards[i]
@@ -224,7 +122,7 @@ test "every lake opens with everything in view and the lane clear, in the tighte
   for size in [(320, 560), (560, 320), (560, 560), (562, 561), (761, 561), (1101, 561)] {
     frame = frame_at(tab, size)
     expect frame.is_bright_near(start_x, waterline - 8.0)
-    frame.expect_clear_lane()
+    expect_clear_lane(frame)
   }
 }
 
@@ -280,20 +178,16 @@ test "in any window, all of the menu shows, with a record on every lake and the 
   }
 }
 
-// With no dashboard, the picture has no margins, and a tall window follows the flock.
-fn migration_at(tab: BrowserTab, size: (Int, Int)) -> Frame {
-  tab.resize(size.0, size.1)
-  Frame { tab, width: F64(size.0), camera: Camera(F64(size.0), F64(size.1), leader_x - 160.0) }
-}
-
 test "in any window, the migration's words are clear of the swans that land, and the results show" {
   set_time_limit(10m)
   tab = fullest_migration()
-  frame = migration_at(tab, (568, 320))
+  round = pilot.after_sending(Lake.gale.new_round(), [:low_1, :high_1, :low_3])
+  landing = Migration { kilometers: round.range(), seconds: 9.9 }
   wait(9900ms)
-  expect frame.is_bright_near(leader_x, waterline + 37.0)
+  expect flight_frame_at(tab, small_window, round, landing)
+    .is_bright_near(leader_x, waterline + 37.0)
   for size in windows() {
-    water = migration_at(tab, size).strip(waterline - 60.0, waterline + 130.0)
+    water = flight_frame_at(tab, size, round, landing).strip(waterline - 60.0, waterline + 130.0)
     expect_clear(tab, "h1, p, button", scenery: [water])
   }
 
@@ -354,11 +248,11 @@ test "a new best on Gale Loch leaves the results' buttons whole on the smallest 
 }
 
 // The buttons are big enough, all their words are inside them, and the lane is clear of them.
-fn Frame.expect_usable_roster(self) -> List<BoundingBox> {
-  @expect_clear_lane()
-  buttons = @tab.bounding_boxes(css(".roster button"))
+fn expect_usable_roster(frame: Frame) -> List<BoundingBox> {
+  expect_clear_lane(frame)
+  buttons = frame.tab.bounding_boxes(css(".roster button"))
   expect buttons.all(button => button.width >= 32.0 and button.height >= 32.0)
-  for words in @tab.bounding_boxes(css(".roster button > *, .roster small > *")) {
+  for words in frame.tab.bounding_boxes(css(".roster button > *, .roster small > *")) {
     expect_apart(buttons.first_where(button => button.overlaps(words)) else panic("astray"), [
       words,
     ])
@@ -382,7 +276,7 @@ test "in any window, all eight swans' buttons fit, and stay where they are as sw
     tab.press("{i % 8 + 1}")
     frame = frame_at(tab, size)
     expect frame.is_bright_near(start_x, waterline - 8.0)
-    expect openings[i].size == 8 and frame.expect_usable_roster() == openings[i]
+    expect openings[i].size == 8 and expect_usable_roster(frame) == openings[i]
   }
 }
 
@@ -408,30 +302,7 @@ test "a swan's button has room to say both that it's next and that it has no gap
   player.send(5, :high_3)
   tab.press("5")
   for size in [(560, 320), (320, 560), (560, 800), (1100, 600), (1101, 600)] {
-    _ = frame_at(tab, size).expect_usable_roster()
+    _ = expect_usable_roster(frame_at(tab, size))
     expect tab.texts(swan_button(5)) == ["5 Thor 13 kg next no gap"]
   }
-}
-
-test "on an upright phone, the leader or the arrow is painted all through a lap" {
-  set_time_limit(3m)
-  tab = open_round(:aurora).tab
-  tab.resize(390, 844)
-  wait(2s)
-  frame = frame_at(tab, (390, 844))
-  var arrows = 0
-  for step in 21..105 {
-    // Twelve ticks pass in each frame.
-    leader = orbit.of_place(F64(circuit.leader_position(12 * step)), :lead).at
-    if leader.x > frame.camera.right() {
-      expect frame.is_bright_near(frame.camera.right() - 22.0, max(leader.y, 220.0))
-      arrows += 1
-    } else {
-      expect frame.is_bright_near(leader.x - 4.0, leader.y)
-    }
-
-    wait(100ms)
-  }
-
-  expect 30 < arrows < 54
 }

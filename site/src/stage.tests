@@ -1,7 +1,10 @@
-// These read the canvas back. In the tests' window, a point (x, y) of the picture is drawn at
-// (0.8 x, 0.8 y + 44).
+// What's painted on the canvas, and how large, read back from its pixels. layout.tests says what
+// belongs elsewhere. In the tests' usual window, a point (x, y) of the picture is drawn at
+// (0.8 x, 0.8 y + 44), and in any other a Frame finds it.
 import test_tabs { BrowserTab, css, wait }
 import ./draw/orbit
+import ./draw/scene { distance_top }
+import ./frame { Frame, frame_at }
 import ./player { leave, open_round, run_pip, small_window }
 import ./rules/circuit
 import ./rules/lakes { Lake }
@@ -183,4 +186,69 @@ test "the stamina bar is above the leader's wing" {
 
   // The leader is at (575, 415), and the bar is 74 higher.
   expect tab.color_at(css("canvas"), 460.0, 316.8).g > 240
+}
+
+test "the buoy's distance is painted in type of at least 10 pixels, on a screen of any density" {
+  tab = open_round(:aurora, window: small_window).tab
+  wait(2s)
+  frame = frame_at(tab, (568, 320), pixel_ratio: each(1.0, 3.0))
+
+  // Figures in type of 10 pixels are 7 high. Liv's buoy is at x = 740.
+  top = frame.pixel(740.0, distance_top)
+  lit_rows = List.filled_by(12, down => top.y + F64(down)).count(y => {
+    List
+      .filled_by(14, left => top.x - F64(left))
+      .any(x => tab.color_at(css("canvas"), x, y).r > 150)
+  })
+
+  expect lit_rows >= 7
+}
+
+// The heights at which a figure is painted in a gap, to a third of a pixel. This stops short of the
+// gap's rim, which is the same color.
+fn figure_rows(frame: Frame, tick: Int, place: Place) -> List<F64> {
+  at = orbit.of_place(F64(circuit.leader_position(tick)), place).at
+  middle = frame.pixel(at.x, at.y)
+  List.filled_by(29, down => middle.y + F64(down - 14) / 3.0).filter(y => {
+    List
+      .filled_by(9, across => middle.x + F64(across - 4))
+      .any(x => frame.tab.color_at(css("canvas"), x, y).g > 200)
+  })
+}
+
+test "the first gaps' figures are painted in type of 9 pixels as they cross the start line" {
+  set_time_limit(2m)
+  size = each((568, 320), (320, 568))
+  tab = open_round(:aurora).tab
+  tab.resize(size.0, size.1)
+  wait(3100ms)
+  frame = frame_at(tab, size, pixel_ratio: 3.0)
+  (high, low) = (figure_rows(frame, 384, :high_1), figure_rows(frame, 384, :low_1))
+
+  // Figures in type of 9 pixels are from 6 to 7 high.
+  expect 18 <= high.size <= 21 and 18 <= low.size <= 21
+  expect low[0] - high[high.size - 1] > 9.0
+}
+
+test "on an upright phone, the leader or the arrow is painted all through a lap" {
+  set_time_limit(3m)
+  tab = open_round(:aurora).tab
+  tab.resize(390, 844)
+  wait(2s)
+  frame = frame_at(tab, (390, 844))
+  var arrows = 0
+  for step in 21..105 {
+    // Twelve ticks pass in each frame.
+    leader = orbit.of_place(F64(circuit.leader_position(12 * step)), :lead).at
+    if leader.x > frame.camera.right() {
+      expect frame.is_bright_near(frame.camera.right() - 22.0, max(leader.y, 220.0))
+      arrows += 1
+    } else {
+      expect frame.is_bright_near(leader.x - 4.0, leader.y)
+    }
+
+    wait(100ms)
+  }
+
+  expect 30 < arrows < 54
 }
