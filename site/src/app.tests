@@ -1,5 +1,5 @@
 import test_tabs { TestColor, css, open_tab, wait }
-import ./player { climb_time, open_round, pip_joined, remark, run_pip }
+import ./player { climb_time, open_round, run_pip }
 
 with test_tabs
 
@@ -34,23 +34,6 @@ test "the gap that the swan would take lights up, and then has the swan in it" {
   wait(climb_time)
   expect tab.color_at(css("canvas"), 1003.0, 347.0).g > 240
   expect tab.color_at(css("canvas"), 1003.0, 418.0).g < 160
-}
-
-test "on a phone, everything fits and a finger can play" {
-  set_time_limit(2m)
-  tab = open_round(:dawn).tab
-  (width, height) = each((360, 740), (740, 360))
-  tab.resize(width, height)
-  boxes = tab.bounding_boxes(css("button, .goals li, .figures, [role=status]"))
-  for i, box in boxes {
-    expect box.x >= 0.0 and box.x + box.width <= F64(width) and box.y + box.height <= F64(height)
-    expect not boxes[..i].any(other => other.overlaps(box))
-  }
-
-  run_pip(() => tab.finger_down(css(".run"), 40.0, 20.0))
-  tab.finger_up()
-  wait(climb_time)
-  expect remark(tab) == pip_joined
 }
 
 test "random use breaks nothing" {

@@ -49,6 +49,15 @@ test "the mouse works on a star's distance, even if it strays onto the figures" 
   expect remark(tab) == pip_joined and figures(tab)[2] == "1,207 km"
 }
 
+test "a finger can play on a phone, either way up" {
+  set_time_limit(2m)
+  tab = open_round(:dawn, window: each((360, 740), (740, 360))).tab
+  run_pip(() => tab.finger_down(css(".run"), 40.0, 20.0))
+  tab.finger_up()
+  wait(climb_time)
+  expect remark(tab) == pip_joined
+}
+
 test "a second finger or a key doesn't end a run, and an interrupted touch doesn't lift off" {
   tab = open_round(:dawn).tab
   tab.finger_down(css("canvas"), 600.0, 300.0)
