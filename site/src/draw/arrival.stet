@@ -1,6 +1,7 @@
 // The flourish that greets a swan as it takes its place.
 import browser
 import ./colors { mint, white }
+import ./guides { marks_bottom_right, marks_top_left }
 import ./orbit
 import ./runner
 import ./scene { Point, ease }
@@ -39,7 +40,8 @@ fn clear_start(place: Place, tick: Int) -> Point {
 
   offsets.sort_by(offset => (offset.x * offset.x + offset.y * offset.y).ordered_bits())
 
-  // Where each place will be, as the rising words see it.
+  // Where each place will be, as the rising words see it. Every second tick is enough, since the
+  // marks' corners allow for one.
   var passing = List<Point>()
   for ticks in 0..=flourish_ticks by 2 {
     for other in Place.all {
@@ -63,11 +65,13 @@ fn is_in_sight(start: Point) -> Bool {
   start.x + half_words.x <= scene.width and start.y - rise - half_words.y >= scene.guides_top + 20.0
 }
 
-// This allows for the smallest window's enlarged figure, for a warning at the gap's upper right,
-// and for a tick of flight.
+// Whether the words are clear of any figure or mark that a gap could have.
 fn is_clear_of(words: Point, gap: Point) -> Bool {
   (from, to) = (words - half_words - gap, words + half_words - gap)
-  to.x < -32.0 or from.x > 62.0 or to.y < -55.0 or from.y > 24.0
+  to.x < marks_top_left.x
+    or from.x > marks_bottom_right.x
+    or to.y < marks_top_left.y
+    or from.y > marks_bottom_right.y
 }
 
 pub fn Arrival.words(self) -> Text {

@@ -21,6 +21,24 @@ const gap_radius = 27.0
 const usual_figure = 18.0
 const least_figure = 9.0
 
+// The shapes of a gap's marks. Each width is that of the dark edge.
+const cross_arm = 14.0
+const cross_width = 8.0
+
+const warning_corners = [
+  Point { x: 0.0, y: -18.0 },
+  Point { x: 18.0, y: 13.0 },
+  Point { x: -18.0, y: 13.0 },
+]
+
+const warning_width = 4.0
+
+// A gap's figure and marks stay between these two corners, measured from where its middle was a
+// tick before or after. That allows for the smallest window, where the figure is enlarged and the
+// warning moves up and to the right. guides.tests checks them against the sizes above.
+pub const marks_top_left = Point { x: -32.0, y: -55.0 }
+pub const marks_bottom_right = Point { x: 62.0, y: 24.0 }
+
 pub fn draw(pen: Pen, backdrop: Backdrop, round: Round, part: F64) {
   // A gap is only drawn for an open place of this round, and in that place's own pose. Where the
   // leader is, which the pose depends on, is only tested.
@@ -119,7 +137,7 @@ fn draw_gap(pen: Pen, round: Round, place: Place, pose: Pose, camera: Camera) {
   is_green = saving > 0 and mark != :crossed_out
   is_destination = round.destination() == place
   size = figure_size(camera, pose)
-  growth = size - usual_figure * pose.scale
+  growth = figure_growth(camera, pose)
   oval(pen, pose.at.x, pose.at.y, gap_radius * pose.scale, gap_radius * pose.scale)
   pen.fill_style = gap_fill(is_destination, is_green)
   pen.fill()
@@ -140,25 +158,35 @@ fn figure_size(camera: Camera, pose: Pose) -> F64 {
   max(usual_figure * pose.scale, least_figure / camera.scale)
 }
 
+// How much larger than usual that is.
+fn figure_growth(camera: Camera, pose: Pose) -> F64 {
+  figure_size(camera, pose) - usual_figure * pose.scale
+}
+
 // Like a figure, the cross has a dark edge so that it shows against any sky.
 fn draw_cross(pen: Pen, pose: Pose) {
-  for (color, width) in [("#101634a0", 8.0), (coral, 4.0)] {
+  for (color, width) in [("#101634a0", cross_width), (coral, 4.0)] {
     for slope in [-1.0, 1.0] {
-      arm = Point { x: 14.0, y: 14.0 * slope } * pose.scale
+      arm = Point { x: cross_arm, y: cross_arm * slope } * pose.scale
       stroke(pen, [pose.at - arm, pose.at + arm], color, width * pose.scale)
     }
   }
 }
 
-// A triangle with an exclamation mark, on the gap's rim where it's clear of the figure. It moves
-// out to make way for one that's been enlarged by `growth`.
+// A warning is on the gap's rim, where it's clear of the figure. It moves out to make way for one
+// that's been enlarged by `growth`.
+fn warning_center(pose: Pose, growth: F64) -> Point {
+  pose.at + Point { x: 29.0, y: -24.0 } * pose.scale + Point { x: 0.5, y: -0.5 } * growth
+}
+
+// A triangle with an exclamation mark.
 fn draw_warning(pen: Pen, pose: Pose, growth: F64) {
-  at = pose.at + Point { x: 29.0, y: -24.0 } * pose.scale + Point { x: 0.5, y: -0.5 } * growth
+  at = warning_center(pose, growth)
   pen.save()
   pen.translate(at.x, at.y)
   pen.scale(pose.scale, pose.scale)
-  corners = [Point { x: 0.0, y: -18.0 }, Point { x: 18.0, y: 13.0 }, Point { x: -18.0, y: 13.0 }]
-  stroke(pen, [corners[2], corners[0], corners[1], corners[2]], "#101634a0", 4.0)
+  [top, right, left] = warning_corners
+  stroke(pen, [left, top, right, left], "#101634a0", warning_width)
   pen.fill_style = coral
   pen.fill()
   stroke(pen, [Point { x: 0.0, y: -7.0 }, Point { x: 0.0, y: 1.5 }], "#101634", 4.0)

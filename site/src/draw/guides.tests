@@ -87,3 +87,38 @@ test "a gap's figure is never under 9 pixels, and keeps its usual size if that's
   expect size >= 9.0 / camera.scale
   if 18.0 * pose.scale * camera.scale > 9.0 { expect size == 18.0 * pose.scale }
 }
+
+// The middle and the half size of a box around each thing that can be painted on a gap.
+fn painted_boxes(camera: Camera, pose: Pose) -> List<(Point, Point)> {
+  // In a wide font, two digits take 1.4 times their height, and 2.4 times with the % sign.
+  growth = figure_growth(camera, pose)
+  figure = Point { x: if growth > 0.0 { 1.4 } else { 2.4 }, y: 1.0 } * figure_size(camera, pose)
+  square = Point { x: pose.scale, y: pose.scale }
+  warning = warning_corners.map(corner => {
+    (warning_center(pose, growth) + corner * pose.scale, square * (warning_width / 2.0))
+  })
+
+  warning + [(pose.at, figure / 2.0), (pose.at, square * (cross_arm + cross_width / 2.0))]
+}
+
+test "a gap's figure and marks stay between the corners that the floating kilometers keep out of" {
+  // No window has a smaller picture than the second of these, whose margins are the page's there.
+  margins = scene.Margins { top: 50.0, bottom: 108.0 }
+  (width, height) = each((1280.0, 720.0), (560.0, 320.0))
+  camera = Camera(width, height, scene.start_x, margins: margins)
+  for place in Place.all[1..] {
+    poses = List.filled_by(
+      lap_ticks + 2,
+      tick => orbit.of_place(F64(circuit.leader_position(tick)), place),
+    )
+    for tick in 1..=lap_ticks {
+      for (middle, half) in painted_boxes(camera, poses[tick]) {
+        for near in [poses[tick - 1].at, poses[tick + 1].at] {
+          (from, to) = (middle - half - near, middle + half - near)
+          expect marks_top_left.x <= from.x and to.x <= marks_bottom_right.x
+          expect marks_top_left.y <= from.y and to.y <= marks_bottom_right.y
+        }
+      }
+    }
+  }
+}
