@@ -1,15 +1,32 @@
 #!/usr/bin/env node
 // Nothing lies over what's painted on the canvas, in any frame.
 import assert from "node:assert/strict"
+import { readFileSync } from "node:fs"
 import { test } from "node:test"
 import { play, startChromium } from "./support/chromium.mjs"
 
 const open = await startChromium()
 
+// A color that a file in draw/ names. It may be made from another, as "{dark}a0" is.
+function colorIn(file, name) {
+  const found = readFileSync(`site/src/draw/${file}`, "utf8").match(`const ${name} = "(.*)"`)
+  assert(found, `${file} has no color called ${name}`)
+  return found[1].replace(/{(\w+)}/, (_, other) => colorIn(file, other))
+}
+
+const colors = [colorIn("bird.stet", "beak"), colorIn("colors.stet", "mark_edge")]
+
 // This runs in the page. After it, `painted` has the box of each swan, mark and line of words in
 // the latest frame. To save time, nothing is really painted.
-function watchCanvas() {
+function watchCanvas(colors) {
   const pen = document.querySelector("canvas").getContext("2d")
+
+  // A pen gives a color back in a spelling of its own.
+  const [beak, markEdge] = colors.map(color => {
+    pen.strokeStyle = color
+    return pen.strokeStyle
+  })
+
   function note(name, left, top, right, bottom) {
     const [from, to] = [{ x: left, y: top }, { x: right, y: bottom }].map(it => pen.getTransform().transformPoint(it))
     painted.push({ name, box: new DOMRect(from.x, from.y, to.x - from.x, to.y - from.y) })
@@ -36,10 +53,10 @@ function watchCanvas() {
 
   // A swan is known by its beak, and a reflection by being faint. The box holds any beat of the wings.
   pen.stroke = () => {
-    if (pen.strokeStyle === "#f08a3c" && pen.globalAlpha === 1) note("a swan", -58, -60, 58, 30)
+    if (pen.strokeStyle === beak && pen.globalAlpha === 1) note("a swan", -58, -60, 58, 30)
 
     // A cross and a warning are known by their dark edge.
-    if (pen.strokeStyle.startsWith?.("rgba(16, 22, 52, 0.62")) {
+    if (pen.strokeStyle === markEdge) {
       const [xs, ys, edge] = [path.map(it => it.x), path.map(it => it.y), pen.lineWidth / 2]
       note("a mark", Math.min(...xs) - edge, Math.min(...ys) - edge, Math.max(...xs) + edge, Math.max(...ys) + edge)
     }
@@ -74,7 +91,7 @@ async function watchFlight() {
 async function openWatched([width, height], device) {
   const tab = await open(device)
   await tab.resize(width, height)
-  await tab.run(watchCanvas)
+  await tab.run(watchCanvas, colors)
   return tab
 }
 

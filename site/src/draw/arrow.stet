@@ -1,6 +1,6 @@
 // The arrow that points to the flock, while a tall window is showing another part of the lake.
 import browser
-import ./colors { white }
+import ./colors { mark_edge, white }
 import ./orbit
 import ./scene { Camera, Point }
 import ./shapes { Pen }
@@ -33,7 +33,7 @@ pub fn draw(pen: Pen, camera: Camera, formation: Formation, leader: F64) {
   corners = [(0.0, 0.0), (length, half_width), (0.7 * length, 0.0), (length, -half_width)]
   shapes.trace(pen, corners.map(((back, down)) => tip + Point { x: -direction * back, y: down }))
   pen.close_path()
-  pen.stroke_style = "#101634a0"
+  pen.stroke_style = mark_edge
   pen.line_width = 5
   pen.stroke()
   pen.fill_style = white

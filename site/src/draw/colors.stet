@@ -9,6 +9,12 @@ pub const mint = "#9df5d8"
 pub const coral = "#ff9f8f"
 pub const white = "#fffdf8"
 
+// This goes behind words and marks, so that they show against any sky.
+pub const dark = "#101634"
+
+// The edge of a cross, a warning or the arrow. test/painted.mjs knows a mark by it.
+pub const mark_edge = "{dark}a0"
+
 pub data Colors {
   // These run from overhead down to the horizon.
   sky: List<Str>,

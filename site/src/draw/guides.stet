@@ -2,7 +2,7 @@
 import browser
 import math { tau }
 import ./bird
-import ./colors { coral, gold, mint, white }
+import ./colors { coral, dark, gold, mark_edge, mint, white }
 import ./landscape { Backdrop }
 import ./orbit { Pose }
 import ./runner
@@ -165,7 +165,7 @@ fn figure_growth(camera: Camera, pose: Pose) -> F64 {
 
 // Like a figure, the cross has a dark edge so that it shows against any sky.
 fn draw_cross(pen: Pen, pose: Pose) {
-  for (color, width) in [("#101634a0", cross_width), (coral, 4.0)] {
+  for (color, width) in [(mark_edge, cross_width), (coral, 4.0)] {
     for slope in [-1.0, 1.0] {
       arm = Point { x: cross_arm, y: cross_arm * slope } * pose.scale
       stroke(pen, [pose.at - arm, pose.at + arm], color, width * pose.scale)
@@ -186,19 +186,19 @@ fn draw_warning(pen: Pen, pose: Pose, growth: F64) {
   pen.translate(at.x, at.y)
   pen.scale(pose.scale, pose.scale)
   [top, right, left] = warning_corners
-  stroke(pen, [left, top, right, left], "#101634a0", warning_width)
+  stroke(pen, [left, top, right, left], mark_edge, warning_width)
   pen.fill_style = coral
   pen.fill()
-  stroke(pen, [Point { x: 0.0, y: -7.0 }, Point { x: 0.0, y: 1.5 }], "#101634", 4.0)
-  pen.fill_style = "#101634"
+  stroke(pen, [Point { x: 0.0, y: -7.0 }, Point { x: 0.0, y: 1.5 }], dark, 4.0)
+  pen.fill_style = dark
   shapes.disc(pen, 0.0, 8.0, 2.3)
   pen.restore()
 }
 
-table gap_fill(is_lit: Bool, is_green: Bool) -> Str {
+table gap_fill(is_lit: Bool, is_green: Bool) -> Text {
   true  | _     => "#e8960f"
-  false | true  => "#10163478"
-  false | false => "#10163428"
+  false | true  => "{dark}78"
+  false | false => "{dark}28"
 }
 
 // A bar above the leader, which empties as it tires. It's clear of the wings whichever way they
@@ -209,7 +209,7 @@ fn draw_stamina(pen: Pen, round: Round, leader: Pose) {
   stroke(
     pen,
     [left, left + Point { x: 40.0 * leader.scale, y: 0.0 }],
-    "#10163490",
+    "{dark}90",
     7.0 * leader.scale,
   )
   color = if round.laps_left() <= 2 { coral } else { white }
@@ -261,7 +261,7 @@ fn start_line(swan: Swan, lake_length: Int) -> List<Point> {
 
 fn draw_start_line(pen: Pen, points: [Point]) {
   [bottom, .., top] = points else return
-  stroke(pen, [bottom, top], "#10163438", 11.0)
+  stroke(pen, [bottom, top], "{dark}38", 11.0)
   stroke(pen, [bottom, top], gold, 3.5)
   label(pen, "start line", top + Point { x: 0.0, y: -22.0 }, gold)
 }

@@ -1,7 +1,7 @@
 // The flock on its migration, and the landmarks that pass below it.
 import browser
 import ./bird { Wingbeat }
-import ./colors { gold, mint, white }
+import ./colors { dark, gold, mint, white }
 import ./flock
 import ./landscape { Backdrop }
 import ./orbit { Pose }
@@ -50,7 +50,7 @@ pub fn draw_landmarks(pen: Pen, backdrop: Backdrop, flight: Migration) {
     }
 
     shapes.star(pen, at + Point { x: 0.0, y: -48.0 }, 21.0)
-    pen.fill_style = if is_reached { gold } else { "#10163490" }
+    pen.fill_style = if is_reached { gold } else { "{dark}90" }
     pen.fill()
     pen.stroke_style = white
     pen.line_width = 1.6

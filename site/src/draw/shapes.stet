@@ -1,6 +1,7 @@
 // Small marks that all the drawings are made of.
 import browser
 import math { tau }
+import ./colors { dark }
 import ./scene { Point }
 
 pub type Pen = CanvasRenderingContext2D
@@ -55,7 +56,7 @@ pub fn label(pen: Pen, words: Str, at: Point, color: Str, size: F64 = 18.0) {
   pen.text_align = :center
   pen.text_baseline = :middle
   pen.set_line_dash([0; 0])
-  pen.stroke_style = "#10163470"
+  pen.stroke_style = "{dark}70"
   pen.line_width = 3.5
   pen.stroke_text(words, 0, 0)
   pen.fill_style = color
