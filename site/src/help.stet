@@ -4,6 +4,11 @@ import widgets/shortcuts
 import ./commentary
 import ./game
 import ./keys
+import ./rules/effort { saving_behind }
+import ./rules/place { clean_radius }
+import ./rules/round { kilometers_a_clean_join, kilometers_a_lap }
+
+const clean_meters = F64(clean_radius) / 100.0
 
 pub view Help() {
   live is_playing = game.phase == :playing
@@ -42,11 +47,11 @@ pub view Help() {
       </li>
       <li>
         <strong>"Join cleanly. "</strong>
-        "If the dot in the middle of the ring is within 1.5 m of the middle of the gap that the swan takes, the join is clean. Each clean join adds 10 km to the migration."
+        "If the dot in the middle of the ring is within {clean_meters} m of the middle of the gap that the swan takes, the join is clean. Each clean join adds {kilometers_a_clean_join} km to the migration."
       </li>
       <li>
         <strong>"Leave no gaps. "</strong>
-        "A bird saves energy only with another just ahead: 40% behind one bird, and up to 70% behind a line of four. Heavy birds count for more."
+        "A bird saves energy only with another just ahead: {saving_behind(1)}% behind one bird, and up to {saving_behind(4)}% behind a line of four. Heavy birds count for more."
       </li>
       <li>
         <strong>"Call any swan. "</strong>
@@ -58,7 +63,7 @@ pub view Help() {
       </li>
       <li>
         <strong>"Don't keep the leader waiting. "</strong>
-        "Each lap takes 10 km off the migration, and after the last the flock leaves. It leaves at once if no swan on the lake can reach a gap."
+        "Each lap takes {kilometers_a_lap} km off the migration, and after the last the flock leaves. It leaves at once if no swan on the lake can reach a gap."
       </li>
     </ol>
     <shortcuts.Sheet class="keys wide-only" commands={keys.commands}/>

@@ -88,7 +88,15 @@ test "the rules can be read before playing" {
   tab = open_menu()
   tab.click("How to play")
   expect tab.count(css("dialog li")) == 8
-  expect tab.has_text(css("dialog"), "Each clean join adds 10 km")
+  for figure in [
+    "within 1.5 m of",
+    "Each clean join adds 10 km",
+    "40% behind one bird, and up to 70%",
+    "Each lap takes 10 km",
+  ] {
+    expect tab.has_text(css("dialog"), figure)
+  }
+
   expect tab.has_text(css("dialog"), "Call any swan.")
     and tab.has_text(css("dialog"), "crossed out")
   tab.press("escape")
