@@ -17,19 +17,36 @@
 }
 
 /* Sizes are in rems, and the layout is chosen by the window's pixels. So the type follows the
-   browser's font size past 16 pixels only while the window has the rems that its layout needs. */
+   browser's font size past 16 pixels only while the window has the rems that its layout needs.
+   Each count below says what gives way first with fewer. They were found by trial, and have a
+   little to spare for wider fonts. test/font_sizes.mjs checks that nothing is cut off or covered. */
 :root {
+  /* The menu's rows of three lakes, and the three stars' distances. */
   --rems-across: 20;
+  /* The fullest results, in their small form. */
   --rems-down: 20;
   font-size: min(1rem, max(16px, min(100vw / var(--rems-across), 100dvh / var(--rems-down))));
 }
 
+/* The fullest results at their full size, which would wrap until they had to scroll. */
 @media (min-width: 360px) { :root { --rems-across: 24.5; } }
+
+/* The menu's row of six lakes in small type, and the figures beside the run button. */
 @media (min-width: 560px) { :root { --rems-across: 35; } }
+
+/* The row of six lakes in its usual type. */
 @media (min-width: 640px) { :root { --rems-across: 44; } }
+
+/* The longest advice in two lines, beside the run button. A third would move the picture. */
 @media (min-width: 901px) { :root { --rems-across: 52; } }
+
+/* The longest advice in three lines, between the figures and the run button. */
 @media (min-width: 1101px) { :root { --rems-across: 64; } }
+
+/* The fullest results at their full size. */
 @media (min-height: 441px) { :root { --rems-down: 27.5; } }
+
+/* The top bar and the stacked dashboard take up to 24 rems, and this leaves the picture as much. */
 @media (orientation: portrait) { :root { --rems-down: 47.5; } }
 
 body { margin: 0; background: #141b36; }
