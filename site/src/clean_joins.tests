@@ -4,6 +4,7 @@ import ./player { climb_time, figures, leave, open_round, pip_joined, remark, sm
 
 with test_tabs
 
+// This is the round that README.md walks through.
 test "a clean join counts as the swan joins, and three count in the results and the record" {
   set_time_limit(3m)
   player = open_round(:dawn, window: small_window)
@@ -16,6 +17,8 @@ test "a clean join counts as the swan joins, and three count in the results and 
   expect remark(tab) == pip_joined
 
   player.run_at(1419, 279)
+  player.wait_for(1798)
+  expect figures(tab) == ["6", "73%", "1,383 km"]
   player.run_at(2451, 313)
   player.wait_for(2864)
   tab.click("Skip")
